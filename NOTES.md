@@ -1,0 +1,25 @@
+# Notes
+
+## Open questions
+SPEC.md leaves these open. Each has the answer that the switch gives today.
+
+- **Is the top bit part of a tag's identity?** Yes. `0x04` isn't the element `0x84` with its bit
+  cleared, but another, unknown element, so it can't stand in for a mandatory one.
+- **May several terminals register one extension?** Yes. They wait in line, and an offer goes to the
+  one that has waited longest. If that one declines or disappears, the offer isn't passed on, since
+  it may reach only one terminal.
+- **Who may use an extension?** Anyone who can reach the switch. The spec has no credentials, so a
+  caller needn't register, and the calling extension in a setup is taken on trust.
+- **Which of the four outcomes is a hang-up?** A caller that hangs up ends its offer as a timeout. A
+  terminal that disconnects while it rings ends the offer as a rejection.
+
+## Rules that must always hold
+1. A message is read exactly as it was written.
+2. A message whose mandatory elements are missing or out of order is never acted on, and its sender
+   is told which element is at fault.
+3. An element from a newer terminal changes nothing if its must-understand bit is clear. If the bit
+   is set, the message is refused with that element's tag.
+4. My call rings at one terminal at most, and only at the extension that I called.
+5. I get exactly one final outcome for my call: answered, rejected, busy or timed out.
+6. I'm told that my call was answered only if the terminal that it rang at answered it, and that
+   terminal is told the same outcome as I am.
