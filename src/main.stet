@@ -1,0 +1,31 @@
+// A switch that offers an intercom network's calls to its terminals. README.md has the protocol.
+
+import cli
+import net
+import tasks
+import server/listener
+import ./session
+
+data Options is cli.Cli {
+  listen: net.Address,  // where terminals and callers connect
+}
+
+const listener_options: listener.Options = listener.Options {
+  files_per_connection: 0,
+  request_read_timeout: 10s,
+  shutdown_timeout: 4s,
+  limits: tasks.Limits { cpu: :per_slice(10s), memory: 1 << 20 },
+}
+
+fn main() {
+  Options { listen: address } = cli.read<Options>("switch")
+  has_listened = listener.serve(
+    address.host,
+    address.port,
+    listener_options,
+    port => Console.line("listening on {address.line_with_port(port)}"),
+    connection => session.serve(edit connection),
+    (_, _) => {},  // The protocol has no message for the end of a connection.
+  )
+  if not has_listened { tasks.quit(1) }
+}
