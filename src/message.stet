@@ -1,34 +1,60 @@
 // The protocol's messages. On the wire, each is a frame: a type byte, the size of the body in two
 // bytes, and a body of tagged elements.
+import ./call { Extension, Offer, OfferId, Outcome, Response, Setup }
 import ./element { Element }
 import ./refusal { Cause, Refusal }
 
 pub const header_size = 3
 
 pub const extension_tag: u8 = 0x81
+pub const reference_tag: u8 = 0x82
+pub const calling_tag: u8 = 0x83
+pub const called_tag: u8 = 0x84
+pub const offer_tag: u8 = 0x85
+pub const response_tag: u8 = 0x86
+pub const outcome_tag: u8 = 0x87
 pub const cause_tag: u8 = 0x88
 pub const culprit_tag: u8 = 0x89
-
-pub type Extension = Text where 1 <= it.size <= 15 and it.bytes.all(byte => byte.is_digit())
 
 pub type Message =
   // To the switch
   | register(Extension)
+  | wait
+  | setup(Setup)
+  | respond(offer: OfferId, response: Response)
   // From the switch
   | registered(Extension)
+  | waiting
+  | offer(Offer)
+  | outcome(reference: u16, outcome: Outcome)
+  | ended(offer: OfferId, outcome: Outcome)
   | refused(Refusal)
 
 // Each type of message, with its mandatory elements in their order.
 pub table Kind | code: u8 | mandatory: [u8] {
   register     | 0x01     | [extension_tag]
+  wait         | 0x02     | []
+  setup        | 0x03     | [reference_tag, calling_tag, called_tag]
+  respond      | 0x04     | [offer_tag, response_tag]
   registered   | 0x21     | [extension_tag]
+  waiting      | 0x22     | []
+  offer        | 0x23     | [offer_tag, calling_tag, called_tag]
+  outcome      | 0x24     | [reference_tag, outcome_tag]
+  ended        | 0x25     | [offer_tag, outcome_tag]
   refused      | 0x26     | [cause_tag, culprit_tag]
 }
 
 pub fn Message.kind(self) -> Kind {
   match self {
     :register(_) => :register
+    :wait => :wait
+    :setup(_) => :setup
+    :respond(_, _) => :respond
     :registered(_) => :registered
+    :waiting => :waiting
+    :offer(_) => :offer
+    :outcome(_, _) => :outcome
+    :ended(_, _) => :ended
     :refused(_) => :refused
   }
 }
@@ -58,6 +84,16 @@ pub fn body_size(frame: [u8]) -> Int? { Int(try frame.be16(1)) }
 fn to_elements(message: Message) -> List<Element> {
   match message {
     :register(extension) | :registered(extension) => [digits(extension_tag, extension)]
+    :wait | :waiting => []
+    :setup(Setup { reference, calling, called }) => {
+      [reference_element(reference), digits(calling_tag, calling), digits(called_tag, called)]
+    }
+    :respond(id, response) => [offer_element(id), byte(response_tag, response.code)]
+    :offer(Offer { id, calling, called }) => {
+      [offer_element(id), digits(calling_tag, calling), digits(called_tag, called)]
+    }
+    :outcome(reference, outcome) => [reference_element(reference), byte(outcome_tag, outcome.code)]
+    :ended(id, outcome) => [offer_element(id), byte(outcome_tag, outcome.code)]
     :refused(refusal) => [byte(cause_tag, refusal.cause.code), byte(culprit_tag, refusal.culprit)]
   }
 }
@@ -66,12 +102,35 @@ fn digits(tag: u8, extension: Extension) -> Element { Element { tag, value: copy
 
 fn byte(tag: u8, value: u8) -> Element { Element { tag, value: [value] } }
 
+fn reference_element(reference: u16) -> Element {
+  Element { tag: reference_tag, value: copy reference.be_bytes()[..] }
+}
+
+fn offer_element(id: OfferId) -> Element {
+  Element { tag: offer_tag, value: copy id.be_bytes()[..] }
+}
+
 fn from_elements(kind: Kind, elements: [Element]) -> Message fails Refusal {
   require elements.size == kind.mandatory.size
 
   match kind {
     :register => :register(read_extension(elements[0]))
+    :wait => :wait
+    :setup => :setup(Setup {
+      reference: read_reference(elements[0]),
+      calling: read_extension(elements[1]),
+      called: read_extension(elements[2]),
+    })
+    :respond => :respond(read_offer_id(elements[0]), read_response(elements[1]))
     :registered => :registered(read_extension(elements[0]))
+    :waiting => :waiting
+    :offer => :offer(Offer {
+      id: read_offer_id(elements[0]),
+      calling: read_extension(elements[1]),
+      called: read_extension(elements[2]),
+    })
+    :outcome => :outcome(read_reference(elements[0]), read_outcome(elements[1]))
+    :ended => :ended(read_offer_id(elements[0]), read_outcome(elements[1]))
     :refused =>
       :refused(Refusal { cause: read_cause(elements[0]), culprit: read_byte(elements[1]) })
   }
@@ -80,6 +139,26 @@ fn from_elements(kind: Kind, elements: [Element]) -> Message fails Refusal {
 fn read_extension(from: Element) -> Extension fails Refusal {
   text = from.value.utf8() else fail invalid(from)
   Extension.of(text) else fail invalid(from)
+}
+
+fn read_reference(from: Element) -> u16 fails Refusal {
+  if from.value.size > 2 { fail invalid(from) }
+  from.value.be16(0) else fail invalid(from)
+}
+
+fn read_offer_id(from: Element) -> OfferId fails Refusal {
+  if from.value.size > 8 { fail invalid(from) }
+  from.value.be64(0) else fail invalid(from)
+}
+
+fn read_response(from: Element) -> Response fails Refusal {
+  code = read_byte(from)
+  Response.all.first_where(response => response.code == code) else fail invalid(from)
+}
+
+fn read_outcome(from: Element) -> Outcome fails Refusal {
+  code = read_byte(from)
+  Outcome.all.first_where(outcome => outcome.code == code) else fail invalid(from)
 }
 
 fn read_cause(from: Element) -> Cause fails Refusal {

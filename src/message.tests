@@ -24,3 +24,72 @@ test "an extension is 1 to 15 digits" {
   frame = frame_of(:register, [Element { tag: extension_tag, value: copy value.bytes }])
   expect decode(frame) fails Refusal { cause: :invalid_value, culprit: 0x81 }
 }
+
+const setup: Message = :setup(Setup { reference: 0x0102, calling: "7", called: "42" })
+
+test "each message has the bytes that README.md gives it" {
+  expect encode(:wait) == [0x02, 0, 0]
+  expect encode(setup) == [0x03, 0, 11, 0x82, 2, 1, 2, 0x83, 1, '7', 0x84, 2, '4', '2']
+  expect encode(:respond(9, :reject)) == [0x04, 0, 13, 0x85, 8, 0, 0, 0, 0, 0, 0, 0, 9, 0x86, 1, 2]
+  expect encode(:registered("7")) == [0x21, 0, 3, 0x81, 1, '7']
+  expect encode(:waiting) == [0x22, 0, 0]
+  expect encode(:offer(Offer { id: 9, calling: "7", called: "4" }))
+    == [0x23, 0, 16, 0x85, 8, 0, 0, 0, 0, 0, 0, 0, 9, 0x83, 1, '7', 0x84, 1, '4']
+  expect encode(:outcome(5, :timed_out)) == [0x24, 0, 7, 0x82, 2, 0, 5, 0x87, 1, 4]
+  expect encode(:ended(9, :busy)) == [0x25, 0, 13, 0x85, 8, 0, 0, 0, 0, 0, 0, 0, 9, 0x87, 1, 3]
+}
+
+fn refusal_of(kind: Kind, elements: [Element]) -> Refusal? {
+  _ = decode(frame_of(kind, elements)) catch refusal { return refusal }
+  none
+}
+
+test "any mandatory element that is left out is named" (message: Message) {
+  for at, left_out in to_elements(message) {
+    var elements = to_elements(message)
+    _ = elements.remove(at)
+    expect refusal_of(message.kind(), elements)
+      == Refusal { cause: :missing_element, culprit: left_out.tag }
+  }
+}
+
+test "of two elements that are swapped, the one that comes too soon is named" (message: Message) {
+  for late, early_element in to_elements(message) {
+    for early in 0..late {
+      var elements = to_elements(message)
+      elements.swap(early, late)
+      expect refusal_of(message.kind(), elements)
+        == Refusal { cause: :misplaced_element, culprit: early_element.tag }
+    }
+  }
+}
+
+test "a newer terminal's element is skipped or refused" (message: Message, added: Element) {
+  kind = message.kind()
+  if kind.mandatory.has(added.tag) { return }
+  for at in 0..=kind.mandatory.size {
+    var elements = to_elements(message)
+    elements.insert(at, added)
+    if added.tag < 0x80 {
+      expect decode(frame_of(kind, elements)) == message
+    } else {
+      expect refusal_of(kind, elements) == Refusal { cause: :unknown_element, culprit: added.tag }
+    }
+  }
+}
+
+test "an element that is empty or too long is named" (message: Message) {
+  for at, original in to_elements(message) {
+    for value in [List<u8>(), original.value + List.filled(15, u8('1'))] {
+      var elements = to_elements(message)
+      elements[at].value = value
+      expect refusal_of(message.kind(), elements)
+        == Refusal { cause: :invalid_value, culprit: original.tag }
+    }
+  }
+}
+
+test "a terminal can only answer, reject or signal busy" {
+  elements = [offer_element(1), byte(response_tag, each(u8(0), 4, 255))]
+  expect refusal_of(:respond, elements) == Refusal { cause: :invalid_value, culprit: 0x86 }
+}
