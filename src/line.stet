@@ -1,0 +1,84 @@
+// The rules of one extension: which terminals it has, and how far each offer to it has come.
+import ./call { Extension, OfferId, Outcome, Response }
+
+pub type TerminalId = u64
+
+// An offer only moves forward through these. It's kept until its caller collects the outcome.
+pub type Stage = queued | ringing(TerminalId) | ended(Outcome)
+pub data Progress { calling: Extension, stage: Stage }
+
+pub type Line {
+  pub readonly terminals: Set<TerminalId> = Set(),
+  pub readonly waiting: Set<TerminalId> = Set(),  // the terminals that have asked for an offer
+  pub readonly offers: Map<OfferId, Progress> = Map(),  // oldest first
+  pub readonly next_id: u64,  // for terminals and offers alike
+}
+
+pub fn Line.new(first_id: u64) -> Line { Line { next_id: first_id } }
+
+pub fn Line.is_unused(self) -> Bool { @terminals.is_empty() and @offers.is_empty() }
+
+pub fn Line.stage(self, id: OfferId) -> Stage? { @offers.get(id)?.stage }
+
+pub fn Line.queued_count(self) -> Size { @offers.count((_, offer) => offer.stage is :queued) }
+
+pub fn Line.register(edit self) -> TerminalId {
+  terminal = @next_id
+  @next_id += 1
+  @terminals.add(terminal)
+  terminal
+}
+
+pub fn Line.start_waiting(edit self, terminal: TerminalId) { @waiting.add(terminal) }
+
+// Queues an offer. Returns none if the line is busy, which is when each waiting terminal already
+// has an offer on its way.
+pub fn Line.place(edit self, calling: Extension) -> OfferId? {
+  if @waiting.size <= @queued_count() { return none }
+  id = @next_id
+  @next_id += 1
+  @offers[id] = Progress { calling, stage: :queued }
+  id
+}
+
+// Makes the oldest queued offer ring at `terminal`.
+pub fn Line.take_offer(edit self, terminal: TerminalId) -> OfferId? {
+  id = try @oldest_at(:queued)
+  @offers[id].stage = :ringing(terminal)
+  @waiting.swap_remove(terminal)
+  id
+}
+
+// Ends the offer as `terminal` says, and returns true, if it's still ringing there.
+pub fn Line.respond(edit self, terminal: TerminalId, id: OfferId, response: Response) -> Bool {
+  if @stage(id) != :ringing(terminal) { return false }
+  @offers[id].stage = :ended(response.outcome)
+  true
+}
+
+// Removes a terminal. If an offer was ringing there, this rejects it and returns its id.
+pub fn Line.leave(edit self, terminal: TerminalId) -> OfferId? {
+  @terminals.swap_remove(terminal)
+  @waiting.swap_remove(terminal)
+  id = try @oldest_at(:ringing(terminal))
+  @offers[id].stage = :ended(:rejected)
+  id
+}
+
+// Removes an offer and returns its outcome. One that no terminal has ended has timed out.
+pub fn Line.collect(edit self, id: OfferId) -> Outcome? {
+  stage = try @stage(id)
+  @offers.retain((other, _) => other != id)
+  match stage {
+    :queued | :ringing(_) => :timed_out
+    :ended(outcome) => outcome
+  }
+}
+
+fn Line.oldest_at(self, stage: Stage) -> OfferId? {
+  for id, offer in @offers {
+    if offer.stage == stage { return id }
+  }
+
+  none
+}

@@ -1,0 +1,67 @@
+fn Line.add_waiting_terminal(edit self) -> TerminalId {
+  terminal = @register()
+  @start_waiting(terminal)
+  terminal
+}
+
+fn Line.must_place(edit self) -> OfferId { @place("200") else panic("the line is busy") }
+
+test "the caller collects the terminal's first response, once" {
+  var line = Line(1)
+  terminal = line.add_waiting_terminal()
+  id = line.must_place()
+  expect line.take_offer(terminal) == id
+
+  (response, outcome) = each(
+    (Response.answer, Outcome.answered),
+    (Response.reject, Outcome.rejected),
+    (Response.busy, Outcome.busy),
+  )
+  expect line.respond(terminal, id, response)
+  expect not line.respond(terminal, id, each(Response.all))
+  expect line.leave(terminal) is none
+  expect line.collect(id) == outcome
+  expect line.collect(id) is none
+  expect line.is_unused()
+}
+
+test "a line is busy unless a waiting terminal is free for the call" {
+  var line = Line(1)
+  terminal = line.register()
+  expect line.place("200") is none
+
+  line.start_waiting(terminal)
+  id = line.must_place()
+  expect line.place("201") is none
+  expect line.take_offer(terminal) == id
+  expect line.place("201") is none
+}
+
+test "offers go out oldest first, each to one terminal" {
+  var line = Line(1)
+  terminals = List.filled_by(4, _ => line.add_waiting_terminal())
+  ids = List.filled_by(3, _ => line.must_place())
+  expect line.collect(ids[0]) == :timed_out
+  expect terminals.map(terminal => line.take_offer(terminal)) == [ids[1], ids[2], none, none]
+  expect not line.respond(terminals[1], ids[1], :answer)
+}
+
+test "an answer that comes after the timeout is too late" {
+  var line = Line(1)
+  terminal = line.add_waiting_terminal()
+  id = line.must_place()
+  expect line.take_offer(terminal) == id
+  expect line.collect(id) == :timed_out
+  expect not line.respond(terminal, id, :answer)
+}
+
+test "a terminal that leaves rejects the offer that rings there, but not a queued one" {
+  var line = Line(1)
+  [first, second, third] = List.filled_by(3, _ => line.add_waiting_terminal()) else panic("three")
+  (ringing, queued) = (line.must_place(), line.must_place())
+  expect line.take_offer(first) == ringing
+  expect line.leave(first) == ringing
+  expect line.leave(second) is none
+  expect line.take_offer(third) == queued
+  expect line.collect(ringing) == :rejected
+}
