@@ -4,10 +4,14 @@ import cli
 import net
 import tasks
 import server/listener
+import ./exchange { Exchange }
 import ./session
 
+type RingTime = Duration where it > 0s
+
 data Options is cli.Cli {
-  listen: net.Address,  // where terminals and callers connect
+  listen: net.Address,        // where terminals and callers connect
+  ring_time: RingTime = 30s,  // how long an offer may go without a response
 }
 
 const listener_options: listener.Options = listener.Options {
@@ -18,14 +22,16 @@ const listener_options: listener.Options = listener.Options {
 }
 
 fn main() {
-  Options { listen: address } = cli.read<Options>("switch")
-  has_listened = listener.serve(
-    address.host,
-    address.port,
-    listener_options,
-    port => Console.line("listening on {address.line_with_port(port)}"),
-    connection => session.serve(edit connection),
-    (_, _) => {},  // The protocol has no message for the end of a connection.
-  )
-  if not has_listened { tasks.quit(1) }
+  Options { listen: address, ring_time } = cli.read<Options>("switch")
+  with Exchange = exchange.new() {
+    has_listened = listener.serve(
+      address.host,
+      address.port,
+      listener_options,
+      port => Console.line("listening on {address.line_with_port(port)}"),
+      connection => session.serve(edit connection, ring_time),
+      (_, _) => {},  // The protocol has no message for the end of a connection.
+    )
+    if not has_listened { tasks.quit(1) }
+  }
 }

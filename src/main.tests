@@ -1,5 +1,6 @@
 // These tests run the real main on a simulated network and clock.
-import server/scenarios { write_bytes }
+import server/scenarios { close, wait, write_bytes }
+import ./call { Extension, OfferId, Response, Setup }
 import ./message { Message }
 import ./refusal { Cause, Refusal }
 
@@ -26,6 +27,23 @@ fn send_bytes(name: Str, bytes: [u8]) -> List<Message> {
 }
 
 fn send(name: Str, request: Message) -> List<Message> { send_bytes(name, message.encode(request)) }
+
+fn receive(name: Str) -> List<Message> { send_bytes(name, []) }
+
+fn setup(called: Extension) -> Message { :setup(Setup { reference: 7, calling: "200", called }) }
+
+fn wait_at(name: Str, extension: Extension) {
+  expect send(name, :register(extension)) == [:registered(extension)]
+  expect send(name, :wait) == [:waiting]
+}
+
+// Calls 101, expects the named terminal to ring, and returns the offer's id.
+fn ring(caller: Str, terminal: Str) -> OfferId {
+  expect send(caller, setup("101")) == []
+  [:offer(offer)] = receive(terminal) else panic("{terminal} didn't ring")
+  expect offer.calling == "200" and offer.called == "101"
+  offer.id
+}
 
 fn refused(cause: Cause, culprit: u8) -> Message { :refused(Refusal { cause, culprit }) }
 
@@ -58,5 +76,114 @@ test "a frame that is too large is refused, and ends the connection" {
 test "a frame that stalls ends the connection" {
   with_switch(() => {
     expect write_bytes("desk", [0x01, 0, 5, 0x81], 11s).is_closed()
+  })
+}
+
+test "the caller and the terminal both hear the terminal's response" {
+  response = each(Response.all)
+  with_switch(() => {
+    wait_at("desk", "101")
+    id = ring("door", "desk")
+    expect send("desk", :respond(id, response)) == [:ended(id, response.outcome)]
+    expect receive("door") == [:outcome(7, response.outcome)]
+
+    expect send("desk", :respond(id, :answer)) == [refused(:no_such_offer, 0x85)]
+    wait(31s)
+    expect receive("door") == []
+  })
+}
+
+test "an offer times out after 30 seconds, and a later answer is refused" {
+  with_switch(() => {
+    wait_at("desk", "101")
+    id = ring("door", "desk")
+    wait(29s)
+    expect receive("door") == []
+    wait(1s)
+    expect receive("door") == [:outcome(7, :timed_out)]
+    expect receive("desk") == [:ended(id, :timed_out)]
+    expect send("desk", :respond(id, :answer)) == [refused(:no_such_offer, 0x85)]
+    expect receive("door") == []
+  })
+}
+
+test "a malformed setup is refused with its offending element, and rings nowhere" {
+  with_switch(() => {
+    wait_at("desk", "101")
+    swapped = "\x03\0\x0c".bytes + [0x82, 2, 0, 7, 0x84, 3, '1', '0', '1', 0x83, 1, '2']
+    expect send_bytes("door", swapped) == [refused(:misplaced_element, 0x84)]
+    expect receive("desk") == []
+  })
+}
+
+test "an extension is busy unless a terminal waits there, and refused unless one is registered" {
+  with_switch(() => {
+    wait_at("neighbor", "0101")
+    expect send("door", setup("101")) == [refused(:not_registered, 0x84)]
+    expect send("desk", :register("101")) == [:registered("101")]
+    expect send("door", setup("101")) == [:outcome(7, :busy)]
+    expect send("desk", setup("101")) == [:outcome(7, :busy)]
+
+    expect send("desk", :wait) == [:waiting]
+    _ = ring("door", "desk")
+    expect send("gate", setup("101")) == [:outcome(7, :busy)]
+    expect receive("neighbor") == []
+  })
+}
+
+test "the terminal that has waited longest gets the offer, and no other can answer it" {
+  with_switch(() => {
+    for name in ["first", "second"] { wait_at(name, "101") }
+
+    wait(5m)
+    id = ring("door", "first")
+    expect send("first", :respond(id, :reject)) == [:ended(id, :rejected)]
+    expect receive("door") == [:outcome(7, :rejected)]
+    expect send("first", :wait) == [:waiting]
+
+    second_id = ring("door", "second")
+    third_id = ring("gate", "first")
+    expect send("first", :respond(second_id, :answer)) == [refused(:no_such_offer, 0x85)]
+    expect send("first", :respond(third_id, :answer)) == [:ended(third_id, :answered)]
+    expect receive("door") == []
+  })
+}
+
+test "requests that are out of turn are refused, and leave a ringing offer as it was" {
+  with_switch(() => {
+    expect send("desk", :wait) == [refused(:out_of_turn, 0x02)]
+    wait_at("desk", "101")
+    id = ring("door", "desk")
+    expect send("desk", :wait) == [refused(:out_of_turn, 0x02)]
+    expect send("desk", setup("101")) == [refused(:out_of_turn, 0x03)]
+    expect send_bytes("desk", [0x04, 0, 0]) == [refused(:missing_element, 0x85)]
+    expect send("desk", :respond(id, :answer)) == [:ended(id, :answered)]
+    expect send("desk", :register("102")) == [refused(:out_of_turn, 0x01)]
+  })
+}
+
+test "a terminal that disconnects rejects its offer, and gives up its extension" {
+  with_switch(() => {
+    for name in ["first", "second"] { wait_at(name, "101") }
+
+    id = ring("door", "first")
+    close("first")
+    expect receive("door") == [:outcome(7, :rejected)]
+    expect receive("second") == []
+    close("second")
+    wait(100ms)
+    expect send("door", setup("101")) == [refused(:not_registered, 0x84)]
+
+    wait_at("third", "101")
+    expect ring("door", "third") > id
+  })
+}
+
+test "a caller that hangs up stops the ringing" {
+  with_switch(() => {
+    wait_at("desk", "101")
+    id = ring("door", "desk")
+    close("door")
+    expect receive("desk") == [:ended(id, :timed_out)]
   })
 }

@@ -10,6 +10,8 @@ pub table Cause     | code: u8 {
   misplaced_element | 7
   invalid_value     | 8
   out_of_turn       | 9
+  not_registered    | 10
+  no_such_offer     | 11
 }
 
 // `culprit` is the tag of the offending element. If the message as a whole is at fault, it's the

@@ -1,14 +1,106 @@
 // Serves one connection, a request at a time.
-import server/listener { Connection }
+import server/listener { Connection, EndReason }
+import ./call { Extension, Offer, Outcome, Setup }
+import ./exchange { Terminal }
+import ./message { Message }
+import ./refusal { Refusal }
 import ./wire
 
-pub fn serve(edit connection: Connection) fails listener.EndReason {
+pub fn serve(edit connection: Connection, ring_time: Duration) fails EndReason {
   loop {
     connection.mark_idle()
     request = wire.receive(edit connection) else continue
     match request {
-      :register(extension) => wire.send(edit connection, :registered(extension))
-      else => wire.refuse(edit connection, :out_of_turn, request.kind().code)
+      :register(extension) => return serve_terminal(edit connection, extension, ring_time)
+      :setup(setup) => serve_call(edit connection, setup, ring_time)
+      else => turn_down(edit connection, request)
     }
+  }
+}
+
+fn serve_terminal(edit connection: Connection, extension: Extension, ring_time: Duration)
+    fails EndReason {
+  terminal = exchange.register(extension)
+  connection.idle_timeout = forever  // It's silent during a call. TCP keepalive drops a dead one.
+  wire.send(edit connection, :registered(extension))
+  loop {
+    connection.mark_idle()
+    request = wire.receive(edit connection) else continue
+    match request {
+      :wait => serve_wait(edit connection, terminal)
+      :setup(setup) => serve_call(edit connection, setup, ring_time)
+      else => turn_down(edit connection, request)
+    }
+  }
+}
+
+fn serve_wait(edit connection: Connection, terminal: Terminal) fails EndReason {
+  terminal.start_waiting()
+  wire.send(edit connection, :waiting)
+  connection.mark_idle()
+  connection.flush()
+
+  offer = terminal.next_offer(edit connection) else fail :draining
+  wire.send(edit connection, :offer(offer))
+  outcome = ring(edit connection, terminal, offer)
+  wire.send(edit connection, :ended(offer.id, outcome))
+}
+
+// Waits for the terminal's response to `offer`, and returns the offer's outcome.
+fn ring(edit connection: Connection, terminal: Terminal, offer: Offer) -> Outcome fails EndReason {
+  // The caller's session keeps the time, and a timeout is the only end that can come from there.
+  while not exchange.has_ended(offer.called, offer.id) {
+    event = connection.wait_for_input_or(
+      exchange.end_of(offer.called, offer.id),
+      forever,
+      () => exchange.has_ended(offer.called, offer.id),
+    )
+    if event is not :input { continue }
+
+    request = wire.receive(edit connection) else continue
+    match request {
+      :respond(id, response) if id == offer.id => return terminal.respond(id, response)
+      else => turn_down(edit connection, request)
+    }
+  }
+
+  :timed_out
+}
+
+fn serve_call(edit connection: Connection, setup: Setup, ring_time: Duration) fails EndReason {
+  connection.flush()  // If a caller is slow to read earlier replies, no offer is held up by that.
+  reply = make_call(edit connection, setup, ring_time)
+  wire.send(edit connection, reply)
+}
+
+// Offers the call, waits for its end, and returns what the caller has to be told.
+fn make_call(edit connection: Connection, setup: Setup, ring_time: Duration) -> Message
+    fails EndReason {
+  pending = exchange.place(setup) catch unplaced {
+    return match unplaced {
+      :not_registered => :refused(Refusal { cause: :not_registered, culprit: message.called_tag })
+      :busy => :outcome(setup.reference, :busy)
+    }
+  }
+
+  id = pending.id
+  _ = connection.wait_for(
+    exchange.end_of(setup.called, id),
+    ring_time,
+    () => exchange.has_ended(setup.called, id),
+  ) catch reason {
+    _ = pending.finish()  // The connection is gone, so there's nobody to tell.
+    fail reason
+  }
+
+  :outcome(setup.reference, pending.finish())
+}
+
+// Refuses a message that is well formed, but that this connection may not send now.
+fn turn_down(edit connection: Connection, request: Message) fails EndReason {
+  if request is :respond(_, _) {
+    wire.refuse(edit connection, :no_such_offer, message.offer_tag)
+  } else {
+    wire.refuse(edit connection, :out_of_turn, request.kind().code)
   }
 }
