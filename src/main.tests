@@ -1,5 +1,5 @@
 // These tests run the real main on a simulated network and clock.
-import server/scenarios { close, wait, write_bytes }
+import server/scenarios { checkpoint, close, send_sigterm, wait, write_bytes }
 import ./call { Extension, OfferId, Response, Setup }
 import ./message { Message }
 import ./refusal { Cause, Refusal }
@@ -185,5 +185,45 @@ test "a caller that hangs up stops the ringing" {
     id = ring("door", "desk")
     close("door")
     expect receive("desk") == [:ended(id, :timed_out)]
+  })
+}
+
+test "a shutdown times out a ringing offer, and doesn't wait for anyone else" {
+  with_switch(() => {
+    for name in ["first", "second"] { wait_at(name, "101") }
+
+    expect send("idle", :register("102")) == [:registered("102")]
+    id = ring("door", "first")
+    since = checkpoint()
+    send_sigterm()
+    expect since.exit_codes() == [0]
+    expect checkpoint().at - since.at < 2000
+    expect receive("door") == [:outcome(7, :timed_out)]
+    expect receive("first") == [:ended(id, :timed_out)]
+    expect write_bytes("second", [], 1s).is_closed()
+  })
+}
+
+test "a terminal that stalls in its response can't hold up the caller's timeout" {
+  scenarios.run(main, settings: ["--listen", "127.0.0.1:8090", "--ring-time", "2500ms"], () => {
+    wait_at("desk", "101")
+    id = ring("door", "desk")
+    answer = message.encode(:respond(id, :answer))
+    expect send_bytes("desk", answer[..4]) == []
+    wait(2s)
+    expect receive("door") == [:outcome(7, :timed_out)]
+    expect send_bytes("desk", answer[4..]) == [:ended(id, :timed_out)]
+  })
+}
+
+test "a terminal may be silent for hours between frames, but not within one" {
+  with_switch(() => {
+    expect send("desk", :register("101")) == [:registered("101")]
+    wait(2h)
+    expect send("desk", :wait) == [:waiting]
+    wait(2h)
+    _ = ring("door", "desk")
+    expect write_bytes("desk", [0x04, 0], 11s).is_closed()
+    expect receive("door") == [:outcome(7, :rejected)]
   })
 }

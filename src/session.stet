@@ -1,10 +1,13 @@
 // Serves one connection, a request at a time.
 import server/listener { Connection, EndReason }
-import ./call { Extension, Offer, Outcome, Setup }
+import ./call { Extension, Offer, OfferId, Outcome, Setup }
 import ./exchange { Terminal }
 import ./message { Message }
 import ./refusal { Refusal }
 import ./wire
+
+// SIGTERM doesn't interrupt a caller's wait, so it looks this often, well within the drain.
+const shutdown_check_interval = 1s
 
 pub fn serve(edit connection: Connection, ring_time: Duration) fails EndReason {
   loop {
@@ -37,10 +40,10 @@ fn serve_terminal(edit connection: Connection, extension: Extension, ring_time: 
 fn serve_wait(edit connection: Connection, terminal: Terminal) fails EndReason {
   terminal.start_waiting()
   wire.send(edit connection, :waiting)
-  connection.mark_idle()
   connection.flush()
 
-  offer = terminal.next_offer(edit connection) else fail :draining
+  // The session isn't marked idle here, or a shutdown would cut it off while it rings.
+  offer = terminal.next_offer(edit connection) else return
   wire.send(edit connection, :offer(offer))
   outcome = ring(edit connection, terminal, offer)
   wire.send(edit connection, :ended(offer.id, outcome))
@@ -83,17 +86,26 @@ fn make_call(edit connection: Connection, setup: Setup, ring_time: Duration) -> 
     }
   }
 
-  id = pending.id
-  _ = connection.wait_for(
-    exchange.end_of(setup.called, id),
-    ring_time,
-    () => exchange.has_ended(setup.called, id),
-  ) catch reason {
+  wait_for_end(edit connection, setup.called, pending.id, ring_time) catch reason {
     _ = pending.finish()  // The connection is gone, so there's nobody to tell.
     fail reason
   }
 
   :outcome(setup.reference, pending.finish())
+}
+
+// Waits until the offer ends, its time is up, the caller hangs up or the switch is stopping.
+fn wait_for_end(edit connection: Connection, called: Extension, id: OfferId, ring_time: Duration)
+    fails EndReason {
+  deadline = Clock.monotonic() + ring_time
+  while Clock.monotonic() < deadline and not listener.is_draining() {
+    event = connection.wait_for(
+      exchange.end_of(called, id),
+      min(deadline - Clock.monotonic(), shutdown_check_interval),
+      () => exchange.has_ended(called, id),
+    )
+    if event is not :timed_out { return }
+  }
 }
 
 // Refuses a message that is well formed, but that this connection may not send now.
