@@ -14,20 +14,13 @@ data Options is cli.Cli {
   ring_time: RingTime = 30s,  // how long an offer may go without a response
 }
 
-const listener_options: listener.Options = listener.Options {
-  files_per_connection: 0,
-  request_read_timeout: 10s,
-  shutdown_timeout: 4s,
-  limits: tasks.Limits { cpu: :per_slice(10s), memory: 1 << 20 },
-}
-
 fn main() {
   Options { listen: address, ring_time } = cli.read<Options>("switch")
   with Exchange = exchange.new() {
     has_listened = listener.serve(
       address.host,
       address.port,
-      listener_options,
+      session.options,
       port => Console.line("listening on {address.line_with_port(port)}"),
       connection => session.serve(edit connection, ring_time),
       (_, _) => {},  // The protocol has no message for the end of a connection.

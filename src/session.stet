@@ -1,4 +1,5 @@
 // Serves one connection, a request at a time.
+import tasks
 import server/listener { Connection, EndReason }
 import ./call { Extension, Offer, OfferId, Outcome, Setup }
 import ./exchange { Terminal }
@@ -8,6 +9,13 @@ import ./wire
 
 // SIGTERM doesn't interrupt a caller's wait, so it looks this often, well within the drain.
 const shutdown_check_interval = 1s
+
+pub const options: listener.Options = listener.Options {
+  files_per_connection: 0,
+  request_read_timeout: 10s,
+  shutdown_timeout: 4s,
+  limits: tasks.Limits { cpu: :per_slice(10s), memory: 1 << 20 },
+}
 
 pub fn serve(edit connection: Connection, ring_time: Duration) fails EndReason {
   loop {

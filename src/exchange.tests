@@ -1,0 +1,198 @@
+// Scripted callers and terminals use the switch at the same time, over a simulated network.
+import fake_net
+import sim
+import test_peers { Client, PeerEvent, Step, with_peers }
+import ./message { Message }
+import ./session
+
+const switch_port = 7100
+const ring_time = 2s
+
+// What the peers have been sent, in the order that they read it.
+shared type Transcript { heard: List<(Text, Message)> = [] }
+shared port Peers = Transcript { record, offers, told }
+
+fn Transcript.record(edit self, peer: Str, incoming: Message) { @heard.push((peer, incoming)) }
+
+fn Transcript.offers(self) -> List<(Text, Offer)> {
+  @heard.filter_map(((peer, incoming)) => if incoming is :offer(offer) {
+    (peer, offer)
+  } else {
+    none
+  })
+}
+
+fn Transcript.told(self, name: Str) -> List<Message> {
+  @heard.filter(((peer, _)) => peer == name).map(((_, incoming)) => incoming)
+}
+
+with fake_net, Exchange = new(), Peers = Transcript {}
+
+// These fall on both sides of the ring time, and exactly on it.
+table Delay | ms: Int {
+  at_once   | 0
+  soon      | 500
+  at_limit  | 2000
+  late      | 2500
+}
+
+type Habit = responds(Response, Delay) | ignores | disconnects(Delay)
+data Callee { is_at_102: Bool, habit: Habit }
+data Caller { calls_102: Bool, delay: Delay, gives_up: Delay? }
+
+fn extension_of(is_102: Bool) -> Extension {
+  if is_102 { "102" } else { "101" }
+}
+
+fn say(outgoing: Message, after_ms: Int = 0) -> Step {
+  Step { after_ms, action: :send(message.encode(outgoing)) }
+}
+
+// Each caller has a number of its own, by which its offer is known.
+fn setup_of(index: Int, caller: Caller) -> Setup {
+  Setup { reference: u16(index), calling: "2{index}", called: extension_of(caller.calls_102) }
+}
+
+fn scripts(callees: [Callee], callers: [Caller]) -> List<Client> {
+  dial = Step { action: :dial(switch_port), after_ms: 100 }
+  var clients = List<Client>()
+  for index, callee in callees {
+    steps: List<Step> = [dial, say(:register(extension_of(callee.is_at_102))), say(:wait)]
+    clients.push(Client { name: "callee {index}", steps })
+    clients.push(Client {
+      name: "callee {index}",
+      steps: [Step { action: :close, after_ms: 20_000 }],
+    })
+  }
+
+  for index, caller in callers {
+    var steps: List<Step> = [dial, say(:setup(setup_of(index, caller)), 500 + caller.delay.ms)]
+    if caller.gives_up is some(delay) { steps.push(Step { action: :shutdown, after_ms: delay.ms }) }
+    clients.push(Client { name: "caller {index}", steps })
+  }
+
+  clients
+}
+
+fn index_of(peer: Str) -> Int {
+  peer.words().last()?.to_int() else panic("a peer has a number")
+}
+
+fn react(callees: [Callee], event: PeerEvent, edit received: List<u8>) -> List<Step> {
+  var steps = List<Step>()
+  while message.body_size(received) is some(size) and received.size >= message.header_size + size {
+    incoming = message.decode(received[..message.header_size + size]) catch _ {
+      panic("the switch sent a malformed frame")
+    }
+
+    received.remove_range(0, message.header_size + size)
+    Peers.record(event.peer, incoming)
+    if incoming is :ended(_, _) { steps.push(say(:wait)) }
+    :offer(offer) = incoming else continue
+    match callees[index_of(event.peer)].habit {
+      :responds(response, delay) => steps.push(say(:respond(offer.id, response), delay.ms))
+      :disconnects(delay) => steps.push(Step { action: :close, after_ms: delay.ms })
+      :ignores => {}
+    }
+  }
+
+  steps
+}
+
+fn no_offer_is_at_two_terminals() -> Bool {
+  offers = Peers.offers().map(((_, offer)) => offer)
+  Set.of(offers.map(offer => offer.calling)).size == offers.size
+    and Set.of(offers.map(offer => (offer.called, offer.id))).size == offers.size
+}
+
+fn run(callees: [Callee], callers: [Caller]) {
+  always(no_offer_is_at_two_terminals, () => {
+    _ = with_peers(
+      25s,
+      [],
+      scripts(callees, callers),
+      (event, received) => react(callees, event, edit received),
+      () => listener.serve(
+        "127.0.0.1",
+        switch_port,
+        session.options,
+        _ => {},
+        connection => session.serve(edit connection, ring_time),
+        (_, _) => {},
+      ),
+    )
+  })
+}
+
+// Checks what a caller was told, if anything, against what became of its offer.
+fn check_call(callees: [Callee], index: Int, caller: Caller) {
+  setup = setup_of(index, caller)
+  told = Peers.told("caller {index}")
+  expect told.size <= 1
+
+  rang = Peers.offers().filter(((_, offer)) => offer.calling == setup.calling)
+  (peer, offer) = rang.first() else {
+    expect not told.has(:outcome(setup.reference, :answered))
+    return
+  }
+
+  callee = callees[index_of(peer)]
+  expect offer.called == setup.called and callee.is_at_102 == caller.calls_102
+
+  reply = told.first() else return
+  :outcome(reference, outcome) = reply else panic("a call that rang was refused")
+  expect reference == setup.reference
+  if outcome is :answered { expect callee.habit is :responds(:answer, _) }
+  for incoming in Peers.told(peer) {
+    if incoming is :ended(id, its_outcome) and id == offer.id { expect its_outcome == outcome }
+  }
+}
+
+const mixed_callees: List<Callee> = [
+  Callee { is_at_102: false, habit: :responds(:answer, :at_limit) },
+  Callee { is_at_102: false, habit: :responds(:answer, :at_once) },
+  Callee { is_at_102: false, habit: :disconnects(:soon) },
+]
+
+fn crowd(size: Size) -> List<Caller> {
+  List.filled(size, Caller { calls_102: false, delay: :at_once, gives_up: none })
+}
+
+test "four callers at once ring three terminals, and the fourth hears busy" {
+  callees = [Response.answer, Response.reject].map(response => {
+    Callee { is_at_102: false, habit: :responds(response, :soon) }
+  }) + [Callee { is_at_102: false, habit: :ignores }]
+
+  sim.set_max_delay(20ms)
+  simulate(only: [], () => run(callees, crowd(4)))
+
+  outcomes = List.filled_by(4, index => {
+    [:outcome(_, outcome)] = Peers.told("caller {index}") else panic("not exactly one outcome")
+    outcome
+  })
+
+  expect outcomes.sorted_by(outcome => outcome.code) == [:answered, :rejected, :busy, :timed_out]
+  expect Peers.offers().size == 3
+}
+
+test "whatever the peers do, each caller gets one reply, and nothing is left behind" (
+  callees: [Callee; 3],
+  callers: [Caller; 5],
+) {
+  run(callees, callers)
+  for index, caller in callers {
+    expect Peers.told("caller {index}").size == 1
+    check_call(callees, index, caller)
+  }
+
+  expect Exchange.lines.is_empty() and Exchange.queue.count() == 0
+}
+
+// A caller whose connection fails may hear nothing.
+test "whatever fails, no call rings twice or is told two outcomes" {
+  callers = crowd(4)
+  simulate(() => run(mixed_callees, callers))
+  for index, caller in callers { check_call(mixed_callees, index, caller) }
+
+  expect Exchange.lines.is_empty()
+}
