@@ -13,6 +13,25 @@ pub type Line {
   pub readonly offers: Map<OfferId, Progress> = Map(),  // oldest first
   pub readonly next_id: u64,  // for terminals and offers alike
 }
+  claim every id, _ in @offers { id < @next_id }
+  // No offer goes back a stage or moves to another terminal, and no id is used again.
+  claim every method {
+    @next_id >= old @next_id and every id, offer in @offers {
+      if (old @offers).get(id) is some(earlier) {
+        offer.calling == earlier.calling and may_follow(earlier.stage, offer.stage)
+      } else {
+        id >= old @next_id and offer.stage is :queued
+      }
+    }
+  }
+
+spec fn may_follow(earlier: Stage, later: Stage) -> Bool {
+  later == earlier or match earlier {
+    :queued => later is :ringing(_)
+    :ringing(_) => later is :ended(_)
+    :ended(_) => false
+  }
+}
 
 pub fn Line.new(first_id: u64) -> Line { Line { next_id: first_id } }
 
@@ -23,17 +42,30 @@ pub fn Line.stage(self, id: OfferId) -> Stage? { @offers.get(id)?.stage }
 pub fn Line.queued_count(self) -> Size { @offers.count((_, offer) => offer.stage is :queued) }
 
 pub fn Line.register(edit self) -> TerminalId {
+  claim identical(@offers, old @offers)
+
   terminal = @next_id
   @next_id += 1
   @terminals.add(terminal)
   terminal
 }
 
-pub fn Line.start_waiting(edit self, terminal: TerminalId) { @waiting.add(terminal) }
+pub fn Line.start_waiting(edit self, terminal: TerminalId) {
+  claim identical(@offers, old @offers)
+
+  @waiting.add(terminal)
+}
 
 // Queues an offer. Returns none if the line is busy, which is when each waiting terminal already
 // has an offer on its way.
 pub fn Line.place(edit self, calling: Extension) -> OfferId? {
+  claim (result is none) == ((old self).queued_count() >= (old @waiting).size)
+  claim if result is some(id) {
+    not (old @offers).has(id) and @offers.get(id) == Progress { calling, stage: :queued }
+  }
+
+  claim every other: OfferId { result == other or @stage(other) == (old self).stage(other) }
+
   if @waiting.size <= @queued_count() { return none }
   id = @next_id
   @next_id += 1
@@ -43,6 +75,14 @@ pub fn Line.place(edit self, calling: Extension) -> OfferId? {
 
 // Makes the oldest queued offer ring at `terminal`.
 pub fn Line.take_offer(edit self, terminal: TerminalId) -> OfferId? {
+  claim if result is some(id) {
+    (old self).stage(id) == :queued and @stage(id) == :ringing(terminal)
+  } else {
+    every _, offer in @offers { offer.stage != :queued }
+  }
+
+  claim every other: OfferId { result == other or @stage(other) == (old self).stage(other) }
+
   id = try @oldest_at(:queued)
   @offers[id].stage = :ringing(terminal)
   @waiting.swap_remove(terminal)
@@ -51,6 +91,10 @@ pub fn Line.take_offer(edit self, terminal: TerminalId) -> OfferId? {
 
 // Ends the offer as `terminal` says, and returns true, if it's still ringing there.
 pub fn Line.respond(edit self, terminal: TerminalId, id: OfferId, response: Response) -> Bool {
+  claim result == ((old self).stage(id) == :ringing(terminal))
+  claim @stage(id) == if result { :ended(response.outcome) } else { (old self).stage(id) }
+  claim every other: OfferId { other == id or @stage(other) == (old self).stage(other) }
+
   if @stage(id) != :ringing(terminal) { return false }
   @offers[id].stage = :ended(response.outcome)
   true
@@ -58,6 +102,12 @@ pub fn Line.respond(edit self, terminal: TerminalId, id: OfferId, response: Resp
 
 // Removes a terminal. If an offer was ringing there, this rejects it and returns its id.
 pub fn Line.leave(edit self, terminal: TerminalId) -> OfferId? {
+  claim if result is some(id) {
+    (old self).stage(id) == :ringing(terminal) and @stage(id) == :ended(:rejected)
+  }
+
+  claim every other: OfferId { result == other or @stage(other) == (old self).stage(other) }
+
   @terminals.swap_remove(terminal)
   @waiting.swap_remove(terminal)
   id = try @oldest_at(:ringing(terminal))
@@ -67,6 +117,15 @@ pub fn Line.leave(edit self, terminal: TerminalId) -> OfferId? {
 
 // Removes an offer and returns its outcome. One that no terminal has ended has timed out.
 pub fn Line.collect(edit self, id: OfferId) -> Outcome? {
+  claim match (old self).stage(id) {
+    none => result is none
+    some(:ended(outcome)) => result == outcome
+    some(_) => result == :timed_out
+  }
+
+  claim not @offers.has(id)
+  claim every other: OfferId { other == id or @stage(other) == (old self).stage(other) }
+
   stage = try @stage(id)
   @offers.retain((other, _) => other != id)
   match stage {
@@ -76,6 +135,12 @@ pub fn Line.collect(edit self, id: OfferId) -> Outcome? {
 }
 
 fn Line.oldest_at(self, stage: Stage) -> OfferId? {
+  claim if result is some(id) {
+    @stage(id) == stage
+  } else {
+    every _, offer in @offers { offer.stage != stage }
+  }
+
   for id, offer in @offers {
     if offer.stage == stage { return id }
   }
