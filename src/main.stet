@@ -1,4 +1,5 @@
 // A switch that offers an intercom network's calls to its terminals. README.md has the protocol.
+must only panic explicitly
 
 import cli
 import net

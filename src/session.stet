@@ -79,6 +79,11 @@ fn ring(edit connection: Connection, terminal: Terminal, offer: Offer) -> Outcom
 }
 
 fn serve_call(edit connection: Connection, setup: Setup, ring_time: Duration) fails EndReason {
+  // A setup gets one reply, unless its connection fails.
+  claim wire.send.calls.size <= 1
+  claim if succeeds { wire.send.calls.size == 1 }
+  claim before wire.send(_, sent) { last make_call returned reply and sent == reply }
+
   connection.flush()  // If a caller is slow to read earlier replies, no offer is held up by that.
   reply = make_call(edit connection, setup, ring_time)
   wire.send(edit connection, reply)
@@ -87,6 +92,13 @@ fn serve_call(edit connection: Connection, setup: Setup, ring_time: Duration) fa
 // Offers the call, waits for its end, and returns what the caller has to be told.
 fn make_call(edit connection: Connection, setup: Setup, ring_time: Duration) -> Message
     fails EndReason {
+  claim exchange.place.calls.size == 1
+  claim if succeeds {
+    every exchange.PendingOffer.finish(_) returned outcome {
+      result == :outcome(setup.reference, outcome)
+    }
+  }
+
   pending = exchange.place(setup) catch unplaced {
     return match unplaced {
       :not_registered => :refused(Refusal { cause: :not_registered, culprit: message.called_tag })
