@@ -7,8 +7,12 @@ pub data Element { tag: u8, value: Value }
 fn must_understand(tag: u8) -> Bool { (tag & 0x80) != 0 }
 
 pub fn encode(elements: [Element]) -> List<u8> {
+  claim result == written(elements)
+
   var bytes = List<u8>()
-  for element in elements {
+  for at, element in elements {
+    invariant bytes == written(elements[..at])
+
     bytes.push(element.tag)
     bytes.push(u8(element.value.size))
     bytes.extend(element.value)
@@ -18,8 +22,14 @@ pub fn encode(elements: [Element]) -> List<u8> {
 }
 
 pub fn decode(bytes: [u8]) -> List<Element> fails Refusal {
+  claim succeeds == is_whole(bytes)
+  claim if succeeds { result == elements_in(bytes) }
+
   var elements = List<Element>(), rest = bytes
   while rest.first() is some(tag) {
+    invariant is_whole(bytes) == is_whole(rest)
+    invariant elements_in(bytes) == elements + elements_in(rest)
+
     if rest.size < 2 or rest.size - 2 < rest[1] {
       fail Refusal { cause: :truncated_element, culprit: tag }
     }
@@ -73,6 +83,35 @@ fn check_order(tags: [u8], mandatory: [u8]) fails Refusal {
   prove every at in 0..tags.size { mandatory.get(at) == tags[at] }
   prove if tags.size < mandatory.size { tags.has(mandatory[tags.size]) }
   prove tags.size == mandatory.size
+}
+
+pub spec fn written(elements: [Element]) -> [u8] {
+  elements.flat_map(element => [element.tag, u8(element.value.size)] + element.value)
+}
+
+// Whether the bytes divide into elements, with none cut short.
+pub spec fn is_whole(bytes: [u8]) -> Bool {
+  bytes.size == 0
+    or (bytes.size >= 2 and bytes.size >= 2 + bytes[1] and is_whole(bytes[2 + bytes[1]..]))
+}
+
+pub spec fn elements_in(bytes: [u8]) -> [Element] {
+  if bytes.size < 2 or bytes.size < 2 + bytes[1] { return [] }
+  end = 2 + bytes[1]
+  [Element { tag: bytes[0], value: bytes[2..end] }] + elements_in(bytes[end..])
+}
+
+pub proof fn elements_read_back(elements: [Element]) {
+  claim is_whole(written(elements)) and elements_in(written(elements)) == elements
+
+  if elements.first() is some(first) {
+    elements_read_back(elements[1..])
+    prove elements == [first] + elements[1..]
+    prove written(elements)
+      == [first.tag, u8(first.value.size)] + first.value + written(elements[1..])
+    prove written(elements)[2 + first.value.size..] == written(elements[1..])
+    prove written(elements)[2..2 + first.value.size] == first.value
+  }
 }
 
 pub spec fn has_no_repeats(tags: [u8]) -> Bool {

@@ -60,14 +60,41 @@ pub fn Message.kind(self) -> Kind {
 }
 
 pub fn encode(message: Message) -> List<u8> {
+  claim carries(result, message)
+
   body = element.encode(to_elements(message))
+  proof element.elements_read_back(to_elements(message))
   var frame: List<u8> = [message.kind().code]
   frame.put_be16(u16(body.size))
   frame.extend(body)
+  prove frame[header_size..] == body
   frame
 }
 
 pub fn decode(frame: [u8]) -> Message fails Refusal {
+  // A frame is accepted only with its mandatory elements in order, and nothing else that matters.
+  claim if succeeds {
+    is_framed(frame, result.kind())
+      and element.is_acceptable(elements_of(frame), result.kind().mandatory)
+  }
+
+  claim every kind: Kind {
+    if is_framed(frame, kind) and not element.is_acceptable(elements_of(frame), kind.mandatory) {
+      fails Refusal(refusal) and element.is_to_blame(refusal, elements_of(frame), kind.mandatory)
+    }
+  }
+
+  claim every kind: Kind {
+    if is_framed(frame, kind) and element.has_unknown_demand(elements_of(frame), kind.mandatory) {
+      fails Refusal { cause: :unknown_element, .. }
+    }
+  }
+
+  // What it says depends on its mandatory elements alone.
+  claim every sent: Message {
+    if carries(frame, sent) { succeeds and result == sent }
+  }
+
   code = frame.first() else fail Refusal { cause: :bad_length, culprit: 0 }
   if body_size(frame) != frame.size - header_size {
     fail Refusal { cause: :bad_length, culprit: code }
@@ -82,6 +109,8 @@ pub fn decode(frame: [u8]) -> Message fails Refusal {
 pub fn body_size(frame: [u8]) -> Int? { Int(try frame.be16(1)) }
 
 fn to_elements(message: Message) -> List<Element> {
+  claim result.map(each => each.tag) == message.kind().mandatory
+
   match message {
     :register(extension) | :registered(extension) => [digits(extension_tag, extension)]
     :wait | :waiting => []
@@ -112,6 +141,10 @@ fn offer_element(id: OfferId) -> Element {
 
 fn from_elements(kind: Kind, elements: [Element]) -> Message fails Refusal {
   require elements.size == kind.mandatory.size
+  claim if succeeds { result.kind() == kind }
+  claim every sent: Message {
+    if sent.kind() == kind and elements == to_elements(sent) { succeeds and result == sent }
+  }
 
   match kind {
     :register => :register(read_extension(elements[0]))
@@ -173,4 +206,31 @@ fn read_byte(from: Element) -> u8 fails Refusal {
 
 fn invalid(offender: Element) -> Refusal {
   Refusal { cause: :invalid_value, culprit: offender.tag }
+}
+
+// Whether `frame` has the type `kind`, the size that it claims, and no element that is cut short.
+spec fn is_framed(frame: [u8], kind: Kind) -> Bool {
+  frame.size >= 3
+    and frame[0] == kind.code
+    and frame.size == 3 + 256 * frame[1] + frame[2]
+    and element.is_whole(frame[3..])
+}
+
+spec fn elements_of(frame: [u8]) -> [Element] {
+  if frame.size < 3 { [] } else { element.elements_in(frame[3..]) }
+}
+
+// Whether `frame` holds the elements of `message`, with only skippable ones added anywhere.
+spec fn carries(frame: [u8], message: Message) -> Bool {
+  mandatory = message.kind().mandatory
+  is_framed(frame, message.kind())
+    and element.listed(elements_of(frame), mandatory) == to_elements(message)
+    and not element.has_unknown_demand(elements_of(frame), mandatory)
+}
+
+// The round trip, which is here to be proved.
+pub fn reads_back(message: Message) -> Bool fails Refusal {
+  claim succeeds and result
+
+  decode(encode(message)) == message
 }
