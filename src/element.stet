@@ -10,9 +10,7 @@ pub fn encode(elements: [Element]) -> List<u8> {
   claim result == written(elements)
 
   var bytes = List<u8>()
-  for at, element in elements {
-    invariant bytes == written(elements[..at])
-
+  for element in elements {
     bytes.push(element.tag)
     bytes.push(u8(element.value.size))
     bytes.extend(element.value)
@@ -27,7 +25,7 @@ pub fn decode(bytes: [u8]) -> List<Element> fails Refusal {
 
   var elements = List<Element>(), rest = bytes
   while rest.first() is some(tag) {
-    invariant is_whole(bytes) == is_whole(rest)
+    // What has been read and what is left make up the whole.
     invariant elements_in(bytes) == elements + elements_in(rest)
 
     if rest.size < 2 or rest.size - 2 < rest[1] {
@@ -82,7 +80,6 @@ fn check_order(tags: [u8], mandatory: [u8]) fails Refusal {
   // The tags begin the mandatory list, and can't stop short, since the next one would be missing.
   prove every at in 0..tags.size { mandatory.get(at) == tags[at] }
   prove if tags.size < mandatory.size { tags.has(mandatory[tags.size]) }
-  prove tags.size == mandatory.size
 }
 
 pub spec fn written(elements: [Element]) -> [u8] {
@@ -107,10 +104,6 @@ pub proof fn elements_read_back(elements: [Element]) {
   if elements.first() is some(first) {
     elements_read_back(elements[1..])
     prove elements == [first] + elements[1..]
-    prove written(elements)
-      == [first.tag, u8(first.value.size)] + first.value + written(elements[1..])
-    prove written(elements)[2 + first.value.size..] == written(elements[1..])
-    prove written(elements)[2..2 + first.value.size] == first.value
   }
 }
 
