@@ -1,20 +1,100 @@
-// Runs the built switch on real sockets. Its path is in PROGRAM, and a free port is in PORT.
+// Runs the built switch on real sockets, with many calls at once and with the largest frame. Its
+// path is in PROGRAM, and a free port is in PORT.
 import exec
 import net
 import settings
-import /src/message
+import tasks
+import /src/call { Offer, Response, Setup }
+import /src/message { Message }
+import /src/refusal { Refusal }
+import /src/wire
+
+const terminal_count = 300
+
+type Peer { socket: net.Conn, input: List<u8> = [] }
+
+fn Peer.send(self, outgoing: Message) { @socket.add(message.encode(outgoing)) }
+
+fn Peer.receive(edit self) -> Message {
+  loop {
+    if message.body_size(@input) is some(size) and @input.size >= message.header_size + size {
+      incoming = message.decode(@input[..message.header_size + size])
+      @input.remove_range(0, message.header_size + size)
+      return incoming
+    }
+
+    @input.extend(@socket.next() else panic("the switch closed a connection"))
+  }
+}
+
+fn Peer.must_receive(edit self, wanted: Message) {
+  if @receive() != wanted { panic("the switch sent the wrong message") }
+}
+
+fn Peer.receive_offer(edit self) -> Offer {
+  :offer(offer) = @receive() else panic("the switch sent something other than an offer")
+  offer
+}
+
+fn connect(port: net.Port) -> Peer { Peer { socket: net.connect("127.0.0.1", port) } }
+
+fn waiting_terminal(port: net.Port) -> Peer {
+  var terminal = connect(port)
+  terminal.send(:register("101"))
+  terminal.send(:wait)
+  terminal.must_receive(:registered("101"))
+  terminal.must_receive(:waiting)
+  terminal
+}
+
+// A terminal responds by its caller's number, so an outcome that goes astray is noticed.
+fn response_to(caller: Int) -> Response { Response.all[caller % Response.all.size] }
+
+fn call_every_terminal(port: net.Port) {
+  var terminals = List.filled_by(terminal_count, _ => waiting_terminal(port))
+  var callers = List.filled_by(terminal_count, _ => connect(port))
+  for index, caller in callers {
+    caller.send(:setup(Setup { reference: u16(index), calling: "{index}", called: "101" }))
+  }
+
+  for edit terminal in terminals {
+    offer = terminal.receive_offer()
+    response = response_to(offer.calling.to_int() else panic("not a number"))
+    terminal.send(:respond(offer.id, response))
+    terminal.must_receive(:ended(offer.id, response.outcome))
+  }
+
+  for index, edit caller in callers {
+    caller.must_receive(:outcome(u16(index), response_to(index).outcome))
+  }
+}
+
+// The setup is padded with some 2,000 empty elements, and then left to ring until it times out.
+fn send_largest_setup(port: net.Port) {
+  var terminal = waiting_terminal(port), caller = connect(port)
+  var frame = message.encode(:setup(Setup { reference: 1, calling: "200", called: "101" }))
+  frame.grow_to(message.header_size + wire.max_body_size, 0)
+  caller.socket.add(concat([frame[..1], u16(wire.max_body_size).be_bytes(), frame[3..]]))
+  offer = terminal.receive_offer()
+  caller.must_receive(:outcome(1, :timed_out))
+  terminal.must_receive(:ended(offer.id, :timed_out))
+
+  caller.socket.add(concat([frame[..1], u16(wire.max_body_size + 1).be_bytes()]))
+  caller.must_receive(:refused(Refusal { cause: :bad_length, culprit: frame[0] }))
+}
 
 fn main() {
   program = Env.get("PROGRAM") else panic("PROGRAM isn't set")
   port = settings.port("PORT") else panic("PORT isn't set")
-  command = exec.any_program(program, ["--listen", "127.0.0.1:{port}"])
+  command = exec.any_program(program, ["--listen", "127.0.0.1:{port}", "--ring-time", "5s"])
   :started(server) = exec.start(command, exec.Start { output: :pipe, error: :inherit })
     else panic("the switch didn't start")
   if Exec.stream(server, :output)?.next() is none { panic("the switch didn't start") }
 
-  terminal = net.connect("127.0.0.1", port)
-  terminal.add(message.encode(:register("101")))
-  if message.decode(terminal.next() else []) != :registered("101") { panic("not registered") }
+  tasks.limit_waits(60s, () => {
+    call_every_terminal(port)
+    send_largest_setup(port)
+  })
 
   if exec.stop(server, :term, 10s) is not :exited(0) { panic("the switch didn't stop cleanly") }
 }
