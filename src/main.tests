@@ -188,6 +188,26 @@ test "a caller that hangs up stops the ringing" {
   })
 }
 
+test "a setup that was sent ahead is served in its turn, unless its caller has hung up" {
+  hangs_up = each(false, true)
+  with_switch(() => {
+    for name in ["first", "second"] { wait_at(name, "101") }
+
+    expect send_bytes("door", message.encode(setup("101")) + message.encode(setup("101"))) == []
+    [:offer(offer)] = receive("first") else panic("first didn't ring")
+    expect receive("second") == []
+    if hangs_up {
+      close("door")
+      expect receive("first") == [:ended(offer.id, :timed_out)]
+      expect receive("second") == []
+    } else {
+      expect send("first", :respond(offer.id, :busy)) == [:ended(offer.id, :busy)]
+      expect receive("door") == [:outcome(7, :busy)]
+      expect receive("second") is [:offer(_)]
+    }
+  })
+}
+
 test "a shutdown times out a ringing offer, and doesn't wait for anyone else" {
   with_switch(() => {
     for name in ["first", "second"] { wait_at(name, "101") }

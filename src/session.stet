@@ -23,7 +23,7 @@ pub fn serve(edit connection: Connection, ring_time: Duration) fails EndReason {
     request = wire.receive(edit connection) else continue
     match request {
       :register(extension) => return serve_terminal(edit connection, extension, ring_time)
-      :setup(setup) => serve_call(edit connection, setup, ring_time)
+      :setup(setup) => if serve_call(edit connection, setup, ring_time) is :hung_up { return }
       else => turn_down(edit connection, request)
     }
   }
@@ -39,7 +39,7 @@ fn serve_terminal(edit connection: Connection, extension: Extension, ring_time: 
     request = wire.receive(edit connection) else continue
     match request {
       :wait => serve_wait(edit connection, terminal)
-      :setup(setup) => serve_call(edit connection, setup, ring_time)
+      :setup(setup) => if serve_call(edit connection, setup, ring_time) is :hung_up { return }
       else => turn_down(edit connection, request)
     }
   }
@@ -78,45 +78,57 @@ fn ring(edit connection: Connection, terminal: Terminal, offer: Offer) -> Outcom
   :timed_out
 }
 
-fn serve_call(edit connection: Connection, setup: Setup, ring_time: Duration) fails EndReason {
+// A hang-up is only noticed once, so it has to end the session. Otherwise a setup that the caller
+// had sent ahead would ring for nobody.
+type Caller = present | hung_up
+
+fn serve_call(edit connection: Connection, setup: Setup, ring_time: Duration) -> Caller
+    fails EndReason {
   // A setup gets one reply, unless its connection fails.
   claim wire.send.calls.size <= 1
   claim if succeeds { wire.send.calls.size == 1 }
-  claim before wire.send(_, sent) { last make_call returned reply and sent == reply }
+  claim before wire.send(_, sent) { last make_call returned made and sent == made.0 }
 
   connection.flush()  // If a caller is slow to read earlier replies, no offer is held up by that.
-  reply = make_call(edit connection, setup, ring_time)
+  (reply, caller) = make_call(edit connection, setup, ring_time)
   wire.send(edit connection, reply)
+  caller
 }
 
 // Offers the call, waits for its end, and returns what the caller has to be told.
-fn make_call(edit connection: Connection, setup: Setup, ring_time: Duration) -> Message
+fn make_call(edit connection: Connection, setup: Setup, ring_time: Duration) -> (Message, Caller)
     fails EndReason {
   claim exchange.place.calls.size == 1
   claim if succeeds {
     every exchange.PendingOffer.finish(_) returned outcome {
-      result == :outcome(setup.reference, outcome)
+      result.0 == :outcome(setup.reference, outcome)
     }
   }
 
   pending = exchange.place(setup) catch unplaced {
-    return match unplaced {
+    reply: Message = match unplaced {
       :not_registered => :refused(Refusal { cause: :not_registered, culprit: message.called_tag })
       :busy => :outcome(setup.reference, :busy)
     }
+
+    return (reply, :present)
   }
 
-  wait_for_end(edit connection, setup.called, pending.id, ring_time) catch reason {
+  caller = wait_for_end(edit connection, setup.called, pending.id, ring_time) catch reason {
     _ = pending.finish()  // The connection is gone, so there's nobody to tell.
     fail reason
   }
 
-  :outcome(setup.reference, pending.finish())
+  (:outcome(setup.reference, pending.finish()), caller)
 }
 
 // Waits until the offer ends, its time is up, the caller hangs up or the switch is stopping.
-fn wait_for_end(edit connection: Connection, called: Extension, id: OfferId, ring_time: Duration)
-    fails EndReason {
+fn wait_for_end(
+  edit connection: Connection,
+  called: Extension,
+  id: OfferId,
+  ring_time: Duration,
+) -> Caller fails EndReason {
   deadline = Clock.monotonic() + ring_time
   while Clock.monotonic() < deadline and not listener.is_draining() {
     event = connection.wait_for(
@@ -124,8 +136,14 @@ fn wait_for_end(edit connection: Connection, called: Extension, id: OfferId, rin
       min(deadline - Clock.monotonic(), shutdown_check_interval),
       () => exchange.has_ended(called, id),
     )
-    if event is not :timed_out { return }
+    match event {
+      :condition_met => break
+      :peer_closed => return :hung_up
+      :timed_out => {}
+    }
   }
+
+  :present
 }
 
 // Refuses a message that is well formed, but that this connection may not send now.
