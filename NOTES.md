@@ -23,3 +23,22 @@ SPEC.md leaves these open. Each has the answer that the switch gives today.
 5. I get exactly one final outcome for my call: answered, rejected, busy or timed out.
 6. I'm told that my call was answered only if the terminal that it rang at answered it, and that
    terminal is told the same outcome as I am.
+
+## Other rules
+- Of several faults in a message, the first of these is named: its size, its type, a truncated
+  element, an unknown must-understand element, a missing element, a repeated or misplaced one, and
+  an invalid value.
+- An element that belongs to another type of message counts as unknown. A skipped element isn't
+  passed on to the callee.
+- Extensions are compared digit by digit, so 101 and 0101 are different. A connection registers once.
+- A caller that closes its sending side has hung up. It's still sent its outcome, and then the
+  connection ends, with no reply to any request that it had sent ahead.
+- A waiting terminal that closes its sending side has disconnected.
+- If a waiting terminal disconnects just before it takes an offer, the offer goes to the extension's
+  next waiting terminal, or times out.
+- A RESPOND that crosses its offer's timeout changes nothing. The terminal gets ENDED with the
+  timeout, and may then get REFUSED with cause 11.
+- While a terminal rings, anything but a RESPOND to that offer is refused.
+- A frame has to arrive within 10 seconds of its first byte. A connection that hasn't registered is
+  closed after 60 idle seconds, and a terminal may be silent for any time.
+- At SIGTERM, pending offers end as timeouts within a second, and both sides are told.

@@ -236,6 +236,14 @@ test "a terminal that stalls in its response can't hold up the caller's timeout"
   })
 }
 
+test "a connection that hasn't registered is closed after a minute of silence" {
+  with_switch(() => {
+    expect send("door", setup("101")) == [refused(:not_registered, 0x84)]
+    expect not write_bytes("door", [], 59s).is_closed()
+    expect write_bytes("door", [], 2s).is_closed()
+  })
+}
+
 test "a terminal may be silent for hours between frames, but not within one" {
   with_switch(() => {
     expect send("desk", :register("101")) == [:registered("101")]

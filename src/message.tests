@@ -39,6 +39,17 @@ test "each message has the bytes that README.md gives it" {
   expect encode(:ended(9, :busy)) == [0x25, 0, 13, 0x85, 8, 0, 0, 0, 0, 0, 0, 0, 9, 0x87, 1, 3]
 }
 
+test "each cause, outcome and response has the number that README.md gives it" {
+  expect Cause.all.map(cause => "{cause.code} {cause.name}").join(", ")
+    == "1 bad_length, 2 unknown_message, 3 truncated_element, 4 unknown_element, "
+      + "5 missing_element, 6 repeated_element, 7 misplaced_element, 8 invalid_value, "
+      + "9 out_of_turn, 10 not_registered, 11 no_such_offer"
+  expect Outcome.all.map(outcome => "{outcome.code} {outcome.name}").join(", ")
+    == "1 answered, 2 rejected, 3 busy, 4 timed_out"
+  expect Response.all.map(response => "{response.code} {response.name}").join(", ")
+    == "1 answer, 2 reject, 3 busy"
+}
+
 fn refusal_of(kind: Kind, elements: [Element]) -> Refusal? {
   _ = decode(frame_of(kind, elements)) catch refusal { return refusal }
   none
