@@ -78,6 +78,9 @@ pub fn decode(frame: [u8]) -> Message fails Refusal {
       and element.is_acceptable(elements_of(frame), result.kind().mandatory)
   }
 
+  // The frame holds exactly the message that's returned, so no byte of a value is dropped.
+  claim if succeeds { carries(frame, result) }
+
   claim every kind: Kind {
     if is_framed(frame, kind) and not element.is_acceptable(elements_of(frame), kind.mandatory) {
       fails Refusal(refusal) and element.is_to_blame(refusal, elements_of(frame), kind.mandatory)
@@ -142,6 +145,10 @@ fn offer_element(id: OfferId) -> Element {
 fn from_elements(kind: Kind, elements: [Element]) -> Message fails Refusal {
   require elements.size == kind.mandatory.size
   claim if succeeds { result.kind() == kind }
+  claim if succeeds and elements.map(each => each.tag) == kind.mandatory {
+    to_elements(result) == elements
+  }
+
   claim every sent: Message {
     if sent.kind() == kind and elements == to_elements(sent) { succeeds and result == sent }
   }

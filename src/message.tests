@@ -100,6 +100,34 @@ test "an element that is empty or too long is named" (message: Message) {
   }
 }
 
+test "a number that is one byte too long or too short is named" {
+  (message, at) = each(
+    (setup, 0),
+    (Message.outcome(7, :busy), each(0, 1)),
+    (Message.respond(9, :answer), each(0, 1)),
+    (Message.ended(9, :busy), each(0, 1)),
+    (Message.offer(Offer { id: 9, calling: "7", called: "4" }), 0),
+    (Message.refused(Refusal { cause: :bad_length, culprit: 1 }), each(0, 1)),
+  )
+  var elements = to_elements(message)
+  Element { tag, value } = elements[at]
+  elements[at].value = each(value + [0], value + [1], [0] + value, copy value[1..])
+  expect refusal_of(message.kind(), elements) == Refusal { cause: :invalid_value, culprit: tag }
+}
+
+test "of several faults, the one that NOTES.md lists first is named" {
+  [reference, calling, called] = to_elements(setup) else panic("a setup has three elements")
+  (invalid_reference, unknown) = (byte(reference_tag, 7), byte(0xff, 0))
+  expect refusal_of(:setup, [invalid_reference, called, calling])?.cause == :misplaced_element
+  expect refusal_of(:setup, [invalid_reference, calling, called, called])?.cause
+    == :repeated_element
+  expect refusal_of(:setup, [calling, reference, reference])?.cause == :missing_element
+  expect refusal_of(:setup, [calling, unknown])?.cause == :unknown_element
+  expect decode([0x03, 0, 3, 0xff, 0, 0x05]) fails Refusal { cause: :truncated_element, .. }
+  expect decode([0x7f, 0, 1, 0x05]) fails Refusal { cause: :unknown_message, .. }
+  expect decode([0x7f, 0, 2, 0x05]) fails Refusal { cause: :bad_length, .. }
+}
+
 test "a terminal can only answer, reject or signal busy" {
   elements = [offer_element(1), byte(response_tag, each(u8(0), 4, 255))]
   expect refusal_of(:respond, elements) == Refusal { cause: :invalid_value, culprit: 0x86 }
