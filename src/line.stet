@@ -14,6 +14,7 @@ pub type Line {
   pub readonly next_id: u64,  // for terminals and offers alike
 }
   claim every id, _ in @offers { id < @next_id }
+  claim every terminal in @terminals { terminal < @next_id }
   // No offer goes back a stage or moves to another terminal, and no id is used again.
   claim every method {
     @next_id >= old @next_id and every id, offer in @offers {
@@ -25,12 +26,24 @@ pub type Line {
     }
   }
 
+  // A terminal that goes away is never left among those that wait, or a call would ring for nobody.
+  claim every method {
+    every terminal in old @terminals { @terminals.has(terminal) or not @waiting.has(terminal) }
+  }
+
+  claim every method except [register, leave] { identical(@terminals, old @terminals) }
+  claim every method except [start_waiting, take_offer, leave] { identical(@waiting, old @waiting) }
+
 spec fn may_follow(earlier: Stage, later: Stage) -> Bool {
   later == earlier or match earlier {
     :queued => later is :ringing(_)
     :ringing(_) => later is :ended(_)
     :ended(_) => false
   }
+}
+
+spec fn lacks_only(later: Set<TerminalId>, earlier: Set<TerminalId>, gone: TerminalId) -> Bool {
+  every each: TerminalId { later.has(each) == (earlier.has(each) and each != gone) }
 }
 
 pub fn Line.new(first_id: u64) -> Line { Line { next_id: first_id } }
@@ -43,6 +56,10 @@ pub fn Line.queued_count(self) -> Size { @offers.count((_, offer) => offer.stage
 
 pub fn Line.register(edit self) -> TerminalId {
   claim identical(@offers, old @offers)
+  claim result >= old @next_id
+  claim every each: TerminalId {
+    @terminals.has(each) == (each == result or (old @terminals).has(each))
+  }
 
   terminal = @next_id
   @next_id += 1
@@ -52,6 +69,9 @@ pub fn Line.register(edit self) -> TerminalId {
 
 pub fn Line.start_waiting(edit self, terminal: TerminalId) {
   claim identical(@offers, old @offers)
+  claim every each: TerminalId {
+    @waiting.has(each) == (each == terminal or (old @waiting).has(each))
+  }
 
   @waiting.add(terminal)
 }
@@ -82,6 +102,11 @@ pub fn Line.take_offer(edit self, terminal: TerminalId) -> OfferId? {
   }
 
   claim every other: OfferId { result == other or @stage(other) == (old self).stage(other) }
+  claim if result is none {
+    identical(@waiting, old @waiting)
+  } else {
+    lacks_only(@waiting, old @waiting, terminal)
+  }
 
   id = try @oldest_at(:queued)
   @offers[id].stage = :ringing(terminal)
@@ -104,9 +129,13 @@ pub fn Line.respond(edit self, terminal: TerminalId, id: OfferId, response: Resp
 pub fn Line.leave(edit self, terminal: TerminalId) -> OfferId? {
   claim if result is some(id) {
     (old self).stage(id) == :ringing(terminal) and @stage(id) == :ended(:rejected)
+  } else {
+    every _, offer in @offers { offer.stage != :ringing(terminal) }
   }
 
   claim every other: OfferId { result == other or @stage(other) == (old self).stage(other) }
+  claim lacks_only(@terminals, old @terminals, terminal)
+  claim lacks_only(@waiting, old @waiting, terminal)
 
   @terminals.swap_remove(terminal)
   @waiting.swap_remove(terminal)

@@ -37,6 +37,13 @@ test "a line is busy unless a waiting terminal is free for the call" {
   expect line.place("201") is none
 }
 
+test "a terminal that leaves while it waits is no longer counted on" {
+  var line = Line(1)
+  _ = line.register()
+  expect line.leave(line.add_waiting_terminal()) is none
+  expect line.place("200") is none
+}
+
 test "offers go out oldest first, each to one terminal" {
   var line = Line(1)
   terminals = List.filled_by(4, _ => line.add_waiting_terminal())

@@ -179,6 +179,16 @@ test "a terminal that disconnects rejects its offer, and gives up its extension"
   })
 }
 
+test "once its only waiting terminal has disconnected, an extension is busy" {
+  with_switch(() => {
+    expect send("idle", :register("101")) == [:registered("101")]
+    wait_at("desk", "101")
+    close("desk")
+    wait(100ms)
+    expect send("door", setup("101")) == [:outcome(7, :busy)]
+  })
+}
+
 test "a caller that hangs up stops the ringing" {
   with_switch(() => {
     wait_at("desk", "101")
