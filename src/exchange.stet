@@ -4,7 +4,7 @@ import tasks
 import server/listener { Connection }
 import server/waiters
 import ./call { Extension, Offer, OfferId, Outcome, Response, Setup }
-import ./line { Line, Stage, TerminalId }
+import ./line { Line, Progress, Stage, TerminalId }
 
 const offer_ended = tasks.Notify.new()
 
@@ -26,6 +26,56 @@ pub type Lines {
   // A new line's ids start above those of every line that was removed, so none is used twice.
   first_free_id: u64 = 1,
 }
+  // An offer is only made by `place`, and is kept until `collect`. So none moves to another line.
+  claim every method except [place, collect] {
+    every extension: Text, id: OfferId {
+      @offer(extension, id)?.calling == (old self).offer(extension, id)?.calling
+    }
+  }
+
+  claim every method except [place, take_offer, respond, leave, collect] {
+    has_same_offers(self, old self)
+  }
+
+  claim every method except [register, leave] {
+    every extension: Text, terminal: TerminalId {
+      @has_terminal(extension, terminal) == (old self).has_terminal(extension, terminal)
+    }
+  }
+
+  // An extension's ids are never used again, even if its line is removed in between.
+  claim every method {
+    every extension: Text { @next_id(extension) >= (old self).next_id(extension) }
+  }
+
+spec fn Lines.offer(self, extension: Str, id: OfferId) -> Progress? {
+  if @lines.get(extension) is some(found) { found.offers.get(id) } else { none }
+}
+
+spec fn Lines.has_terminal(self, extension: Str, terminal: TerminalId) -> Bool {
+  @lines.get(extension) is some(found) and found.terminals.has(terminal)
+}
+
+spec fn Lines.next_id(self, extension: Str) -> Int {
+  if @lines.get(extension) is some(found) { found.next_id } else { @first_free_id }
+}
+
+spec fn has_same_offers(later: Lines, earlier: Lines) -> Bool {
+  every extension: Text, id: OfferId { later.offer(extension, id) == earlier.offer(extension, id) }
+}
+
+spec fn has_same_offers_but(later: Lines, earlier: Lines, extension: Str, id: OfferId) -> Bool {
+  every other: Text, other_id: OfferId {
+    (other == extension and other_id == id)
+      or later.offer(other, other_id) == earlier.offer(other, other_id)
+  }
+}
+
+spec fn has_same_lines_but(later: Lines, earlier: Lines, extension: Str) -> Bool {
+  every other: Text {
+    other == extension or identical(later.lines.get(other), earlier.lines.get(other))
+  }
+}
 
 pub fn new() -> Lines { Lines {} }
 
@@ -33,10 +83,16 @@ pub fn new() -> Lines { Lines {} }
 pub type Unplaced = not_registered | busy
 
 fn Lines.register(edit self, extension: Str) -> TerminalId {
+  claim @has_terminal(extension, result) and result >= (old self).next_id(extension)
+  claim has_same_lines_but(self, old self, extension)
+
   @lines.get_or_insert(extension, Line(@first_free_id)).register()
 }
 
 fn Lines.start_waiting(edit self, extension: Str, terminal: TerminalId) {
+  claim if @lines.get(extension) is some(found) { found.waiting.has(terminal) }
+  claim has_same_lines_but(self, old self, extension)
+
   if edit @lines.get(extension) is some(found) { found.start_waiting(terminal) }
 }
 
@@ -46,6 +102,17 @@ fn Lines.answer_waiter(edit self, extension: Str, query: waiters.Query) -> waite
 }
 
 fn Lines.take_offer(edit self, extension: Extension, terminal: TerminalId) -> Offer? {
+  // A terminal is only given a call that was placed to its extension, and that hasn't rung yet.
+  claim if result is some(offer) {
+    offer.called == extension
+      and (old self).offer(extension, offer.id)
+        == Progress { calling: offer.calling, stage: :queued }
+      and @stage(extension, offer.id) == :ringing(terminal)
+      and has_same_offers_but(self, old self, extension, offer.id)
+  } else {
+    has_same_offers(self, old self) and every id: OfferId { @stage(extension, id) != :queued }
+  }
+
   edit found = try @lines.get(extension)
   id = try found.take_offer(terminal)
   Offer { id, calling: found.offers[id].calling, called: extension }
@@ -58,18 +125,53 @@ fn Lines.respond(
   id: OfferId,
   response: Response,
 ) -> Bool {
+  claim result == ((old self).stage(extension, id) == :ringing(terminal))
+  claim @stage(extension, id)
+    == if result { :ended(response.outcome) } else { (old self).stage(extension, id) }
+  claim has_same_offers_but(self, old self, extension, id)
+
   edit found = @lines.get(extension) else return false
   end_of(extension, id).wake_all()
   found.respond(terminal, id, response)
 }
 
 fn Lines.leave(edit self, extension: Str, terminal: TerminalId) {
+  claim every each: TerminalId {
+    @has_terminal(extension, each)
+      == ((old self).has_terminal(extension, each) and each != terminal)
+  }
+
+  claim if @lines.get(extension) is some(found) { not found.waiting.has(terminal) }
+  claim every id: OfferId {
+    @stage(extension, id) == (old self).stage(extension, id)
+      or ((old self).stage(extension, id) == :ringing(terminal)
+        and @stage(extension, id) == :ended(:rejected))
+  }
+
+  claim has_same_lines_but(self, old self, extension)
+
   edit found = @lines.get(extension) else return
   if found.leave(terminal) is some(id) { end_of(extension, id).wake_all() }
   @remove_if_unused(extension)
 }
 
 fn Lines.place(edit self, setup: Setup) -> OfferId fails Unplaced {
+  // A line that's only kept for an offer has no terminal, and isn't busy.
+  claim if (old @lines).get(setup.called) is some(found) and not found.terminals.is_empty() {
+    if found.queued_count() < found.waiting.size { succeeds } else { fails :busy }
+  } else {
+    fails :not_registered
+  }
+
+  // The one new offer is at the extension that was called.
+  claim if succeeds {
+    result >= (old self).next_id(setup.called)
+      and @offer(setup.called, result) == Progress { calling: setup.calling, stage: :queued }
+      and has_same_offers_but(self, old self, setup.called, result)
+  } else {
+    has_same_offers(self, old self)
+  }
+
   edit found = @lines.get(setup.called) else fail Unplaced.not_registered
   if found.terminals.is_empty() { fail Unplaced.not_registered }
   id = found.place(setup.calling) else fail Unplaced.busy
@@ -77,9 +179,21 @@ fn Lines.place(edit self, setup: Setup) -> OfferId fails Unplaced {
   id
 }
 
-fn Lines.stage(self, extension: Str, id: OfferId) -> Stage? { @lines.get(extension)?.stage(id) }
+fn Lines.stage(self, extension: Str, id: OfferId) -> Stage? {
+  claim result == @offer(extension, id)?.stage
+
+  @lines.get(extension)?.stage(id)
+}
 
 fn Lines.collect(edit self, extension: Str, id: OfferId) -> Outcome? {
+  claim match (old self).stage(extension, id) {
+    none => result is none
+    some(:ended(outcome)) => result == outcome
+    some(_) => result == :timed_out
+  }
+
+  claim @offer(extension, id) is none and has_same_offers_but(self, old self, extension, id)
+
   edit found = try @lines.get(extension)
   outcome = found.collect(id)
   end_of(extension, id).wake_all()

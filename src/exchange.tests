@@ -196,3 +196,18 @@ test "whatever fails, no call rings twice or is told two outcomes" {
 
   expect Exchange.lines.is_empty()
 }
+
+test "an extension whose last terminal has left isn't registered, even while it holds an offer" {
+  var lines = new()
+  setup = Setup { reference: 7, calling: "200", called: "101" }
+  terminal = lines.register("101")
+  lines.start_waiting("101", terminal)
+  id = lines.place(setup)
+  has_rung = each(false, true)
+  if has_rung { expect lines.take_offer("101", terminal)?.id == id }
+
+  lines.leave("101", terminal)
+  expect lines.place(setup) fails :not_registered
+  expect lines.collect("101", id) == if has_rung { :rejected } else { :timed_out }
+  expect lines.lines.is_empty()
+}
