@@ -7,6 +7,10 @@ import tasks
 import server/listener
 import ./exchange { Exchange }
 import ./session
+import ./wire
+
+// Only `wire.send` sends on a connection, so that the claims about its calls cover every reply.
+claim never uses listener.Connection.send except [wire.send]
 
 type RingTime = Duration where it > 0s
 

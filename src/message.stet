@@ -228,7 +228,7 @@ spec fn elements_of(frame: [u8]) -> [Element] {
 }
 
 // Whether `frame` holds the elements of `message`, with only skippable ones added anywhere.
-spec fn carries(frame: [u8], message: Message) -> Bool {
+pub spec fn carries(frame: [u8], message: Message) -> Bool {
   mandatory = message.kind().mandatory
   is_framed(frame, message.kind())
     and element.listed(elements_of(frame), mandatory) == to_elements(message)

@@ -7,6 +7,24 @@ pub const max_body_size = 4096
 
 // Reads the next frame. If it's malformed, this tells the peer why and returns none.
 pub fn receive(edit connection: Connection) -> Message? fails listener.EndReason {
+  // It returns just the message that the bytes which it took hold, and misses none.
+  claim if succeeds {
+    any Connection.read_exact returned frame {
+      connection.consumed == old connection.consumed + frame
+        and every sent: Message { (result == sent) == message.carries(frame, sent) }
+    }
+  }
+
+  // It sends nothing but the decoder's refusal of those bytes, or a refusal of their size.
+  claim if succeeds {
+    send.calls.size == if result is none { 1 } else { 0 }
+  }
+
+  claim before message.decode(frame) { last Connection.read_exact returned frame }
+  claim before send(_, sent) {
+    sent is :refused(refusal) and (message.decode failed refusal or is_oversized(refusal))
+  }
+
   header = connection.peek(message.header_size)
   body_size = message.body_size(header) else panic("the header is whole")
   if body_size > max_body_size {
@@ -23,7 +41,19 @@ pub fn receive(edit connection: Connection) -> Message? fails listener.EndReason
   }
 }
 
+spec fn is_oversized(refusal: Refusal) -> Bool {
+  any Connection.peek returned header {
+    header.size == 3
+      and 256 * header[1] + header[2] > 4096
+      and refusal == Refusal { cause: :bad_length, culprit: header[0] }
+  }
+}
+
 pub fn send(edit connection: Connection, outgoing: Message) fails listener.EndReason {
+  claim Connection.send.calls.size == 1
+  claim before Connection.send(_, frame) { message.carries(frame, outgoing) }
+  claim if succeeds { Connection.send never failed }
+
   connection.send(message.encode(outgoing))
 }
 
