@@ -30,7 +30,10 @@ fn send(name: Str, request: Message) -> List<Message> { send_bytes(name, message
 
 fn receive(name: Str) -> List<Message> { send_bytes(name, []) }
 
-fn setup(called: Extension) -> Message { :setup(Setup { reference: 7, calling: "200", called }) }
+// Its two bytes differ, and neither is zero, so a reply has to carry both.
+const reference: u16 = 0xa107
+
+fn setup(called: Extension) -> Message { :setup(Setup { reference, calling: "200", called }) }
 
 fn wait_at(name: Str, extension: Extension) {
   expect send(name, :register(extension)) == [:registered(extension)]
@@ -85,7 +88,7 @@ test "the caller and the terminal both hear the terminal's response" {
     wait_at("desk", "101")
     id = ring("door", "desk")
     expect send("desk", :respond(id, response)) == [:ended(id, response.outcome)]
-    expect receive("door") == [:outcome(7, response.outcome)]
+    expect receive("door") == [:outcome(reference, response.outcome)]
 
     expect send("desk", :respond(id, :answer)) == [refused(:no_such_offer, 0x85)]
     wait(31s)
@@ -100,7 +103,7 @@ test "an offer times out after 30 seconds, and a later answer is refused" {
     wait(29s)
     expect receive("door") == []
     wait(1s)
-    expect receive("door") == [:outcome(7, :timed_out)]
+    expect receive("door") == [:outcome(reference, :timed_out)]
     expect receive("desk") == [:ended(id, :timed_out)]
     expect send("desk", :respond(id, :answer)) == [refused(:no_such_offer, 0x85)]
     expect receive("door") == []
@@ -121,12 +124,12 @@ test "an extension is busy unless a terminal waits there, and refused unless one
     wait_at("neighbor", "0101")
     expect send("door", setup("101")) == [refused(:not_registered, 0x84)]
     expect send("desk", :register("101")) == [:registered("101")]
-    expect send("door", setup("101")) == [:outcome(7, :busy)]
-    expect send("desk", setup("101")) == [:outcome(7, :busy)]
+    expect send("door", setup("101")) == [:outcome(reference, :busy)]
+    expect send("desk", setup("101")) == [:outcome(reference, :busy)]
 
     expect send("desk", :wait) == [:waiting]
     _ = ring("door", "desk")
-    expect send("gate", setup("101")) == [:outcome(7, :busy)]
+    expect send("gate", setup("101")) == [:outcome(reference, :busy)]
     expect receive("neighbor") == []
   })
 }
@@ -138,7 +141,7 @@ test "the terminal that has waited longest gets the offer, and no other can answ
     wait(5m)
     id = ring("door", "first")
     expect send("first", :respond(id, :reject)) == [:ended(id, :rejected)]
-    expect receive("door") == [:outcome(7, :rejected)]
+    expect receive("door") == [:outcome(reference, :rejected)]
     expect send("first", :wait) == [:waiting]
 
     second_id = ring("door", "second")
@@ -168,7 +171,7 @@ test "a terminal that disconnects rejects its offer, and gives up its extension"
 
     id = ring("door", "first")
     close("first")
-    expect receive("door") == [:outcome(7, :rejected)]
+    expect receive("door") == [:outcome(reference, :rejected)]
     expect receive("second") == []
     close("second")
     wait(100ms)
@@ -185,7 +188,7 @@ test "once its only waiting terminal has disconnected, an extension is busy" {
     wait_at("desk", "101")
     close("desk")
     wait(100ms)
-    expect send("door", setup("101")) == [:outcome(7, :busy)]
+    expect send("door", setup("101")) == [:outcome(reference, :busy)]
   })
 }
 
@@ -199,9 +202,13 @@ test "a caller that hangs up stops the ringing" {
 }
 
 test "a setup that was sent ahead is served in its turn, unless its caller has hung up" {
-  hangs_up = each(false, true)
+  (hangs_up, is_registered) = (each(false, true), each(false, true))
   with_switch(() => {
     for name in ["first", "second"] { wait_at(name, "101") }
+
+    if is_registered {
+      expect send("door", :register("200")) == [:registered("200")]
+    }
 
     expect send_bytes("door", message.encode(setup("101")) + message.encode(setup("101"))) == []
     [:offer(offer)] = receive("first") else panic("first didn't ring")
@@ -212,7 +219,7 @@ test "a setup that was sent ahead is served in its turn, unless its caller has h
       expect receive("second") == []
     } else {
       expect send("first", :respond(offer.id, :busy)) == [:ended(offer.id, :busy)]
-      expect receive("door") == [:outcome(7, :busy)]
+      expect receive("door") == [:outcome(reference, :busy)]
       expect receive("second") is [:offer(_)]
     }
   })
@@ -228,7 +235,7 @@ test "a shutdown times out a ringing offer, and doesn't wait for anyone else" {
     send_sigterm()
     expect since.exit_codes() == [0]
     expect checkpoint().at - since.at < 2000
-    expect receive("door") == [:outcome(7, :timed_out)]
+    expect receive("door") == [:outcome(reference, :timed_out)]
     expect receive("first") == [:ended(id, :timed_out)]
     expect write_bytes("second", [], 1s).is_closed()
   })
@@ -241,7 +248,7 @@ test "a terminal that stalls in its response can't hold up the caller's timeout"
     answer = message.encode(:respond(id, :answer))
     expect send_bytes("desk", answer[..4]) == []
     wait(2s)
-    expect receive("door") == [:outcome(7, :timed_out)]
+    expect receive("door") == [:outcome(reference, :timed_out)]
     expect send_bytes("desk", answer[4..]) == [:ended(id, :timed_out)]
   })
 }
@@ -262,6 +269,6 @@ test "a terminal may be silent for hours between frames, but not within one" {
     wait(2h)
     _ = ring("door", "desk")
     expect write_bytes("desk", [0x04, 0], 11s).is_closed()
-    expect receive("door") == [:outcome(7, :rejected)]
+    expect receive("door") == [:outcome(reference, :rejected)]
   })
 }

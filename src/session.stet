@@ -2,7 +2,7 @@
 import tasks
 import server/listener { Connection, EndReason }
 import ./call { Extension, Offer, OfferId, Outcome, Setup }
-import ./exchange { Terminal }
+import ./exchange { Exchange, Terminal }
 import ./message { Message }
 import ./refusal { Refusal }
 import ./wire
@@ -18,6 +18,10 @@ pub const options: listener.Options = listener.Options {
 }
 
 pub fn serve(edit connection: Connection, ring_time: Duration) fails EndReason {
+  // A call is placed only as the setup that was just read asks, and never after a hang-up.
+  claim before Exchange.place(setup) { last wire.receive returned some(:setup(setup)) }
+  claim before Exchange.place(_) { Connection.wait_for never returned :peer_closed }
+
   loop {
     connection.mark_idle()
     request = wire.receive(edit connection) else continue
@@ -87,12 +91,30 @@ fn serve_call(edit connection: Connection, setup: Setup, ring_time: Duration) ->
   // A setup gets one reply, unless its connection fails.
   claim wire.send.calls.size <= 1
   claim if succeeds { wire.send.calls.size == 1 }
-  claim before wire.send(_, sent) { last make_call returned made and sent == made.0 }
+  claim Exchange.place.calls.size <= 1
+  claim before Exchange.place(placed) { placed == setup }
+  claim before wire.send(_, sent) { is_reply_to(setup, sent) }
 
   connection.flush()  // If a caller is slow to read earlier replies, no offer is held up by that.
   (reply, caller) = make_call(edit connection, setup, ring_time)
   wire.send(edit connection, reply)
   caller
+}
+
+// Whether `reply` is what the exchange gave as the reason for making no offer, or as the outcome of
+// the offer that it made.
+spec fn is_reply_to(setup: Setup, reply: Message) -> Bool {
+  if Exchange.place failed :not_registered {
+    reply == :refused(Refusal { cause: :not_registered, culprit: 0x84 })
+  } else if Exchange.place failed :busy {
+    reply == :outcome(setup.reference, :busy)
+  } else {
+    reply is :outcome(reference, outcome)
+      and reference == setup.reference
+      and any Exchange.place returned id {
+        Exchange.collect(setup.called, id) returned some(outcome)
+      }
+  }
 }
 
 // Offers the call, waits for its end, and returns what the caller has to be told.
