@@ -9,8 +9,10 @@ import ./exchange { Exchange }
 import ./session
 import ./wire
 
-// Only `wire.send` sends on a connection, so that the claims about its calls cover every reply.
+// Only sessions send replies or reach the exchange, so their claims are about the whole switch.
 claim never uses listener.Connection.send except [wire.send]
+claim never uses wire.send except [session.serve]
+claim never uses Exchange except [session.serve]
 
 type RingTime = Duration where it > 0s
 

@@ -3,6 +3,7 @@ import tasks
 import server/listener { Connection, EndReason }
 import ./call { Extension, Offer, OfferId, Outcome, Setup }
 import ./exchange { Exchange, Terminal }
+import ./line { TerminalId }
 import ./message { Message }
 import ./refusal { Refusal }
 import ./wire
@@ -22,6 +23,29 @@ pub fn serve(edit connection: Connection, ring_time: Duration) fails EndReason {
   claim before Exchange.place(setup) { last wire.receive returned some(:setup(setup)) }
   claim before Exchange.place(_) { Connection.wait_for never returned :peer_closed }
 
+  // A connection registers once, where it asked to, and acts only as that terminal until it ends.
+  claim Exchange.register.calls.size <= 1
+  claim before Exchange.register(extension) {
+    last wire.receive returned some(:register(asked)) and asked == extension
+  }
+
+  claim before Exchange.start_waiting(extension, terminal) { is_registered_as(extension, terminal) }
+  claim before Exchange.take_offer(extension, terminal) { is_registered_as(extension, terminal) }
+  claim before Exchange.respond(extension, terminal, _, _) { is_registered_as(extension, terminal) }
+  claim if succeeds or fails {
+    Exchange.leave.calls.size == Exchange.register.calls.size
+      and after Exchange.register(extension) returned terminal {
+        Exchange.leave(extension, terminal) called
+      }
+  }
+
+  // Nothing goes around the claims of `serve_call` and `serve_wait`.
+  claim never uses wire.send except [serve_call, serve_wait, register, wire.receive, wire.refuse]
+  claim never uses Exchange.place except [serve_call]
+  claim never uses Exchange.collect except [serve_call]
+  claim never uses Exchange.take_offer except [serve_wait]
+  claim never uses Exchange.respond except [serve_wait]
+
   loop {
     connection.mark_idle()
     request = wire.receive(edit connection) else continue
@@ -33,11 +57,13 @@ pub fn serve(edit connection: Connection, ring_time: Duration) fails EndReason {
   }
 }
 
+spec fn is_registered_as(extension: Str, terminal: TerminalId) -> Bool {
+  Exchange.register(extension) returned terminal and Exchange.leave never called
+}
+
 fn serve_terminal(edit connection: Connection, extension: Extension, ring_time: Duration)
     fails EndReason {
-  terminal = exchange.register(extension)
-  connection.idle_timeout = forever  // It's silent during a call. TCP keepalive drops a dead one.
-  wire.send(edit connection, :registered(extension))
+  terminal = register(edit connection, extension)
   loop {
     connection.mark_idle()
     request = wire.receive(edit connection) else continue
@@ -49,7 +75,39 @@ fn serve_terminal(edit connection: Connection, extension: Extension, ring_time: 
   }
 }
 
+fn register(edit connection: Connection, extension: Extension) -> Terminal fails EndReason {
+  claim before wire.send(_, sent) { sent == :registered(extension) }
+
+  terminal = exchange.register(extension)
+  connection.idle_timeout = forever  // It's silent during a call. TCP keepalive drops a dead one.
+  wire.send(edit connection, :registered(extension))
+  terminal
+}
+
 fn serve_wait(edit connection: Connection, terminal: Terminal) fails EndReason {
+  // It takes one offer at most. The terminal is sent that offer once, and then its end once.
+  claim before Exchange.take_offer(_, _) { Exchange.take_offer never returned some(_) }
+  claim before wire.send(_, sent) {
+    match sent {
+      :offer(offer) => Exchange.take_offer returned some(offer) and not has_sent_offer()
+      :ended(id, outcome) =>
+        has_sent_offer() and not has_sent_end() and is_end_of_offer(id, outcome)
+      :waiting => Exchange.start_waiting called
+      else => sent is :refused(_)
+    }
+  }
+
+  claim if succeeds {
+    after Exchange.take_offer returned some(_) { has_sent_end() }
+  }
+
+  // The exchange is only given what the terminal has just said of that offer, and only once.
+  claim Exchange.respond.calls.size <= 1
+  claim before Exchange.respond(_, _, id, response) {
+    last wire.receive returned some(:respond(id, response))
+      and any Exchange.take_offer returned some(offer) { offer.id == id }
+  }
+
   terminal.start_waiting()
   wire.send(edit connection, :waiting)
   connection.flush()
@@ -61,10 +119,41 @@ fn serve_wait(edit connection: Connection, terminal: Terminal) fails EndReason {
   wire.send(edit connection, :ended(offer.id, outcome))
 }
 
+spec fn has_sent_offer() -> Bool {
+  any wire.send(_, sent) returned _ { sent is :offer(_) }
+}
+
+spec fn has_sent_end() -> Bool {
+  any wire.send(_, sent) returned _ { sent is :ended(_, _) }
+}
+
+// Whether `id` is the offer that was taken, and `outcome` is the response that the exchange
+// accepted. It's a timeout only if the response came too late, or the offer was seen to be over.
+spec fn is_end_of_offer(id: OfferId, outcome: Outcome) -> Bool {
+  any Exchange.take_offer returned some(offer) {
+    offer.id == id
+      and if Exchange.respond returned true {
+        any Exchange.respond(_, _, _, response) returned true { outcome == response.outcome }
+      } else {
+        outcome == :timed_out and (Exchange.respond returned false or was_seen_over(offer))
+      }
+  }
+}
+
+spec fn was_seen_over(offer: Offer) -> Bool {
+  any Exchange.stage(extension, id) returned stage {
+    extension == offer.called and id == offer.id and stage is none | some(:ended(_))
+  }
+}
+
 // Waits for the terminal's response to `offer`, and returns the offer's outcome.
 fn ring(edit connection: Connection, terminal: Terminal, offer: Offer) -> Outcome fails EndReason {
+  claim every wire.send(_, sent) returned _ { sent is :refused(_) }
+
   // The caller's session keeps the time, and a timeout is the only end that can come from there.
   while not exchange.has_ended(offer.called, offer.id) {
+    invariant every wire.send(_, sent) returned _ { sent is :refused(_) }
+
     event = connection.wait_for_input_or(
       exchange.end_of(offer.called, offer.id),
       forever,
@@ -94,6 +183,12 @@ fn serve_call(edit connection: Connection, setup: Setup, ring_time: Duration) ->
   claim Exchange.place.calls.size <= 1
   claim before Exchange.place(placed) { placed == setup }
   claim before wire.send(_, sent) { is_reply_to(setup, sent) }
+
+  // It ends its own offer and no other, even if its connection fails.
+  claim if succeeds or fails {
+    Exchange.collect.calls.size == (if Exchange.place returned _ { 1 } else { 0 })
+      and after Exchange.place returned id { Exchange.collect(setup.called, id) called }
+  }
 
   connection.flush()  // If a caller is slow to read earlier replies, no offer is held up by that.
   (reply, caller) = make_call(edit connection, setup, ring_time)

@@ -58,5 +58,7 @@ pub fn send(edit connection: Connection, outgoing: Message) fails listener.EndRe
 }
 
 pub fn refuse(edit connection: Connection, cause: Cause, culprit: u8) fails listener.EndReason {
+  claim before send(_, sent) { sent == :refused(Refusal { cause, culprit }) }
+
   send(edit connection, :refused(Refusal { cause, culprit }))
 }
