@@ -6,6 +6,8 @@ import server/waiters
 import ./call { Extension, Offer, OfferId, Outcome, Response, Setup }
 import ./line { Line, Progress, Stage, TerminalId }
 
+part followed_call
+
 const offer_ended = tasks.Notify.new()
 
 pub shared port Exchange = Lines {

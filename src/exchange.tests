@@ -211,3 +211,22 @@ test "an extension whose last terminal has left isn't registered, even while it 
   expect lines.collect("101", id) == if has_rung { :rejected } else { :timed_out }
   expect lines.lines.is_empty()
 }
+
+// Its claims would also hold if it noted nothing.
+test "a followed call notes what each side is told" {
+  var lines = new()
+  terminal = lines.register("101")
+  lines.start_waiting("101", terminal)
+  var call = FollowedCall(lines, Setup { reference: 7, calling: "200", called: "101" })
+  (answer, collect) =
+    (Operation.respond("101", terminal, call.id, :answer), Operation.collect("101", call.id))
+  (first, second, outcome) = each(
+    (answer, collect, Outcome.answered),
+    (collect, answer, Outcome.timed_out),
+    (collect, Operation.stage("101", call.id), Outcome.timed_out),
+  )
+  for operation in [Operation.take_offer("101", terminal), first, second] { call.apply(operation) }
+
+  expect call.rang_at == [terminal]
+  expect call.caller_told == [outcome] and call.terminal_told == outcome
+}
