@@ -272,3 +272,154 @@ test "a terminal may be silent for hours between frames, but not within one" {
     expect receive("door") == [:outcome(reference, :rejected)]
   })
 }
+
+// A plain model of the switch, written from README.md and NOTES.md.
+type Peer = desk | door | gate | hall | lift
+type Floor = first | second
+
+type Action =
+  | register(Peer, Floor)
+  | wait(Peer, Floor)  // The peer registers first, if it hasn't yet.
+  | call(Peer, Floor, reference: u16)
+  | respond(Peer, Response)
+  | disconnect(Peer)
+  | let_calls_time_out
+
+data ModelCall { caller: Peer, reference: u16, terminal: Peer, id: OfferId }
+
+type Model {
+  registered: Map<Peer, Extension> = Map(),
+  waiting: List<Peer> = [],  // longest first
+  calls: List<ModelCall> = [],
+  used_ids: Set<(Extension, OfferId)> = Set(),
+}
+
+fn extension_on(floor: Floor) -> Extension {
+  if floor is :first { "101" } else { "0101" }
+}
+
+fn Model.call_ringing(self, peer: Peer) -> ModelCall? {
+  @calls.first_where(call => call.terminal == peer)
+}
+
+// What a peer sends while it waits or calls is read later, so the model leaves it silent.
+fn Model.is_held(self, peer: Peer) -> Bool {
+  @waiting.has(peer) or @calls.any(call => call.caller == peer)
+}
+
+fn Model.register(edit self, peer: Peer, extension: Extension) {
+  reply = send(peer.name, :register(extension))
+  if @registered.has(peer) {
+    expect reply == [refused(:out_of_turn, 0x01)]
+  } else {
+    expect reply == [:registered(extension)]
+    @registered[peer] = extension
+  }
+}
+
+fn Model.wait(edit self, peer: Peer) {
+  reply = send(peer.name, :wait)
+  if @call_ringing(peer) is not none {
+    expect reply == [refused(:out_of_turn, 0x02)]
+  } else {
+    expect reply == [:waiting]
+    @waiting.push(peer)
+  }
+}
+
+fn Model.call(edit self, caller: Peer, request: Setup) {
+  reply = send(caller.name, :setup(request))
+  if @call_ringing(caller) is not none {
+    expect reply == [refused(:out_of_turn, 0x03)]
+  } else if not @registered.values().has(request.called) {
+    expect reply == [refused(:not_registered, 0x84)]
+  } else if @waiting.find_where(peer => @registered[peer] == request.called) is some(at) {
+    terminal = @waiting.remove(at)
+    expect reply == []
+    [:offer(offer)] = receive(terminal.name) else panic("{terminal} didn't ring")
+    expect offer.calling == request.calling and offer.called == request.called
+    expect @used_ids.add((offer.called, offer.id))
+    @calls.push(ModelCall { caller, reference: request.reference, terminal, id: offer.id })
+  } else {
+    expect reply == [:outcome(request.reference, :busy)]
+  }
+}
+
+fn Model.respond(edit self, peer: Peer, response: Response) {
+  call = @call_ringing(peer) else {
+    // It tries to respond to another terminal's offer.
+    id = @calls.first()?.id else 1
+    expect send(peer.name, :respond(id, response)) == [refused(:no_such_offer, 0x85)]
+    return
+  }
+
+  expect send(peer.name, :respond(call.id, response)) == [:ended(call.id, response.outcome)]
+  expect receive(call.caller.name) == [:outcome(call.reference, response.outcome)]
+  @calls.retain(other => other != call)
+}
+
+fn Model.disconnect(edit self, peer: Peer) {
+  close(peer.name)
+  for call in @calls {
+    if call.caller == peer {
+      expect receive(call.terminal.name) == [:ended(call.id, :timed_out)]
+    }
+
+    if call.terminal == peer {
+      expect receive(call.caller.name) == [:outcome(call.reference, :rejected)]
+    }
+  }
+
+  @calls.retain(call => call.caller != peer and call.terminal != peer)
+  @waiting.retain(other => other != peer)
+  @registered.swap_remove(peer)
+}
+
+fn Model.let_calls_time_out(edit self) {
+  wait(30s)
+  for call in @calls {
+    expect receive(call.caller.name) == [:outcome(call.reference, :timed_out)]
+    expect receive(call.terminal.name) == [:ended(call.id, :timed_out)]
+  }
+
+  @calls.clear()
+
+  // These would soon be closed for their silence.
+  for peer in Peer.all {
+    if not @registered.has(peer) { close(peer.name) }
+  }
+}
+
+fn Model.act(edit self, action: Action) {
+  match action {
+    :register(peer, _) | :wait(peer, _) | :call(peer, _, _) | :respond(peer, _)
+      if @is_held(peer) => {}
+    :register(peer, floor) => @register(peer, extension_on(floor))
+    :wait(peer, floor) => {
+      if not @registered.has(peer) { @register(peer, extension_on(floor)) }
+      @wait(peer)
+    }
+    :call(peer, floor, number) =>
+      @call(peer, Setup { reference: number, calling: "2{Int(peer)}", called: extension_on(floor) })
+    :respond(peer, response) => @respond(peer, response)
+    :disconnect(peer) => @disconnect(peer)
+    :let_calls_time_out => @let_calls_time_out()
+  }
+}
+
+// This also connects each peer that isn't connected.
+fn expect_silence() {
+  for peer in Peer.all { expect write_bytes(peer.name, [], 10ms).bytes() == [] }
+}
+
+// The actions together take less than the ring time, so no call times out unasked.
+test "every peer hears exactly what a plain model says" (actions: [Action; 30]) {
+  with_switch(() => {
+    var model = Model {}
+    expect_silence()
+    for action in actions {
+      model.act(action)
+      expect_silence()
+    }
+  })
+}
