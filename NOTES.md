@@ -3,6 +3,11 @@
 ## Open questions
 SPEC.md leaves these open. Each has the answer that the switch gives today.
 
+- **May a first frame look like STUN?** No, and that's the one known exception to rules 2 and 3. If a
+  connection's first bytes have `21 12 a4 42` at offset 4 or 6, as an added element could put
+  there, it's closed with no reply. The listener does that so that a web page can't send frames
+  from its visitor's browser, and there's no sign-in to stop one otherwise. `http: true` in
+  `session.options` would lift both the exception and that protection.
 - **Is the top bit part of a tag's identity?** Yes. `0x04` isn't the element `0x84` with its bit
   cleared, but another, unknown element, so it can't stand in for a mandatory one.
 - **May several terminals register one extension?** Yes. They wait in line, and an offer goes to the
@@ -31,7 +36,8 @@ SPEC.md leaves these open. Each has the answer that the switch gives today.
 - An element that belongs to another type of message counts as unknown. A skipped element isn't
   passed on to the callee.
 - Extensions are compared digit by digit, so 101 and 0101 are different. A connection registers once.
-- A caller that closes its sending side has hung up. It's still sent its outcome, and then the
+- A caller that closes its sending side has hung up. That's noticed while it has an offer pending,
+  so a terminal may ring for an instant. It's still sent that offer's outcome, and then the
   connection ends, with no reply to any request that it had sent ahead.
 - A waiting terminal that closes its sending side has disconnected.
 - If a waiting terminal disconnects just before it takes an offer, the offer goes to the extension's

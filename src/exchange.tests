@@ -50,7 +50,11 @@ fn say(outgoing: Message, after_ms: Int = 0) -> Step {
 
 // Each caller has a number of its own, by which its offer is known.
 fn setup_of(index: Int, caller: Caller) -> Setup {
-  Setup { reference: u16(index), calling: "2{index}", called: extension_of(caller.calls_102) }
+  Setup {
+    reference: u16(1000 + index),
+    calling: "2{index}",
+    called: extension_of(caller.calls_102),
+  }
 }
 
 fn scripts(callees: [Callee], callers: [Caller]) -> List<Client> {
@@ -105,12 +109,14 @@ fn no_offer_is_at_two_terminals() -> Bool {
     and Set.of(offers.map(offer => (offer.called, offer.id))).size == offers.size
 }
 
-fn run(callees: [Callee], callers: [Caller]) {
+fn run(callees: [Callee], callers: [Caller]) { run_scripts(callees, scripts(callees, callers)) }
+
+fn run_scripts(callees: [Callee], clients: [Client]) {
   always(no_offer_is_at_two_terminals, () => {
     _ = with_peers(
       25s,
       [],
-      scripts(callees, callers),
+      clients,
       (event, received) => react(callees, event, edit received),
       () => listener.serve(
         "127.0.0.1",
@@ -129,6 +135,7 @@ fn check_call(callees: [Callee], index: Int, caller: Caller) {
   setup = setup_of(index, caller)
   told = Peers.told("caller {index}")
   expect told.size <= 1
+  if told is [:outcome(reference, _)] { expect reference == setup.reference }
 
   rang = Peers.offers().filter(((_, offer)) => offer.calling == setup.calling)
   (peer, offer) = rang.first() else {
@@ -140,9 +147,9 @@ fn check_call(callees: [Callee], index: Int, caller: Caller) {
   expect offer.called == setup.called and callee.is_at_102 == caller.calls_102
 
   reply = told.first() else return
-  :outcome(reference, outcome) = reply else panic("a call that rang was refused")
-  expect reference == setup.reference
+  :outcome(_, outcome) = reply else panic("a call that rang was refused")
   if outcome is :answered { expect callee.habit is :responds(:answer, _) }
+  if outcome is :busy { expect callee.habit is :responds(:busy, _) }
   for incoming in Peers.told(peer) {
     if incoming is :ended(id, its_outcome) and id == offer.id { expect its_outcome == outcome }
   }
@@ -195,6 +202,28 @@ test "whatever fails, no call rings twice or is told two outcomes" {
   for index, caller in callers { check_call(mixed_callees, index, caller) }
 
   expect Exchange.lines.is_empty()
+}
+
+test "a caller that closes its sending side gets its outcome, and no reply to what it sent ahead" {
+  callees = List.filled(2, Callee { is_at_102: false, habit: :ignores })
+  setup = Setup { reference: 7, calling: "200", called: "101" }
+  var steps: List<Step> = [Step { action: :dial(switch_port), after_ms: 500 }]
+  is_registered = each(false, true)
+  if is_registered { steps.push(say(:register("200"))) }
+
+  steps += [say(:setup(setup)), say(:setup(setup)), Step { action: :shutdown, after_ms: 500 }]
+  run_scripts(callees, scripts(callees, []) + [Client { name: "caller 0", steps }])
+  expect Peers.told("caller 0")[if is_registered { 1 } else { 0 }..] == [:outcome(7, :timed_out)]
+  expect Peers.offers().size == 1
+}
+
+test "a waiting terminal that closes its sending side has disconnected" {
+  callees = [Callee { is_at_102: false, habit: :ignores }]
+  var clients = scripts(callees, crowd(1))
+  clients[0].steps.push(Step { action: :shutdown, after_ms: 100 })
+  run_scripts(callees, clients)
+  expect Peers.told("callee 0") == [:registered("101"), :waiting]
+  expect Peers.told("caller 0") is [:refused(refusal)] and refusal.cause is :not_registered
 }
 
 test "an extension whose last terminal has left isn't registered, even while it holds an offer" {

@@ -1,6 +1,7 @@
 // These tests run the real main on a simulated network and clock.
 import server/scenarios { checkpoint, close, send_sigterm, wait, write_bytes }
-import ./call { Extension, OfferId, Response, Setup }
+import ./call { Extension, Offer, OfferId, Response, Setup }
+import ./element { Element }
 import ./message { Message }
 import ./refusal { Cause, Refusal }
 
@@ -116,6 +117,38 @@ test "a malformed setup is refused with its offending element, and rings nowhere
     swapped = "\x03\0\x0c".bytes + [0x82, 2, 0, 7, 0x84, 3, '1', '0', '1', 0x83, 1, '2']
     expect send_bytes("door", swapped) == [refused(:misplaced_element, 0x84)]
     expect receive("desk") == []
+  })
+}
+
+// Returns a setup to 101 that begins with `added`.
+fn setup_with(added: Element) -> List<u8> {
+  body = element.encode([added]) + message.encode(setup("101"))[message.header_size..]
+  concat([[u8(0x03)], u16(body.size).be_bytes(), body])
+}
+
+test "a newer caller's element is refused, or else skipped and not passed on" {
+  with_switch(() => {
+    wait_at("desk", "101")
+    expect send_bytes("door", setup_with(Element { tag: 0x90, value: [1] }))
+      == [refused(:unknown_element, 0x90)]
+    expect receive("desk") == []
+
+    expect send_bytes("door", setup_with(Element { tag: 0x10, value: [1] })) == []
+    expect write_bytes("desk", [], 200ms).bytes()
+      == message.encode(:offer(Offer { id: 2, calling: "200", called: "101" }))
+  })
+}
+
+// NOTES.md has this as an open question.
+test "a frame that could be a browser's STUN message ends a connection, if it's the first" {
+  with_switch(() => {
+    // The element's length, 0x21, and the start of its value make up STUN's magic cookie.
+    frame = setup_with(Element { tag: 0x10, value: [0x12, 0xa4, 0x42] + List.filled(30, u8(0)) })
+    reply = write_bytes("page", frame, 1s)
+    expect reply.is_closed() and reply.bytes() == []
+
+    expect send("door", setup("101")) == [refused(:not_registered, 0x84)]
+    expect send_bytes("door", frame) == [refused(:not_registered, 0x84)]
   })
 }
 

@@ -25,6 +25,8 @@ test "an extension is 1 to 15 digits" {
   expect decode(frame) fails Refusal { cause: :invalid_value, culprit: 0x81 }
 }
 
+expect decode([0x01, 0, 3, 0x81, 1, 0xff]) fails Refusal { cause: :invalid_value, culprit: 0x81 }
+
 const setup: Message = :setup(Setup { reference: 0x0102, calling: "7", called: "42" })
 
 test "each message has the bytes that README.md gives it" {
