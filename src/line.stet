@@ -52,7 +52,12 @@ pub fn Line.is_unused(self) -> Bool { @terminals.is_empty() and @offers.is_empty
 
 pub fn Line.stage(self, id: OfferId) -> Stage? { @offers.get(id)?.stage }
 
-pub fn Line.queued_count(self) -> Size { @offers.count((_, offer) => offer.stage is :queued) }
+pub fn Line.queued_count(self) -> Size {
+  // The claims that say when a line is busy rest on this count.
+  claim result == @offers.values().count(offer => offer.stage == :queued)
+
+  @offers.count((_, offer) => offer.stage is :queued)
+}
 
 pub fn Line.register(edit self) -> TerminalId {
   claim identical(@offers, old @offers)

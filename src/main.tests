@@ -258,6 +258,15 @@ test "a setup that was sent ahead is served in its turn, unless its caller has h
   })
 }
 
+test "what a terminal sends while it waits is read once it rings, and holds back no reply" {
+  with_switch(() => {
+    expect send("desk", :register("101")) == [:registered("101")]
+    expect send_bytes("desk", message.encode(:wait) + message.encode(:wait)) == [:waiting]
+    expect send("door", setup("101")) == []
+    expect receive("desk") is [:offer(_), refusal] and refusal == refused(:out_of_turn, 0x02)
+  })
+}
+
 test "a shutdown times out a ringing offer, and doesn't wait for anyone else" {
   with_switch(() => {
     for name in ["first", "second"] { wait_at(name, "101") }
