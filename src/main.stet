@@ -11,6 +11,7 @@ import ./wire
 
 // Only sessions send replies or reach the exchange, so their claims are about the whole switch.
 claim never uses listener.Connection.send except [wire.send]
+claim never uses listener.Connection.send_while_reading
 claim never uses wire.send except [session.serve]
 claim never uses Exchange except [session.serve]
 

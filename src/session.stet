@@ -19,8 +19,12 @@ pub const options: listener.Options = listener.Options {
 }
 
 pub fn serve(edit connection: Connection, ring_time: Duration) fails EndReason {
-  // A call is placed only as the setup that was just read asks, and never after a hang-up.
+  // A call is placed only as the setup that was just read asks, once, and never after a hang-up.
   claim before Exchange.place(setup) { last wire.receive returned some(:setup(setup)) }
+  claim before serve_call(_, _, _) {
+    after serve_call returned _ { wire.receive called }
+  }
+
   claim before Exchange.place(_) { Connection.wait_for never returned :peer_closed }
 
   // A connection registers once, where it asked to, and acts only as that terminal until it ends.
