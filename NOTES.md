@@ -3,8 +3,8 @@
 ## Open questions
 SPEC.md leaves these open. Each has the answer that the switch gives today.
 
-- **May a first frame look like STUN?** No, and that's the one known exception to rules 2 and 3. If a
-  connection's first bytes have `21 12 a4 42` at offset 4 or 6, as an added element could put
+- **May a first frame look like STUN?** No, and that's the one known exception to rules 2 and 3. If
+  a connection's first bytes have `21 12 a4 42` at offset 4 or 6, as an added element could put
   there, it's closed with no reply. The listener does that so that a web page can't send frames
   from its visitor's browser, and there's no sign-in to stop one otherwise. `http: true` in
   `session.options` would lift both the exception and that protection.
