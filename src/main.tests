@@ -283,7 +283,18 @@ test "a shutdown times out a ringing offer, and doesn't wait for anyone else" {
   })
 }
 
-test "a terminal that stalls in its response can't hold up the caller's timeout" {
+test "a shutdown stops the ringing at a terminal that is partway through its response" {
+  with_switch(() => {
+    wait_at("desk", "101")
+    id = ring("door", "desk")
+    expect send_bytes("desk", message.encode(:respond(id, :answer))[..4]) == []
+    send_sigterm()
+    expect receive("door") == [:outcome(reference, :timed_out)]
+    expect receive("desk") == [:ended(id, :timed_out)]
+  })
+}
+
+test "a terminal that stalls in its response holds up neither side's timeout" {
   scenarios.run(main, settings: ["--listen", "127.0.0.1:8090", "--ring-time", "2500ms"], () => {
     wait_at("desk", "101")
     id = ring("door", "desk")
@@ -291,7 +302,8 @@ test "a terminal that stalls in its response can't hold up the caller's timeout"
     expect send_bytes("desk", answer[..4]) == []
     wait(2s)
     expect receive("door") == [:outcome(reference, :timed_out)]
-    expect send_bytes("desk", answer[4..]) == [:ended(id, :timed_out)]
+    expect receive("desk") == [:ended(id, :timed_out)]
+    expect send_bytes("desk", answer[4..]) == [refused(:no_such_offer, 0x85)]
   })
 }
 
