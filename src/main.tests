@@ -307,6 +307,40 @@ test "a terminal that stalls in its response holds up neither side's timeout" {
   })
 }
 
+type Ending = ring_time | hang_up | shutdown
+
+test "whatever a ringing terminal has sent, it's told as soon as its offer times out" (
+  finished: Message?,
+  unfinished: Message,
+  cut: u8,
+  is_sent_before_offer: Bool,
+  ending: Ending,
+) {
+  frame = message.encode(unfinished)
+  var sent = List<u8>()
+  if finished is some(request) { sent += message.encode(request) }
+  sent.extend(frame[..cut % frame.size])
+
+  scenarios.run(main, settings: ["--listen", "127.0.0.1:8090", "--ring-time", "3s"], () => {
+    wait_at("desk", "101")
+    if is_sent_before_offer { expect send_bytes("desk", sent) == [] }
+
+    expect send("door", setup("101")) == []
+    heard = receive("desk") + send_bytes("desk", if is_sent_before_offer { [] } else { sent })
+    [:offer(offer), ..] = heard else panic("desk didn't ring")
+    if finished is some(:respond(id, _)) and id == offer.id { return }  // It doesn't time out.
+
+    match ending {
+      :ring_time => wait(3s)
+      :hang_up => close("door")
+      :shutdown => send_sigterm()
+    }
+
+    expect receive("desk") == [:ended(offer.id, :timed_out)]
+    if ending is not :hang_up { expect receive("door") == [:outcome(reference, :timed_out)] }
+  })
+}
+
 test "a connection that hasn't registered is closed after a minute of silence" {
   with_switch(() => {
     expect send("door", setup("101")) == [refused(:not_registered, 0x84)]
