@@ -294,6 +294,32 @@ test "a shutdown stops the ringing at a terminal that is partway through its res
   })
 }
 
+test "a response may arrive in pieces, and each frame has its own 10 seconds" {
+  cut = each(1, 3, 15)
+  with_switch(() => {
+    wait_at("desk", "101")
+    for _ in 0..2 {
+      id = ring("door", "desk")
+      wait(11s)
+      answer = message.encode(:respond(id, :answer))
+      expect send_bytes("desk", answer[..cut]) == []
+      wait(9s)
+      expect send_bytes("desk", answer[cut..]) == [:ended(id, :answered)]
+      expect receive("door") == [:outcome(reference, :answered)]
+      expect send("desk", :wait) == [:waiting]
+    }
+  })
+}
+
+test "a frame that is too large is refused at once while its terminal rings" {
+  with_switch(() => {
+    wait_at("desk", "101")
+    _ = ring("door", "desk")
+    expect send_bytes("desk", [0x04, 0x10, 0x01]) == [refused(:bad_length, 0x04)]
+    expect receive("door") == [:outcome(reference, :rejected)]
+  })
+}
+
 test "a terminal that stalls in its response holds up neither side's timeout" {
   scenarios.run(main, settings: ["--listen", "127.0.0.1:8090", "--ring-time", "2500ms"], () => {
     wait_at("desk", "101")

@@ -158,12 +158,15 @@ fn ring(edit connection: Connection, terminal: Terminal, offer: Offer) -> Outcom
   while not exchange.has_ended(offer.called, offer.id) {
     invariant every wire.send(_, sent) returned _ { sent is :refused(_) }
 
-    event = connection.wait_for_input_or(
-      exchange.end_of(offer.called, offer.id),
-      forever,
-      () => exchange.has_ended(offer.called, offer.id),
-    )
-    if event is not :input { continue }
+    // A read that waited for the rest of a frame would miss the offer's end.
+    if not wire.can_receive(connection) {
+      _ = connection.wait_for_more_input_or(
+        exchange.end_of(offer.called, offer.id),
+        forever,
+        () => exchange.has_ended(offer.called, offer.id),
+      )
+      continue
+    }
 
     request = wire.receive(edit connection) else continue
     match request {

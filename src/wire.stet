@@ -5,6 +5,12 @@ import ./refusal { Cause, Refusal }
 
 pub const max_body_size = 4096
 
+// Returns whether enough has arrived that `receive` won't wait for the peer.
+pub fn can_receive(connection: Connection) -> Bool {
+  body_size = message.body_size(connection.buffered()) else return false
+  body_size > max_body_size or connection.buffered_size() >= message.header_size + body_size
+}
+
 // Reads the next frame. If it's malformed, this tells the peer why and returns none.
 pub fn receive(edit connection: Connection) -> Message? fails listener.EndReason {
   // It returns just the message that the bytes which it took hold, and misses none.
