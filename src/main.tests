@@ -69,6 +69,16 @@ test "a connection carries on after a refusal" {
   })
 }
 
+test "a frame of any allowed size is read, and so is the next" {
+  size = each(7, 255, 256, 257, 4095, 4096)
+  var frame = concat([[u8(0x01)], u16(size).be_bytes(), [0x81, 1, '7']])
+  if size % 2 == 0 { frame += [0x10, 1, 0] }
+  frame.grow_to(message.header_size + size, 0)  // Each pair of zeros is a skippable element.
+  with_switch(() => {
+    expect send_bytes("desk", frame + message.encode(:wait)) == [:registered("7"), :waiting]
+  })
+}
+
 test "a frame that is too large is refused, and ends the connection" {
   with_switch(() => {
     reply = write_bytes("desk", [0x01, 0x10, 0x01], 1s)

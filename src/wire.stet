@@ -21,6 +21,20 @@ pub fn receive(edit connection: Connection) -> Message? fails listener.EndReason
     }
   }
 
+  // It takes as many bytes as the header gives, and only gives up on a frame that's too large.
+  claim before Connection.read_exact(_, size) {
+    any Connection.peek returned header {
+      header.size == 3 and size == 3 + 256 * header[1] + header[2]
+    }
+  }
+
+  claim if fails {
+    Connection.peek failed _
+      or Connection.read_exact failed _
+      or Connection.send failed _
+      or any send(_, sent) returned _ { sent is :refused(refusal) and is_oversized(refusal) }
+  }
+
   // It sends nothing but the decoder's refusal of those bytes, or a refusal of their size.
   claim if succeeds {
     send.calls.size == if result is none { 1 } else { 0 }
@@ -58,7 +72,7 @@ spec fn is_oversized(refusal: Refusal) -> Bool {
 pub fn send(edit connection: Connection, outgoing: Message) fails listener.EndReason {
   claim Connection.send.calls.size == 1
   claim before Connection.send(_, frame) { message.carries(frame, outgoing) }
-  claim if succeeds { Connection.send never failed }
+  claim succeeds == (Connection.send never failed)
 
   connection.send(message.encode(outgoing))
 }
