@@ -45,6 +45,22 @@ pub type Lines {
     }
   }
 
+  // A terminal counts as waiting from when it asks until it takes an offer or leaves.
+  claim every method except [start_waiting] {
+    every extension: Text, terminal: TerminalId {
+      if @is_waiting(extension, terminal) { (old self).is_waiting(extension, terminal) }
+    }
+  }
+
+  claim every method except [take_offer, leave] {
+    every extension: Text, terminal: TerminalId {
+      if (old self).has_terminal(extension, terminal)
+          and (old self).is_waiting(extension, terminal) {
+        @is_waiting(extension, terminal)
+      }
+    }
+  }
+
   // An extension's ids are never used again, even if its line is removed in between.
   claim every method {
     every extension: Text { @next_id(extension) >= (old self).next_id(extension) }
@@ -56,6 +72,10 @@ spec fn Lines.offer(self, extension: Str, id: OfferId) -> Progress? {
 
 spec fn Lines.has_terminal(self, extension: Str, terminal: TerminalId) -> Bool {
   @lines.get(extension) is some(found) and found.terminals.has(terminal)
+}
+
+spec fn Lines.is_waiting(self, extension: Str, terminal: TerminalId) -> Bool {
+  @lines.get(extension) is some(found) and found.waiting.has(terminal)
 }
 
 spec fn Lines.next_id(self, extension: Str) -> Int {
@@ -70,6 +90,19 @@ spec fn has_same_offers_but(later: Lines, earlier: Lines, extension: Str, id: Of
   every other: Text, other_id: OfferId {
     (other == extension and other_id == id)
       or later.offer(other, other_id) == earlier.offer(other, other_id)
+  }
+}
+
+spec fn has_same_waiting_but(
+  later: Lines,
+  earlier: Lines,
+  extension: Str,
+  terminal: TerminalId,
+) -> Bool {
+  every other: Text, other_terminal: TerminalId {
+    (other == extension and other_terminal == terminal)
+      or not earlier.has_terminal(other, other_terminal)
+      or later.is_waiting(other, other_terminal) == earlier.is_waiting(other, other_terminal)
   }
 }
 
@@ -93,6 +126,7 @@ fn Lines.register(edit self, extension: Str) -> TerminalId {
 
 fn Lines.start_waiting(edit self, extension: Str, terminal: TerminalId) {
   claim if @lines.get(extension) is some(found) { found.waiting.has(terminal) }
+  claim has_same_waiting_but(self, old self, extension, terminal)
   claim has_same_lines_but(self, old self, extension)
 
   if edit @lines.get(extension) is some(found) { found.start_waiting(terminal) }
@@ -114,6 +148,10 @@ fn Lines.take_offer(edit self, extension: Extension, terminal: TerminalId) -> Of
   } else {
     has_same_offers(self, old self) and every id: OfferId { @stage(extension, id) != :queued }
   }
+
+  claim @is_waiting(extension, terminal)
+    == (result is none and (old self).is_waiting(extension, terminal))
+  claim has_same_waiting_but(self, old self, extension, terminal)
 
   edit found = try @lines.get(extension)
   id = try found.take_offer(terminal)
@@ -143,7 +181,8 @@ fn Lines.leave(edit self, extension: Str, terminal: TerminalId) {
       == ((old self).has_terminal(extension, each) and each != terminal)
   }
 
-  claim if @lines.get(extension) is some(found) { not found.waiting.has(terminal) }
+  claim not @is_waiting(extension, terminal)
+  claim has_same_waiting_but(self, old self, extension, terminal)
   claim every id: OfferId {
     @stage(extension, id) == (old self).stage(extension, id)
       or ((old self).stage(extension, id) == :ringing(terminal)

@@ -177,6 +177,18 @@ test "an extension is busy unless a terminal waits there, and refused unless one
   })
 }
 
+test "after an offer, an extension is busy until its terminal waits again" {
+  response = each(Response.all)
+  with_switch(() => {
+    wait_at("desk", "101")
+    id = ring("door", "desk")
+    expect send("desk", :respond(id, response)) == [:ended(id, response.outcome)]
+    expect send("gate", setup("101")) == [:outcome(reference, :busy)]
+    expect send("desk", :wait) == [:waiting]
+    _ = ring("gate", "desk")
+  })
+}
+
 test "the terminal that has waited longest gets the offer, and no other can answer it" {
   with_switch(() => {
     for name in ["first", "second"] { wait_at(name, "101") }

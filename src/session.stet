@@ -43,10 +43,14 @@ pub fn serve(edit connection: Connection, ring_time: Duration) fails EndReason {
       }
   }
 
+  // Callers only count on a terminal that has just asked for an offer.
+  claim before Exchange.start_waiting(_, _) { last wire.receive returned some(:wait) }
+
   // Nothing goes around the claims of `serve_call` and `serve_wait`.
   claim never uses wire.send except [serve_call, serve_wait, register, wire.receive, wire.refuse]
   claim never uses Exchange.place except [serve_call]
   claim never uses Exchange.collect except [serve_call]
+  claim never uses Exchange.start_waiting except [serve_wait]
   claim never uses Exchange.take_offer except [serve_wait]
   claim never uses Exchange.respond except [serve_wait]
 
@@ -91,6 +95,7 @@ fn register(edit connection: Connection, extension: Extension) -> Terminal fails
 fn serve_wait(edit connection: Connection, terminal: Terminal) fails EndReason {
   // It takes one offer at most. The terminal is sent that offer once, and then its end once.
   claim before Exchange.take_offer(_, _) { Exchange.take_offer never returned some(_) }
+  claim before Exchange.start_waiting(_, _) { Exchange.take_offer never called }
   claim before wire.send(_, sent) {
     match sent {
       :offer(offer) => Exchange.take_offer returned some(offer) and not has_sent_offer()
