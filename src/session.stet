@@ -110,6 +110,11 @@ fn serve_wait(edit connection: Connection, terminal: Terminal) fails EndReason {
     after Exchange.take_offer returned some(_) { has_sent_end() }
   }
 
+  // WAITING isn't held back during the wait, which may last for hours.
+  claim before Exchange.take_offer(_, _) {
+    after wire.send returned _ { Connection.flush returned _ }
+  }
+
   // The exchange is only given what the terminal has just said of that offer, and only once.
   claim Exchange.respond.calls.size <= 1
   claim before Exchange.respond(_, _, id, response) {
@@ -196,13 +201,16 @@ fn serve_call(edit connection: Connection, setup: Setup, ring_time: Duration) ->
   claim before Exchange.place(placed) { placed == setup }
   claim before wire.send(_, sent) { is_reply_to(setup, sent) }
 
+  // If a caller is slow to read earlier replies, no offer is held up by that.
+  claim before Exchange.place(_) { Connection.flush returned _ }
+
   // It ends its own offer and no other, even if its connection fails.
   claim if succeeds or fails {
     Exchange.collect.calls.size == (if Exchange.place returned _ { 1 } else { 0 })
       and after Exchange.place returned id { Exchange.collect(setup.called, id) called }
   }
 
-  connection.flush()  // If a caller is slow to read earlier replies, no offer is held up by that.
+  connection.flush()
   (reply, caller) = make_call(edit connection, setup, ring_time)
   wire.send(edit connection, reply)
   caller
