@@ -289,6 +289,15 @@ test "what a terminal sends while it waits is read once it rings, and holds back
   })
 }
 
+test "a response that was sent during the wait counts, if it has the offer's id" {
+  with_switch(() => {
+    wait_at("desk", "101")
+    expect send("desk", :respond(2, :busy)) == []
+    expect send("door", setup("101")) == [:outcome(reference, :busy)]
+    expect receive("desk") is [:offer(_), :ended(2, :busy)]
+  })
+}
+
 test "a shutdown times out a ringing offer, and doesn't wait for anyone else" {
   with_switch(() => {
     for name in ["first", "second"] { wait_at(name, "101") }
@@ -373,11 +382,19 @@ test "whatever a ringing terminal has sent, it's told as soon as its offer times
     wait_at("desk", "101")
     if is_sent_before_offer { expect send_bytes("desk", sent) == [] }
 
-    expect send("door", setup("101")) == []
+    first_reply = send("door", setup("101"))
     heard = receive("desk") + send_bytes("desk", if is_sent_before_offer { [] } else { sent })
     [:offer(offer), ..] = heard else panic("desk didn't ring")
-    if finished is some(:respond(id, _)) and id == offer.id { return }  // It doesn't time out.
+    told = first_reply + receive("door")
 
+    // What was drawn may happen to be a response to this offer, which then doesn't time out.
+    if finished is some(:respond(id, response)) and id == offer.id {
+      expect heard[1..] == [:ended(id, response.outcome)]
+      expect told == [:outcome(reference, response.outcome)]
+      return
+    }
+
+    expect told == []
     match ending {
       :ring_time => wait(3s)
       :hang_up => close("door")
