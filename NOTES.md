@@ -12,7 +12,11 @@ SPEC.md leaves these open. Each has the answer that the switch gives today.
   cleared, but another, unknown element, so it can't stand in for a mandatory one.
 - **May several terminals register one extension?** Yes. They wait in line, and an offer goes to the
   one that has waited longest. If that one declines or disappears, the offer isn't passed on, since
-  it may reach only one terminal.
+  it may reach only one terminal. So a terminal that loses power while it waits can cost one call,
+  even with another in line, until TCP keepalive drops it some minutes later.
+- **Can a terminal stop waiting?** Only by disconnecting. A SETUP that it sends while it waits has no
+  reply until someone calls it, and is then refused with cause 9. The alternative is a message that
+  ends a wait.
 - **Who may use an extension?** Anyone who can reach the switch. The spec has no credentials, so a
   caller needn't register, and the calling extension in a setup is taken on trust.
 - **Which of the four outcomes is a hang-up?** A caller that hangs up ends its offer as a timeout. A
@@ -32,7 +36,7 @@ SPEC.md leaves these open. Each has the answer that the switch gives today.
 ## Other rules
 - Of several faults in a message, the first of these is named: its size, its type, a truncated
   element, an unknown must-understand element, a missing element, a repeated or misplaced one, and
-  an invalid value.
+  an invalid value. Of elements that are out of order, it's the first that isn't in its place.
 - An element that belongs to another type of message counts as unknown. A skipped element isn't
   passed on to the callee.
 - Extensions are compared digit by digit, so 101 and 0101 are different. A connection registers once.
@@ -45,6 +49,7 @@ SPEC.md leaves these open. Each has the answer that the switch gives today.
 - A RESPOND that crosses its offer's timeout changes nothing. The terminal gets ENDED with the
   timeout, and may then get REFUSED with cause 11.
 - While a terminal rings, anything but a RESPOND to that offer is refused.
-- A frame has to arrive within 10 seconds of its first byte. A connection that hasn't registered is
-  closed after 60 idle seconds, and a terminal may be silent for any time.
+- A frame has to arrive within 10 seconds of its first byte, or of its turn if it was sent ahead. A
+  connection that hasn't registered is closed after 60 idle seconds, and a terminal may be silent
+  for any time.
 - At SIGTERM, pending offers end as timeouts within a second, and both sides are told.
