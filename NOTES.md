@@ -1,26 +1,7 @@
 # Notes
 
 ## Open questions
-SPEC.md leaves these open. Each has the answer that the switch gives today.
-
-- **May a first frame look like STUN?** No, and that's the one known exception to rules 2 and 3. If
-  a connection's first bytes have `21 12 a4 42` at offset 4 or 6, as an added element could put
-  there, it's closed with no reply. The listener does that so that a web page can't send frames
-  from its visitor's browser, and there's no sign-in to stop one otherwise. `http: true` in
-  `session.options` would lift both the exception and that protection.
-- **Is the top bit part of a tag's identity?** Yes. `0x04` isn't the element `0x84` with its bit
-  cleared, but another, unknown element, so it can't stand in for a mandatory one.
-- **May several terminals register one extension?** Yes. They wait in line, and an offer goes to the
-  one that has waited longest. If that one declines or disappears, the offer isn't passed on, since
-  it may reach only one terminal. So a terminal that loses power while it waits can cost one call,
-  even with another in line, until TCP keepalive drops it some minutes later.
-- **Can a terminal stop waiting?** Only by disconnecting. A SETUP that it sends while it waits has no
-  reply until someone calls it, and is then refused with cause 9. The alternative is a message that
-  ends a wait.
-- **Who may use an extension?** Anyone who can reach the switch. The spec has no credentials, so a
-  caller needn't register, and the calling extension in a setup is taken on trust.
-- **Which of the four outcomes is a hang-up?** A caller that hangs up ends its offer as a timeout. A
-  terminal that disconnects while it rings ends the offer as a rejection.
+None.
 
 ## Rules that must always hold
 1. A message is read exactly as it was written.
@@ -32,8 +13,29 @@ SPEC.md leaves these open. Each has the answer that the switch gives today.
 5. I get exactly one final outcome for my call: answered, rejected, busy or timed out.
 6. I'm told that my call was answered only if the terminal that it rang at answered it, and that
    terminal is told the same outcome as I am.
+7. My door is told to unlock only when the terminal that answered my call asks during that call, and
+   once for each OPENING that it's sent, unless my connection ends.
+8. Each side of a connected call gets exactly one RELEASED, unless its connection ends, and both
+   name the same releaser.
+9. An intercom that uses none of the codes for connected calls (types `05` to `07` and `27` to `29`,
+   and response 4) is never sent one, and gets the answers that it got before they were added.
+
+Rules 2 and 3 have one exception, which the owner has accepted. If a connection's first bytes have
+STUN's `21 12 a4 42` at offset 4 or 6, as an added element could put there, it's closed with no
+reply. That keeps a web page from sending frames from its visitor's browser.
 
 ## Other rules
+- The top bit is part of a tag's identity. `04` isn't the element `84` with its bit cleared, but an
+  unknown one, so it can't stand in for a mandatory element.
+- Several terminals may register one extension, and an offer goes to the one that has waited
+  longest. If that one declines or disappears, the offer isn't passed on. So a terminal that loses
+  power while it waits can cost one call, until TCP keepalive drops it some minutes later.
+- A terminal can only stop waiting by disconnecting. What it sends while it waits, even a RELEASE,
+  has no reply until someone calls it.
+- Anyone who can reach the switch may use any extension. A caller needn't register, and its calling
+  extension is taken on trust.
+- A caller that hangs up ends its offer as a timeout. A terminal that disconnects while it rings
+  ends the offer as a rejection.
 - Of several faults in a message, the first of these is named: its size, its type, a truncated
   element, an unknown must-understand element, a missing element, a repeated or misplaced one, and
   an invalid value. Of elements that are out of order, it's the first that isn't in its place.
@@ -42,7 +44,8 @@ SPEC.md leaves these open. Each has the answer that the switch gives today.
 - Extensions are compared digit by digit, so 101 and 0101 are different. A connection registers once.
 - A caller that closes its sending side has hung up. That's noticed while it has an offer pending,
   so a terminal may ring for an instant. It's still sent that offer's outcome, and then the
-  connection ends, with no reply to any request that it had sent ahead.
+  connection ends. What it had sent after a SETUP has no reply. What it had sent after a DIAL is
+  served first.
 - A waiting terminal that closes its sending side has disconnected.
 - If a waiting terminal disconnects just before it takes an offer, the offer goes to the extension's
   next waiting terminal, or times out.
@@ -52,4 +55,15 @@ SPEC.md leaves these open. Each has the answer that the switch gives today.
 - A frame has to arrive within 10 seconds of its first byte, or of its turn if it was sent ahead. A
   connection that hasn't registered is closed after 60 idle seconds, and a terminal may be silent
   for any time.
-- At SIGTERM, pending offers end as timeouts within a second, and both sides are told.
+- At SIGTERM, pending offers end as timeouts within a second, and both sides are told. Connected
+  calls are released by the switch within a second.
+- A DIAL that's given up before any terminal has taken its offer rings nowhere.
+- An OPEN or a RELEASE that crosses the end of its call changes nothing. Its sender is told of that
+  end, and then gets cause 12 or 9.
+- A side of a connected call that closes its sending side has released. It's still sent the UNLOCKs
+  that it's owed and its RELEASED, and then the connection ends.
+- If the switch closes a connection for cause 1 or for a frame that stalls, that side has hung up.
+  A caller that was dialing is still sent its OUTCOME, by rule 5. Neither side is sent a RELEASED
+  on a connection that's closed in that way.
+- A side that doesn't read what it's sent holds up neither the ring time nor the talk time for the
+  other side. So OPENING says that the door is owed an UNLOCK, and not that it has had it.

@@ -149,7 +149,7 @@ test "a newer caller's element is refused, or else skipped and not passed on" {
   })
 }
 
-// NOTES.md has this as an open question.
+// NOTES.md has this as the one exception to its rules on elements.
 test "a frame that could be a browser's STUN message ends a connection, if it's the first" {
   with_switch(() => {
     // The element's length, 0x21, and the start of its value make up STUN's magic cookie.
