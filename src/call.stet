@@ -24,3 +24,10 @@ pub table Response | code: u8 | outcome: Outcome {
   reject           | 2        | :rejected
   busy             | 3        | :busy
 }
+
+// Who ended an answered call.
+pub table Releaser | code: u8 {
+  caller           | 1
+  terminal         | 2
+  switch           | 3
+}

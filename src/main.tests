@@ -220,6 +220,20 @@ test "requests that are out of turn are refused, and leave a ringing offer as it
   })
 }
 
+test "OPEN and RELEASE are refused outside a call, and while a terminal rings" {
+  with_switch(() => {
+    expect send("door", :open(2)) == [refused(:not_connected, 0x85)]
+    expect send("door", :release) == [refused(:out_of_turn, 0x07)]
+    expect send("door", :unlock(7)) == [refused(:out_of_turn, 0x27)]
+    wait_at("desk", "101")
+    id = ring("door", "desk")
+    expect send("desk", :open(id)) == [refused(:not_connected, 0x85)]
+    expect send("desk", :release) == [refused(:out_of_turn, 0x07)]
+    expect send("desk", :respond(id, :answer)) == [:ended(id, :answered)]
+    expect receive("door") == [:outcome(reference, :answered)]
+  })
+}
+
 test "a terminal that disconnects rejects its offer, and gives up its extension" {
   with_switch(() => {
     for name in ["first", "second"] { wait_at(name, "101") }

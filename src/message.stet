@@ -1,6 +1,6 @@
 // The protocol's messages. On the wire, each is a frame: a type byte, the size of the body in two
 // bytes, and a body of tagged elements.
-import ./call { Extension, Offer, OfferId, Outcome, Response, Setup }
+import ./call { Extension, Offer, OfferId, Outcome, Releaser, Response, Setup }
 import ./element { Element }
 import ./refusal { Cause, Refusal }
 
@@ -15,6 +15,7 @@ pub const response_tag: u8 = 0x86
 pub const outcome_tag: u8 = 0x87
 pub const cause_tag: u8 = 0x88
 pub const culprit_tag: u8 = 0x89
+pub const releaser_tag: u8 = 0x8a
 
 pub type Message =
   // To the switch
@@ -22,6 +23,9 @@ pub type Message =
   | wait
   | setup(Setup)
   | respond(offer: OfferId, response: Response)
+  | dial(Setup)
+  | open(OfferId)
+  | release
   // From the switch
   | registered(Extension)
   | waiting
@@ -29,6 +33,9 @@ pub type Message =
   | outcome(reference: u16, outcome: Outcome)
   | ended(offer: OfferId, outcome: Outcome)
   | refused(Refusal)
+  | unlock(reference: u16)
+  | opening(OfferId)
+  | released(Releaser)
 
 // Each type of message, with its mandatory elements in their order.
 pub table Kind | code: u8 | mandatory: [u8] {
@@ -36,12 +43,18 @@ pub table Kind | code: u8 | mandatory: [u8] {
   wait         | 0x02     | []
   setup        | 0x03     | [reference_tag, calling_tag, called_tag]
   respond      | 0x04     | [offer_tag, response_tag]
+  dial         | 0x05     | [reference_tag, calling_tag, called_tag]
+  open         | 0x06     | [offer_tag]
+  release      | 0x07     | []
   registered   | 0x21     | [extension_tag]
   waiting      | 0x22     | []
   offer        | 0x23     | [offer_tag, calling_tag, called_tag]
   outcome      | 0x24     | [reference_tag, outcome_tag]
   ended        | 0x25     | [offer_tag, outcome_tag]
   refused      | 0x26     | [cause_tag, culprit_tag]
+  unlock       | 0x27     | [reference_tag]
+  opening      | 0x28     | [offer_tag]
+  released     | 0x29     | [releaser_tag]
 }
 
 pub fn Message.kind(self) -> Kind {
@@ -50,12 +63,18 @@ pub fn Message.kind(self) -> Kind {
     :wait => :wait
     :setup(_) => :setup
     :respond(_, _) => :respond
+    :dial(_) => :dial
+    :open(_) => :open
+    :release => :release
     :registered(_) => :registered
     :waiting => :waiting
     :offer(_) => :offer
     :outcome(_, _) => :outcome
     :ended(_, _) => :ended
     :refused(_) => :refused
+    :unlock(_) => :unlock
+    :opening(_) => :opening
+    :released(_) => :released
   }
 }
 
@@ -116,8 +135,9 @@ fn to_elements(message: Message) -> List<Element> {
 
   match message {
     :register(extension) | :registered(extension) => [digits(extension_tag, extension)]
-    :wait | :waiting => []
-    :setup(Setup { reference, calling, called }) => {
+    :wait | :waiting | :release => []
+    :setup(setup) | :dial(setup) => {
+      Setup { reference, calling, called } = setup
       [reference_element(reference), digits(calling_tag, calling), digits(called_tag, called)]
     }
     :respond(id, response) => [offer_element(id), byte(response_tag, response.code)]
@@ -127,6 +147,9 @@ fn to_elements(message: Message) -> List<Element> {
     :outcome(reference, outcome) => [reference_element(reference), byte(outcome_tag, outcome.code)]
     :ended(id, outcome) => [offer_element(id), byte(outcome_tag, outcome.code)]
     :refused(refusal) => [byte(cause_tag, refusal.cause.code), byte(culprit_tag, refusal.culprit)]
+    :open(id) | :opening(id) => [offer_element(id)]
+    :unlock(reference) => [reference_element(reference)]
+    :released(releaser) => [byte(releaser_tag, releaser.code)]
   }
 }
 
@@ -156,12 +179,11 @@ fn from_elements(kind: Kind, elements: [Element]) -> Message fails Refusal {
   match kind {
     :register => :register(read_extension(elements[0]))
     :wait => :wait
-    :setup => :setup(Setup {
-      reference: read_reference(elements[0]),
-      calling: read_extension(elements[1]),
-      called: read_extension(elements[2]),
-    })
+    :setup => :setup(read_setup(elements[0], elements[1], elements[2]))
     :respond => :respond(read_offer_id(elements[0]), read_response(elements[1]))
+    :dial => :dial(read_setup(elements[0], elements[1], elements[2]))
+    :open => :open(read_offer_id(elements[0]))
+    :release => :release
     :registered => :registered(read_extension(elements[0]))
     :waiting => :waiting
     :offer => :offer(Offer {
@@ -173,6 +195,17 @@ fn from_elements(kind: Kind, elements: [Element]) -> Message fails Refusal {
     :ended => :ended(read_offer_id(elements[0]), read_outcome(elements[1]))
     :refused =>
       :refused(Refusal { cause: read_cause(elements[0]), culprit: read_byte(elements[1]) })
+    :unlock => :unlock(read_reference(elements[0]))
+    :opening => :opening(read_offer_id(elements[0]))
+    :released => :released(read_releaser(elements[0]))
+  }
+}
+
+fn read_setup(reference: Element, calling: Element, called: Element) -> Setup fails Refusal {
+  Setup {
+    reference: read_reference(reference),
+    calling: read_extension(calling),
+    called: read_extension(called),
   }
 }
 
@@ -199,6 +232,11 @@ fn read_response(from: Element) -> Response fails Refusal {
 fn read_outcome(from: Element) -> Outcome fails Refusal {
   code = read_byte(from)
   Outcome.all.first_where(outcome => outcome.code == code) else fail invalid(from)
+}
+
+fn read_releaser(from: Element) -> Releaser fails Refusal {
+  code = read_byte(from)
+  Releaser.all.first_where(releaser => releaser.code == code) else fail invalid(from)
 }
 
 fn read_cause(from: Element) -> Cause fails Refusal {

@@ -39,17 +39,26 @@ test "each message has the bytes that README.md gives it" {
     == [0x23, 0, 16, 0x85, 8, 0, 0, 0, 0, 0, 0, 0, 9, 0x83, 1, '7', 0x84, 1, '4']
   expect encode(:outcome(5, :timed_out)) == [0x24, 0, 7, 0x82, 2, 0, 5, 0x87, 1, 4]
   expect encode(:ended(9, :busy)) == [0x25, 0, 13, 0x85, 8, 0, 0, 0, 0, 0, 0, 0, 9, 0x87, 1, 3]
+  expect encode(:dial(Setup { reference: 7, calling: "200", called: "101" }))
+    == [0x05, 0, 0x0e, 0x82, 2, 0, 7, 0x83, 3, '2', '0', '0', 0x84, 3, '1', '0', '1']
+  expect encode(:open(9)) == [0x06, 0, 10, 0x85, 8, 0, 0, 0, 0, 0, 0, 0, 9]
+  expect encode(:release) == [0x07, 0, 0]
+  expect encode(:unlock(7)) == [0x27, 0, 4, 0x82, 2, 0, 7]
+  expect encode(:opening(9)) == [0x28, 0, 10, 0x85, 8, 0, 0, 0, 0, 0, 0, 0, 9]
+  expect encode(:released(:caller)) == [0x29, 0, 3, 0x8a, 1, 1]
 }
 
-test "each cause, outcome and response has the number that README.md gives it" {
+test "each cause, outcome, response and releaser has the number that README.md gives it" {
   expect Cause.all.map(cause => "{cause.code} {cause.name}").join(", ")
     == "1 bad_length, 2 unknown_message, 3 truncated_element, 4 unknown_element, "
       + "5 missing_element, 6 repeated_element, 7 misplaced_element, 8 invalid_value, "
-      + "9 out_of_turn, 10 not_registered, 11 no_such_offer"
+      + "9 out_of_turn, 10 not_registered, 11 no_such_offer, 12 not_connected"
   expect Outcome.all.map(outcome => "{outcome.code} {outcome.name}").join(", ")
     == "1 answered, 2 rejected, 3 busy, 4 timed_out"
   expect Response.all.map(response => "{response.code} {response.name}").join(", ")
     == "1 answer, 2 reject, 3 busy"
+  expect Releaser.all.map(releaser => "{releaser.code} {releaser.name}").join(", ")
+    == "1 caller, 2 terminal, 3 switch"
 }
 
 fn refusal_of(kind: Kind, elements: [Element]) -> Refusal? {
@@ -110,6 +119,8 @@ test "a number that is one byte too long or too short is named" {
     (Message.ended(9, :busy), each(0, 1)),
     (Message.offer(Offer { id: 9, calling: "7", called: "4" }), 0),
     (Message.refused(Refusal { cause: :bad_length, culprit: 1 }), each(0, 1)),
+    (Message.dial(Setup { reference: 7, calling: "7", called: "4" }), 0),
+    (each(Message.open(9), Message.opening(9), Message.unlock(7), Message.released(:switch)), 0),
   )
   var elements = to_elements(message)
   Element { tag, value } = elements[at]
@@ -133,4 +144,9 @@ test "of several faults, the one that NOTES.md lists first is named" {
 test "a terminal can only answer, reject or signal busy" {
   elements = [offer_element(1), byte(response_tag, each(u8(0), 4, 255))]
   expect refusal_of(:respond, elements) == Refusal { cause: :invalid_value, culprit: 0x86 }
+}
+
+test "a releaser is the caller, the terminal or the switch" {
+  elements = [byte(releaser_tag, each(u8(0), 4, 255))]
+  expect refusal_of(:released, elements) == Refusal { cause: :invalid_value, culprit: 0x8a }
 }

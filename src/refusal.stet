@@ -12,6 +12,7 @@ pub table Cause     | code: u8 {
   out_of_turn       | 9
   not_registered    | 10
   no_such_offer     | 11
+  not_connected     | 12
 }
 
 // `culprit` is the tag of the offending element. If the message as a whole is at fault, it's the

@@ -285,9 +285,9 @@ fn wait_for_end(
 
 // Refuses a message that is well formed, but that this connection may not send now.
 fn turn_down(edit connection: Connection, request: Message) fails EndReason {
-  if request is :respond(_, _) {
-    wire.refuse(edit connection, :no_such_offer, message.offer_tag)
-  } else {
-    wire.refuse(edit connection, :out_of_turn, request.kind().code)
+  match request {
+    :respond(_, _) => wire.refuse(edit connection, :no_such_offer, message.offer_tag)
+    :open(_) => wire.refuse(edit connection, :not_connected, message.offer_tag)
+    else => wire.refuse(edit connection, :out_of_turn, request.kind().code)
   }
 }
