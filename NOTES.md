@@ -57,7 +57,7 @@ reply. That keeps a web page from sending frames from its visitor's browser.
   for any time.
 - At SIGTERM, pending offers end as timeouts within a second, and both sides are told. Connected
   calls are released by the switch within a second.
-- A DIAL that's given up before any terminal has taken its offer rings nowhere.
+- A DIAL that's given up at once may ring for an instant, or not at all.
 - An OPEN or a RELEASE that crosses the end of its call changes nothing. Its sender is told of that
   end, and then gets cause 12 or 9.
 - A side of a connected call that closes its sending side has released. It's still sent the UNLOCKs

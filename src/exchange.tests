@@ -217,6 +217,21 @@ test "a caller that closes its sending side gets its outcome, and no reply to wh
   expect Peers.offers().size == 1
 }
 
+test "a dialing caller that closes its sending side is served what it sent, and gets its outcome" {
+  callees = [Callee { is_at_102: false, habit: :ignores }]
+  setup = Setup { reference: 7, calling: "200", called: "101" }
+  steps: List<Step> = [
+    Step { action: :dial(switch_port), after_ms: 500 },
+    say(:dial(setup)),
+    say(:dial(setup)),
+    Step { action: :send(copy message.encode(:release)[..each(0, 2)]) },
+    Step { action: :shutdown, after_ms: 500 },
+  ]
+  run_scripts(callees, scripts(callees, []) + [Client { name: "caller 0", steps }])
+  expect Peers.told("caller 0") is [:refused(refusal), :outcome(7, :timed_out)]
+    and refusal.cause is :out_of_turn
+}
+
 test "a waiting terminal that closes its sending side has disconnected" {
   callees = [Callee { is_at_102: false, habit: :ignores }]
   var clients = scripts(callees, crowd(1))

@@ -440,6 +440,128 @@ test "a terminal may be silent for hours between frames, but not within one" {
   })
 }
 
+// The ticket's cases have a door panel that dials with reference 7, from 200 to 101.
+fn with_short_times(scenario: fn()) {
+  scenarios.run(main, settings: ["--listen", "127.0.0.1:8090", "--ring-time", "5s"], scenario)
+}
+
+fn dial(number: u16) -> Message {
+  :dial(Setup { reference: number, calling: "200", called: "101" })
+}
+
+fn frames(messages: [Message]) -> List<u8> { messages.flat_map(each => message.encode(each)) }
+
+// Has the door dial the desk, which is waiting, and returns the offer's id.
+fn dial_desk(number: u16 = 7) -> OfferId {
+  expect send("door", dial(number)) == []
+  [:offer(offer)] = receive("desk") else panic("desk didn't ring")
+  expect offer.calling == "200" and offer.called == "101"
+  offer.id
+}
+
+fn start_visit() -> OfferId {
+  wait_at("desk", "101")
+  dial_desk()
+}
+
+test "a DIAL has a setup's refusals and outcomes, and no RELEASED unless it's answered" {
+  response = each(Response.reject, Response.busy, none)
+  with_short_times(() => {
+    expect send("door", dial(7)) == [refused(:not_registered, 0x84)]
+    expect send("desk", :register("101")) == [:registered("101")]
+    expect send("door", dial(7)) == [:outcome(7, :busy)]
+    expect send("desk", dial(7)) == [:outcome(7, :busy)]
+    expect send("desk", :wait) == [:waiting]
+
+    id = dial_desk()
+    expect send("desk", dial(7)) == [refused(:out_of_turn, 0x05)]
+    if response is some(given) {
+      expect send("desk", :respond(id, given)) == [:ended(id, given.outcome)]
+    } else {
+      wait(4s)
+      expect receive("door") == []
+      wait(300ms)
+      expect receive("desk") == [:ended(id, :timed_out)]
+    }
+
+    expect receive("door") == [:outcome(7, response?.outcome else :timed_out)]
+  })
+}
+
+test "an old handset answers a DIAL, and so releases it" {
+  with_short_times(() => {
+    id = start_visit()
+    expect send("desk", :respond(id, :answer)) == [:ended(id, :answered)]
+    expect receive("door") == [:outcome(7, :answered), :released(:terminal)]
+    expect write_bytes("desk", message.encode(:open(id)), 200ms).bytes()
+      == [0x26, 0, 6, 0x88, 1, 0x0c, 0x89, 1, 0x85]
+    expect receive("door") == []
+  })
+}
+
+test "a caller is heard while it dials, and may give up" {
+  with_short_times(() => {
+    id = start_visit()
+    expect send("door", setup("101")) == [refused(:out_of_turn, 0x03)]
+    expect send("door", dial(8)) == [refused(:out_of_turn, 0x05)]
+    expect send("door", :register("200")) == [refused(:out_of_turn, 0x01)]
+    expect send("door", :respond(id, :answer)) == [refused(:no_such_offer, 0x85)]
+    expect send("door", :open(id)) == [refused(:not_connected, 0x85)]
+    expect send_bytes("door", [0x07, 0, 2, 0x8f, 0]) == [refused(:unknown_element, 0x8f)]
+    expect receive("desk") == []
+
+    expect send("door", :release) == [:outcome(7, :timed_out)]
+    expect receive("desk") == [:ended(id, :timed_out)]
+    expect send("door", :release) == [refused(:out_of_turn, 0x07)]
+  })
+}
+
+test "a DIAL that's given up in the same write ends for both sides" {
+  with_short_times(() => {
+    wait_at("desk", "101")
+    expect send_bytes("door", frames([dial(6), :release])) == [:outcome(6, :timed_out)]
+    expect receive("desk") is [:offer(offer), :ended(id, :timed_out)] and id == offer.id
+  })
+}
+
+test "a dialing caller's outcome doesn't wait for a frame that's partly sent" {
+  (cut, is_rejected) = (each(1, 2), each(false, true))
+  with_short_times(() => {
+    id = start_visit()
+    expect send_bytes("door", message.encode(:release)[..cut]) == []
+    if is_rejected { _ = send("desk", :respond(id, :reject)) } else { wait(4500ms) }
+    expect receive("door") == [:outcome(7, if is_rejected { :rejected } else { :timed_out })]
+    expect send_bytes("door", message.encode(:release)[cut..]) == [refused(:out_of_turn, 0x07)]
+  })
+}
+
+test "a dialing caller that's cut off for a bad frame has hung up, and is told its outcome" {
+  is_too_large = each(false, true)
+  with_switch(() => {
+    id = start_visit()
+    reply = if is_too_large {
+      write_bytes("door", [0x07, 0x10, 0x01], 1s)
+    } else {
+      write_bytes("door", [0x07, 0], 11s)
+    }
+
+    refusals: List<Message> = if is_too_large { [refused(:bad_length, 0x07)] } else { [] }
+    expect messages_in(reply.bytes()) == refusals + [:outcome(7, :timed_out)]
+    expect reply.is_closed()
+    expect receive("desk") == [:ended(id, :timed_out)]
+  })
+}
+
+test "a DIAL ends as a timeout if its caller disconnects, or at a shutdown" {
+  is_shutdown = each(false, true)
+  with_switch(() => {
+    id = start_visit()
+    if is_shutdown { send_sigterm() } else { close("door") }
+    expect receive("desk") == [:ended(id, :timed_out)]
+    if is_shutdown { expect receive("door") == [:outcome(7, :timed_out)] }
+  })
+}
+
 // A plain model of the switch, written from README.md and NOTES.md.
 type Peer = desk | door | gate | hall | lift
 type Floor = first | second

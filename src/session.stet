@@ -2,11 +2,13 @@
 import tasks
 import server/listener { Connection, EndReason }
 import ./call { Extension, Offer, OfferId, Outcome, Setup }
-import ./exchange { Exchange, Terminal }
+import ./exchange { Exchange, Terminal, Unplaced }
 import ./line { TerminalId }
 import ./message { Message }
 import ./refusal { Refusal }
 import ./wire
+
+part dialing
 
 // SIGTERM doesn't interrupt a caller's wait, so it looks this often, well within the drain.
 const shutdown_check_interval = 1s
@@ -20,7 +22,10 @@ pub const options: listener.Options = listener.Options {
 
 pub fn serve(edit connection: Connection, ring_time: Duration) fails EndReason {
   // A call is placed only as the setup that was just read asks, once, and never after a hang-up.
-  claim before Exchange.place(setup) { last wire.receive returned some(:setup(setup)) }
+  claim before Exchange.place(setup) {
+    last wire.receive returned some(:setup(setup)) or last wire.receive returned some(:dial(setup))
+  }
+
   claim before serve_call(_, _, _) {
     after serve_call returned _ { wire.receive called }
   }
@@ -46,10 +51,17 @@ pub fn serve(edit connection: Connection, ring_time: Duration) fails EndReason {
   // Callers only count on a terminal that has just asked for an offer.
   claim before Exchange.start_waiting(_, _) { last wire.receive returned some(:wait) }
 
-  // Nothing goes around the claims of `serve_call` and `serve_wait`.
-  claim never uses wire.send except [serve_call, serve_wait, register, wire.receive, wire.refuse]
-  claim never uses Exchange.place except [serve_call]
-  claim never uses Exchange.collect except [serve_call]
+  // Nothing goes around the claims of `serve_call`, `serve_dial` and `serve_wait`.
+  claim never uses wire.send except [
+    serve_call,
+    serve_dial,
+    serve_wait,
+    register,
+    wire.receive,
+    wire.refuse,
+  ]
+  claim never uses Exchange.place except [serve_call, serve_dial]
+  claim never uses Exchange.collect except [serve_call, serve_dial]
   claim never uses Exchange.start_waiting except [serve_wait]
   claim never uses Exchange.take_offer except [serve_wait]
   claim never uses Exchange.respond except [serve_wait]
@@ -60,6 +72,7 @@ pub fn serve(edit connection: Connection, ring_time: Duration) fails EndReason {
     match request {
       :register(extension) => return serve_terminal(edit connection, extension, ring_time)
       :setup(setup) => if serve_call(edit connection, setup, ring_time) is :hung_up { return }
+      :dial(setup) => if serve_dial(edit connection, setup, ring_time) is :hung_up { return }
       else => turn_down(edit connection, request)
     }
   }
@@ -78,6 +91,7 @@ fn serve_terminal(edit connection: Connection, extension: Extension, ring_time: 
     match request {
       :wait => serve_wait(edit connection, terminal)
       :setup(setup) => if serve_call(edit connection, setup, ring_time) is :hung_up { return }
+      :dial(setup) => if serve_dial(edit connection, setup, ring_time) is :hung_up { return }
       else => turn_down(edit connection, request)
     }
   }
@@ -190,9 +204,9 @@ fn ring(edit connection: Connection, terminal: Terminal, offer: Offer) -> Outcom
 
 // A hang-up is only noticed once, so it has to end the session. Otherwise a setup that the caller
 // had sent ahead would ring for nobody.
-type Caller = present | hung_up
+type Peer = present | hung_up
 
-fn serve_call(edit connection: Connection, setup: Setup, ring_time: Duration) -> Caller
+fn serve_call(edit connection: Connection, setup: Setup, ring_time: Duration) -> Peer
     fails EndReason {
   // A setup gets one reply, unless its connection fails.
   claim wire.send.calls.size <= 1
@@ -233,7 +247,7 @@ spec fn is_reply_to(setup: Setup, reply: Message) -> Bool {
 }
 
 // Offers the call, waits for its end, and returns what the caller has to be told.
-fn make_call(edit connection: Connection, setup: Setup, ring_time: Duration) -> (Message, Caller)
+fn make_call(edit connection: Connection, setup: Setup, ring_time: Duration) -> (Message, Peer)
     fails EndReason {
   claim exchange.place.calls.size == 1
   claim if succeeds {
@@ -243,12 +257,7 @@ fn make_call(edit connection: Connection, setup: Setup, ring_time: Duration) -> 
   }
 
   pending = exchange.place(setup) catch unplaced {
-    reply: Message = match unplaced {
-      :not_registered => :refused(Refusal { cause: :not_registered, culprit: message.called_tag })
-      :busy => :outcome(setup.reference, :busy)
-    }
-
-    return (reply, :present)
+    return (unplaced_reply(setup, unplaced), :present)
   }
 
   caller = wait_for_end(edit connection, setup.called, pending.id, ring_time) catch reason {
@@ -259,18 +268,25 @@ fn make_call(edit connection: Connection, setup: Setup, ring_time: Duration) -> 
   (:outcome(setup.reference, pending.finish()), caller)
 }
 
+fn unplaced_reply(setup: Setup, unplaced: Unplaced) -> Message {
+  match unplaced {
+    :not_registered => :refused(Refusal { cause: :not_registered, culprit: message.called_tag })
+    :busy => :outcome(setup.reference, :busy)
+  }
+}
+
 // Waits until the offer ends, its time is up, the caller hangs up or the switch is stopping.
 fn wait_for_end(
   edit connection: Connection,
   called: Extension,
   id: OfferId,
   ring_time: Duration,
-) -> Caller fails EndReason {
+) -> Peer fails EndReason {
   deadline = Clock.monotonic() + ring_time
-  while Clock.monotonic() < deadline and not listener.is_draining() {
+  while not is_time_up(deadline) {
     event = connection.wait_for(
       exchange.end_of(called, id),
-      min(deadline - Clock.monotonic(), shutdown_check_interval),
+      time_to_next_check(deadline),
       () => exchange.has_ended(called, id),
     )
     match event {
@@ -281,6 +297,38 @@ fn wait_for_end(
   }
 
   :present
+}
+
+// A shutdown cuts every ring time short.
+fn is_time_up(deadline: MonotonicTime) -> Bool {
+  Clock.monotonic() >= deadline or listener.is_draining()
+}
+
+fn time_to_next_check(deadline: MonotonicTime) -> Duration {
+  min(deadline - Clock.monotonic(), shutdown_check_interval)
+}
+
+// `closed` means that the peer has closed its sending side, though it may still be listening.
+type Input = request(Message) | closed | nothing
+
+// Reads a request if the whole of one has arrived. Otherwise it waits until more arrives,
+// `has_news` is true or it's time to check `deadline`. A read that waited for the rest of a frame
+// would miss those.
+fn next_input(
+  edit connection: Connection,
+  key: tasks.Notify,
+  deadline: MonotonicTime,
+  has_news: concurrent nonblocking fn() -> Bool,
+) -> Input fails EndReason {
+  if wire.can_receive(connection) {
+    return :request(wire.receive(edit connection) else return :nothing)
+  }
+
+  _ = connection.wait_for_more_input_or(key, time_to_next_check(deadline), has_news) catch :closed {
+    return :closed
+  }
+
+  :nothing
 }
 
 // Refuses a message that is well formed, but that this connection may not send now.

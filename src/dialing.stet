@@ -1,0 +1,50 @@
+// Serves a DIAL. Unlike a caller that has sent SETUP, this one is heard while its offer is pending.
+part of session
+
+fn serve_dial(edit connection: Connection, setup: Setup, ring_time: Duration) -> Peer
+    fails EndReason {
+  connection.flush()
+  pending = exchange.place(setup) catch unplaced {
+    wire.send(edit connection, unplaced_reply(setup, unplaced))
+    return :present
+  }
+
+  input = dial(edit connection, setup.called, pending.id, ring_time) catch _ {
+    // A caller that's cut off for a bad frame may still be listening for its outcome.
+    wire.send(edit connection, :outcome(setup.reference, pending.finish()))
+    return :hung_up
+  }
+
+  outcome = pending.finish()
+  wire.send(edit connection, :outcome(setup.reference, outcome))
+  if outcome is :answered { wire.send(edit connection, :released(:terminal)) }
+
+  // A RELEASE that crossed the terminal's response had no call to end.
+  if input is :request(request) and outcome is not :timed_out {
+    turn_down(edit connection, request)
+  }
+
+  if input is :closed { :hung_up } else { :present }
+}
+
+// Waits until the offer ends, its time is up, the switch is stopping or the caller gives up. In
+// that last case, it returns how the caller did so.
+fn dial(edit connection: Connection, called: Extension, id: OfferId, ring_time: Duration) -> Input
+    fails EndReason {
+  deadline = Clock.monotonic() + ring_time
+  while not exchange.has_ended(called, id) and not is_time_up(deadline) {
+    input = next_input(
+      edit connection,
+      exchange.end_of(called, id),
+      deadline,
+      () => exchange.has_ended(called, id),
+    )
+    match input {
+      :request(:release) | :closed => return input
+      :request(request) => turn_down(edit connection, request)
+      :nothing => {}
+    }
+  }
+
+  :nothing
+}
