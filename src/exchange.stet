@@ -16,6 +16,7 @@ pub shared port Exchange = Lines {
   answer_waiter,
   take_offer,
   respond,
+  time_out,
   leave,
   place,
   stage,
@@ -35,7 +36,7 @@ pub type Lines {
     }
   }
 
-  claim every method except [place, take_offer, respond, leave, collect] {
+  claim every method except [place, take_offer, respond, time_out, leave, collect] {
     has_same_offers(self, old self)
   }
 
@@ -175,6 +176,20 @@ fn Lines.respond(
   found.respond(terminal, id, response)
 }
 
+fn Lines.time_out(edit self, extension: Str, terminal: TerminalId, id: OfferId) {
+  claim if (old self).stage(extension, id) == :ringing(terminal) {
+    @stage(extension, id) == :ended(:timed_out)
+  } else {
+    @stage(extension, id) == (old self).stage(extension, id)
+  }
+
+  claim has_same_offers_but(self, old self, extension, id)
+
+  edit found = @lines.get(extension) else return
+  end_of(extension, id).wake_all()
+  found.time_out(terminal, id)
+}
+
 fn Lines.leave(edit self, extension: Str, terminal: TerminalId) {
   claim every each: TerminalId {
     @has_terminal(extension, each)
@@ -288,6 +303,8 @@ pub fn Terminal.next_offer(self, edit connection: Connection) -> Offer? fails li
 pub fn Terminal.respond(self, id: OfferId, response: Response) -> Outcome {
   if Exchange.respond(@extension, @id, id, response) { response.outcome } else { :timed_out }
 }
+
+pub fn Terminal.time_out(self, id: OfferId) { Exchange.time_out(@extension, @id, id) }
 
 // An offer whose caller is owed an outcome. The only way to be rid of one is `finish`.
 pub unique type PendingOffer {

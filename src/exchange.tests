@@ -232,6 +232,22 @@ test "a dialing caller that closes its sending side is served what it sent, and 
     and refusal.cause is :out_of_turn
 }
 
+// Its session is soon stuck in sending the refusals.
+fn flood_without_reading() -> List<Step> {
+  junk = List.filled(20_000, Message.wait).flat_map(each => message.encode(each))
+  [Step { action: :limit_reads(0, 1000) }, Step { action: :send(junk), after_ms: 100 }]
+}
+
+test "a dialing caller that doesn't read its refusals doesn't hold up the ring time" {
+  callees = [Callee { is_at_102: false, habit: :responds(:answer, :late) }]
+  setup = Setup { reference: 7, calling: "200", called: "101" }
+  steps = [Step { action: :dial(switch_port), after_ms: 500 }, say(:dial(setup))]
+    + flood_without_reading()
+  run_scripts(callees, scripts(callees, []) + [Client { name: "caller 0", steps }])
+  expect Peers.told("callee 0")[2..4] is [:offer(_), :ended(_, :timed_out)]
+  expect Peers.told("caller 0") == []
+}
+
 test "a waiting terminal that closes its sending side has disconnected" {
   callees = [Callee { is_at_102: false, habit: :ignores }]
   var clients = scripts(callees, crowd(1))

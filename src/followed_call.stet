@@ -9,6 +9,7 @@ pub type Operation =
   | start_waiting(Extension, TerminalId)
   | take_offer(Extension, TerminalId)
   | respond(Extension, TerminalId, OfferId, Response)
+  | time_out(Extension, TerminalId, OfferId)
   | leave(Extension, TerminalId)
   | place(Setup)
   | stage(Extension, OfferId)
@@ -40,7 +41,8 @@ pub type FollowedCall {
     some(:ringing(terminal)) =>
       @rang_at == [terminal] and @caller_told == [] and @terminal_told is none
     some(:ended(outcome)) => @caller_told == []
-      and (@terminal_told == outcome or (@terminal_told is none and @has_left))
+      and (@terminal_told == outcome
+        or (@terminal_told is none and (@has_left or outcome == :timed_out)))
       and (outcome != :answered or @has_answered)
     none => @caller_told.size == 1
       and (@terminal_told is not none or @has_left or @caller_told[0] == :timed_out)
@@ -72,6 +74,7 @@ pub fn FollowedCall.apply(edit self, operation: Operation) {
         @terminal_told = if is_accepted { response.outcome } else { :timed_out }
       }
     }
+    :time_out(extension, terminal, id) => @lines.time_out(extension, terminal, id)
     :leave(extension, terminal) => {
       @lines.leave(extension, terminal)
       if extension == @called and @rang_at.has(terminal) { @has_left = true }

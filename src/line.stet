@@ -130,6 +130,20 @@ pub fn Line.respond(edit self, terminal: TerminalId, id: OfferId, response: Resp
   true
 }
 
+// Ends the offer as a timeout, if it's still ringing at `terminal`.
+pub fn Line.time_out(edit self, terminal: TerminalId, id: OfferId) {
+  claim @stage(id)
+    == if (old self).stage(id) == :ringing(terminal) {
+      :ended(:timed_out)
+    } else {
+      (old self).stage(id)
+    }
+
+  claim every other: OfferId { other == id or @stage(other) == (old self).stage(other) }
+
+  if @stage(id) == :ringing(terminal) { @offers[id].stage = :ended(:timed_out) }
+}
+
 // Removes a terminal. If an offer was ringing there, this rejects it and returns its id.
 pub fn Line.leave(edit self, terminal: TerminalId) -> OfferId? {
   claim if result is some(id) {

@@ -62,6 +62,19 @@ test "an answer that comes after the timeout is too late" {
   expect not line.respond(terminal, id, :answer)
 }
 
+test "a terminal can time out only an offer that's still ringing there" {
+  var line = Line(1)
+  [first, second] = List.filled_by(2, _ => line.add_waiting_terminal()) else panic("two")
+  ids = List.filled_by(2, _ => line.must_place())
+  expect [line.take_offer(first), line.take_offer(second)] == [ids[0], ids[1]]
+  line.time_out(second, ids[0])
+  expect line.respond(first, ids[0], :answer)
+  line.time_out(first, ids[0])
+  line.time_out(second, ids[1])
+  expect not line.respond(second, ids[1], :answer)
+  expect [line.collect(ids[0]), line.collect(ids[1])] == [:answered, :timed_out]
+}
+
 test "a terminal that leaves rejects the offer that rings there, but not a queued one" {
   var line = Line(1)
   [first, second, third] = List.filled_by(3, _ => line.add_waiting_terminal()) else panic("three")

@@ -10,7 +10,8 @@ import ./wire
 
 part dialing
 
-// SIGTERM doesn't interrupt a caller's wait, so it looks this often, well within the drain.
+// SIGTERM doesn't interrupt a wait during a call, so a session looks this often, well within the
+// drain.
 const shutdown_check_interval = 1s
 
 pub const options: listener.Options = listener.Options {
@@ -41,6 +42,7 @@ pub fn serve(edit connection: Connection, ring_time: Duration) fails EndReason {
   claim before Exchange.start_waiting(extension, terminal) { is_registered_as(extension, terminal) }
   claim before Exchange.take_offer(extension, terminal) { is_registered_as(extension, terminal) }
   claim before Exchange.respond(extension, terminal, _, _) { is_registered_as(extension, terminal) }
+  claim before Exchange.time_out(extension, terminal, _) { is_registered_as(extension, terminal) }
   claim if succeeds or fails {
     Exchange.leave.calls.size == Exchange.register.calls.size
       and after Exchange.register(extension) returned terminal {
@@ -65,6 +67,7 @@ pub fn serve(edit connection: Connection, ring_time: Duration) fails EndReason {
   claim never uses Exchange.start_waiting except [serve_wait]
   claim never uses Exchange.take_offer except [serve_wait]
   claim never uses Exchange.respond except [serve_wait]
+  claim never uses Exchange.time_out except [serve_wait]
 
   loop {
     connection.mark_idle()
@@ -89,7 +92,7 @@ fn serve_terminal(edit connection: Connection, extension: Extension, ring_time: 
     connection.mark_idle()
     request = wire.receive(edit connection) else continue
     match request {
-      :wait => serve_wait(edit connection, terminal)
+      :wait => serve_wait(edit connection, terminal, ring_time)
       :setup(setup) => if serve_call(edit connection, setup, ring_time) is :hung_up { return }
       :dial(setup) => if serve_dial(edit connection, setup, ring_time) is :hung_up { return }
       else => turn_down(edit connection, request)
@@ -106,7 +109,8 @@ fn register(edit connection: Connection, extension: Extension) -> Terminal fails
   terminal
 }
 
-fn serve_wait(edit connection: Connection, terminal: Terminal) fails EndReason {
+fn serve_wait(edit connection: Connection, terminal: Terminal, ring_time: Duration)
+    fails EndReason {
   // It takes one offer at most. The terminal is sent that offer once, and then its end once.
   claim before Exchange.take_offer(_, _) { Exchange.take_offer never returned some(_) }
   claim before Exchange.start_waiting(_, _) { Exchange.take_offer never called }
@@ -143,7 +147,7 @@ fn serve_wait(edit connection: Connection, terminal: Terminal) fails EndReason {
   // The session isn't marked idle here, or a shutdown would cut it off while it rings.
   offer = terminal.next_offer(edit connection) else return
   wire.send(edit connection, :offer(offer))
-  outcome = ring(edit connection, terminal, offer)
+  outcome = ring(edit connection, terminal, offer, ring_time)
   wire.send(edit connection, :ended(offer.id, outcome))
 }
 
@@ -175,27 +179,35 @@ spec fn was_seen_over(offer: Offer) -> Bool {
 }
 
 // Waits for the terminal's response to `offer`, and returns the offer's outcome.
-fn ring(edit connection: Connection, terminal: Terminal, offer: Offer) -> Outcome fails EndReason {
+fn ring(
+  edit connection: Connection,
+  terminal: Terminal,
+  offer: Offer,
+  ring_time: Duration,
+) -> Outcome fails EndReason {
   claim every wire.send(_, sent) returned _ { sent is :refused(_) }
 
-  // The caller's session keeps the time, and a timeout is the only end that can come from there.
+  // The caller's session keeps the time too, but one that dials may be stuck in sending refusals.
+  deadline = Clock.monotonic() + ring_time
   while not exchange.has_ended(offer.called, offer.id) {
     invariant every wire.send(_, sent) returned _ { sent is :refused(_) }
 
-    // A read that waited for the rest of a frame would miss the offer's end.
-    if not wire.can_receive(connection) {
-      _ = connection.wait_for_more_input_or(
-        exchange.end_of(offer.called, offer.id),
-        forever,
-        () => exchange.has_ended(offer.called, offer.id),
-      )
+    if is_time_up(deadline) {
+      terminal.time_out(offer.id)
       continue
     }
 
-    request = wire.receive(edit connection) else continue
-    match request {
-      :respond(id, response) if id == offer.id => return terminal.respond(id, response)
-      else => turn_down(edit connection, request)
+    input = next_input(
+      edit connection,
+      exchange.end_of(offer.called, offer.id),
+      deadline,
+      () => exchange.has_ended(offer.called, offer.id),
+    )
+    match input {
+      :request(:respond(id, response)) if id == offer.id => return terminal.respond(id, response)
+      :request(request) => turn_down(edit connection, request)
+      :closed => fail EndReason.closed
+      :nothing => {}
     }
   }
 
