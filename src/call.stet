@@ -18,11 +18,12 @@ pub table Outcome | code: u8 {
   timed_out       | 4
 }
 
-// What a ringing terminal may say.
+// What a ringing terminal may say. With `stay`, it answers and asks for the call to be connected.
 pub table Response | code: u8 | outcome: Outcome {
   answer           | 1        | :answered
   reject           | 2        | :rejected
   busy             | 3        | :busy
+  stay             | 4        | :answered
 }
 
 // Who ended an answered call.

@@ -4,20 +4,22 @@ part of session
 fn serve_dial(edit connection: Connection, setup: Setup, ring_time: Duration) -> Peer
     fails EndReason {
   connection.flush()
-  pending = exchange.place(setup) catch unplaced {
+  (pending, party) = exchange.dial(setup) catch unplaced {
     wire.send(edit connection, unplaced_reply(setup, unplaced))
     return :present
   }
 
   input = dial(edit connection, setup.called, pending.id, ring_time) catch _ {
     // A caller that's cut off for a bad frame may still be listening for its outcome.
-    wire.send(edit connection, :outcome(setup.reference, pending.finish()))
+    outcome = pending.finish()
+    _ = party.release()
+    wire.send(edit connection, :outcome(setup.reference, outcome))
     return :hung_up
   }
 
   outcome = pending.finish()
   wire.send(edit connection, :outcome(setup.reference, outcome))
-  if outcome is :answered { wire.send(edit connection, :released(:terminal)) }
+  if outcome is :answered { return talk(edit connection, party, input) }
 
   // A RELEASE that crossed the terminal's response had no call to end.
   if input is :request(request) and outcome is not :timed_out {
@@ -35,7 +37,7 @@ fn dial(edit connection: Connection, called: Extension, id: OfferId, ring_time: 
   while not exchange.has_ended(called, id) and not is_time_up(deadline) {
     input = next_input(
       edit connection,
-      exchange.end_of(called, id),
+      exchange.news_of(called, id),
       deadline,
       () => exchange.has_ended(called, id),
     )

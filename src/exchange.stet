@@ -1,14 +1,16 @@
-// The state that all connections share: each extension's line, and the terminals that wait on it.
-// Sessions reach it through a `Terminal` or a `PendingOffer`, which clean up after themselves.
+// The state that all connections share: each extension's line, the terminals that wait on it, and
+// the calls that were dialed. Sessions reach it through a `Terminal`, a `PendingOffer` or a
+// `Party`, which clean up after themselves.
 import tasks
 import server/listener { Connection }
 import server/waiters
-import ./call { Extension, Offer, OfferId, Outcome, Response, Setup }
+import ./call { Extension, Offer, OfferId, Outcome, Releaser, Response, Setup }
 import ./line { Line, Progress, Stage, TerminalId }
+import ./talk { Side, Status, Talk }
 
 part followed_call
 
-const offer_ended = tasks.Notify.new()
+const call_changed = tasks.Notify.new()
 
 pub shared port Exchange = Lines {
   register,
@@ -21,10 +23,14 @@ pub shared port Exchange = Lines {
   place,
   stage,
   collect,
+  status,
+  release,
+  hang_up,
 }
 
 pub type Lines {
   lines: Map<Text, Line> = Map(),
+  talks: Map<(Text, OfferId), Talk> = Map(),
   queue: waiters.Waiters = waiters.Waiters.new(),
   // A new line's ids start above those of every line that was removed, so none is used twice.
   first_free_id: u64 = 1,
@@ -172,8 +178,13 @@ fn Lines.respond(
   claim has_same_offers_but(self, old self, extension, id)
 
   edit found = @lines.get(extension) else return false
-  end_of(extension, id).wake_all()
-  found.respond(terminal, id, response)
+  news_of(extension, id).wake_all()
+  if not found.respond(terminal, id, response) { return false }
+  if response is :stay and edit @talks.get((extension, id)) is some(dialed) {
+    dialed.connect(terminal)
+  }
+
+  true
 }
 
 fn Lines.time_out(edit self, extension: Str, terminal: TerminalId, id: OfferId) {
@@ -186,7 +197,7 @@ fn Lines.time_out(edit self, extension: Str, terminal: TerminalId, id: OfferId) 
   claim has_same_offers_but(self, old self, extension, id)
 
   edit found = @lines.get(extension) else return
-  end_of(extension, id).wake_all()
+  news_of(extension, id).wake_all()
   found.time_out(terminal, id)
 }
 
@@ -207,11 +218,11 @@ fn Lines.leave(edit self, extension: Str, terminal: TerminalId) {
   claim has_same_lines_but(self, old self, extension)
 
   edit found = @lines.get(extension) else return
-  if found.leave(terminal) is some(id) { end_of(extension, id).wake_all() }
+  if found.leave(terminal) is some(id) { news_of(extension, id).wake_all() }
   @remove_if_unused(extension)
 }
 
-fn Lines.place(edit self, setup: Setup) -> OfferId fails Unplaced {
+fn Lines.place(edit self, setup: Setup, is_dialed: Bool) -> OfferId fails Unplaced {
   // A line that's only kept for an offer has no terminal, and isn't busy.
   claim if (old @lines).get(setup.called) is some(found) and not found.terminals.is_empty() {
     if found.queued_count() < found.waiting.size { succeeds } else { fails :busy }
@@ -231,6 +242,7 @@ fn Lines.place(edit self, setup: Setup) -> OfferId fails Unplaced {
   edit found = @lines.get(setup.called) else fail Unplaced.not_registered
   if found.terminals.is_empty() { fail Unplaced.not_registered }
   id = found.place(setup.calling) else fail Unplaced.busy
+  if is_dialed { @talks[(setup.called, id)] = Talk() }
   @queue.wake(setup.called, found.queued_count())
   id
 }
@@ -252,9 +264,27 @@ fn Lines.collect(edit self, extension: Str, id: OfferId) -> Outcome? {
 
   edit found = try @lines.get(extension)
   outcome = found.collect(id)
-  end_of(extension, id).wake_all()
+  news_of(extension, id).wake_all()
   @remove_if_unused(extension)
   outcome
+}
+
+// If only `side` asked to stay, the other side has released the call by answering or placing it.
+fn Lines.status(self, extension: Str, id: OfferId, side: Side) -> Status {
+  @talks.get((extension, id))?.status() else Status { releaser: side.other }
+}
+
+fn Lines.release(edit self, extension: Str, id: OfferId, releaser: Releaser) -> Bool {
+  edit found = @talks.get((extension, id)) else return false
+  news_of(extension, id).wake_all()
+  found.release(releaser)
+}
+
+fn Lines.hang_up(edit self, extension: Str, id: OfferId, side: Side) {
+  edit found = @talks.get((extension, id)) else return
+  news_of(extension, id).wake_all()
+  found.leave(side)
+  if found.is_unused() { @talks.swap_remove((extension, id)) }
 }
 
 fn Lines.remove_if_unused(edit self, extension: Str) {
@@ -264,9 +294,9 @@ fn Lines.remove_if_unused(edit self, extension: Str) {
   }
 }
 
-// Wakes an offer's caller and its terminal when it ends.
-pub fn end_of(extension: Str, id: OfferId) -> tasks.Notify {
-  offer_ended.derive_from_text("{extension}/{id}")
+// Wakes an offer's caller and its terminal when it ends, or when its connected call changes.
+pub fn news_of(extension: Str, id: OfferId) -> tasks.Notify {
+  call_changed.derive_from_text("{extension}/{id}")
 }
 
 pub fn has_ended(extension: Str, id: OfferId) -> Bool {
@@ -299,9 +329,14 @@ pub fn Terminal.next_offer(self, edit connection: Connection) -> Offer? fails li
   )
 }
 
-// Returns the outcome of an offer that rang here. The response is ignored if it comes too late.
-pub fn Terminal.respond(self, id: OfferId, response: Response) -> Outcome {
-  if Exchange.respond(@extension, @id, id, response) { response.outcome } else { :timed_out }
+// Ends an offer that rang here. Returns false if the response comes too late.
+pub fn Terminal.respond(self, id: OfferId, response: Response) -> Bool {
+  Exchange.respond(@extension, @id, id, response)
+}
+
+// Returns this terminal's side of the offer that it has just answered with `stay`.
+pub fn Terminal.stay(self, id: OfferId) -> Party {
+  Party { called: @extension, id, side: :terminal }
 }
 
 pub fn Terminal.time_out(self, id: OfferId) { Exchange.time_out(@extension, @id, id) }
@@ -317,8 +352,17 @@ pub unique type PendingOffer {
 unique type Backstop { called: Extension, id: OfferId } cleanup Exchange.collect(called, id)
 
 pub fn place(setup: Setup) -> PendingOffer fails Unplaced {
-  id = Exchange.place(setup)
-  PendingOffer { id, called: setup.called, backstop: Backstop { called: setup.called, id } }
+  pending_offer(setup.called, Exchange.place(setup, false))
+}
+
+// Places a call whose caller asks to stay.
+pub fn dial(setup: Setup) -> (PendingOffer, Party) fails Unplaced {
+  id = Exchange.place(setup, true)
+  (pending_offer(setup.called, id), Party { called: setup.called, id, side: :caller })
+}
+
+fn pending_offer(called: Extension, id: OfferId) -> PendingOffer {
+  PendingOffer { id, called, backstop: Backstop { called, id } }
 }
 
 // Ends the offer, as a timeout unless its terminal has ended it already.
@@ -328,3 +372,16 @@ pub fn PendingOffer.finish(take self) -> Outcome {
   backstop.cancel_cleanup()
   outcome else panic("only its caller removes an offer")
 }
+
+// A side that has asked to stay in a call. Dropping it releases the call, however its connection
+// ends.
+pub unique type Party { called: Extension, id: OfferId, side: Side }
+  cleanup Exchange.hang_up(called, id, side)
+
+pub fn Party.news(self) -> tasks.Notify { news_of(@called, @id) }
+
+// This only has a meaning once the call has been answered.
+pub fn Party.status(self) -> Status { Exchange.status(@called, @id, @side) }
+
+// Returns false if there's no connected call to end.
+pub fn Party.release(self) -> Bool { Exchange.release(@called, @id, @side.releaser) }

@@ -148,7 +148,7 @@ fn check_call(callees: [Callee], index: Int, caller: Caller) {
 
   reply = told.first() else return
   :outcome(_, outcome) = reply else panic("a call that rang was refused")
-  if outcome is :answered { expect callee.habit is :responds(:answer, _) }
+  if outcome is :answered { expect callee.habit is :responds(:answer | :stay, _) }
   if outcome is :busy { expect callee.habit is :responds(:busy, _) }
   for incoming in Peers.told(peer) {
     if incoming is :ended(id, its_outcome) and id == offer.id { expect its_outcome == outcome }
@@ -192,7 +192,7 @@ test "whatever the peers do, each caller gets one reply, and nothing is left beh
     check_call(callees, index, caller)
   }
 
-  expect Exchange.lines.is_empty() and Exchange.queue.count() == 0
+  expect Exchange.lines.is_empty() and Exchange.talks.is_empty() and Exchange.queue.count() == 0
 }
 
 // A caller whose connection fails may hear nothing.
@@ -201,7 +201,7 @@ test "whatever fails, no call rings twice or is told two outcomes" {
   simulate(() => run(mixed_callees, callers))
   for index, caller in callers { check_call(mixed_callees, index, caller) }
 
-  expect Exchange.lines.is_empty()
+  expect Exchange.lines.is_empty() and Exchange.talks.is_empty()
 }
 
 test "a caller that closes its sending side gets its outcome, and no reply to what it sent ahead" {
@@ -262,12 +262,12 @@ test "an extension whose last terminal has left isn't registered, even while it 
   setup = Setup { reference: 7, calling: "200", called: "101" }
   terminal = lines.register("101")
   lines.start_waiting("101", terminal)
-  id = lines.place(setup)
+  id = lines.place(setup, false)
   has_rung = each(false, true)
   if has_rung { expect lines.take_offer("101", terminal)?.id == id }
 
   lines.leave("101", terminal)
-  expect lines.place(setup) fails :not_registered
+  expect lines.place(setup, false) fails :not_registered
   expect lines.collect("101", id) == if has_rung { :rejected } else { :timed_out }
   expect lines.lines.is_empty()
 }
@@ -277,7 +277,7 @@ test "a followed call notes what each side is told" {
   var lines = new()
   terminal = lines.register("101")
   lines.start_waiting("101", terminal)
-  var call = FollowedCall(lines, Setup { reference: 7, calling: "200", called: "101" })
+  var call = FollowedCall(lines, Setup { reference: 7, calling: "200", called: "101" }, false)
   (answer, collect) =
     (Operation.respond("101", terminal, call.id, :answer), Operation.collect("101", call.id))
   (first, second, outcome) = each(

@@ -11,7 +11,7 @@ pub type Operation =
   | respond(Extension, TerminalId, OfferId, Response)
   | time_out(Extension, TerminalId, OfferId)
   | leave(Extension, TerminalId)
-  | place(Setup)
+  | place(Setup, Bool)
   | stage(Extension, OfferId)
   | collect(Extension, OfferId)
 
@@ -20,7 +20,7 @@ pub type FollowedCall {
   called: Extension,
   id: OfferId,
   rang_at: List<TerminalId> = [],
-  has_answered: Bool = false,  // whether the terminal that it rang at has said `:answer` to it
+  has_answered: Bool = false,  // whether the terminal that it rang at has answered it
   has_left: Bool = false,      // whether that terminal has gone
   terminal_told: Outcome? = none,
   caller_told: List<Outcome> = [],
@@ -49,9 +49,10 @@ pub type FollowedCall {
   }
 
 // Places a call in an exchange that may be in any state.
-pub fn FollowedCall.new(take earlier: Lines, setup: Setup) -> FollowedCall fails Unplaced {
+pub fn FollowedCall.new(take earlier: Lines, setup: Setup, is_dialed: Bool) -> FollowedCall
+    fails Unplaced {
   var lines = earlier
-  id = lines.place(setup)
+  id = lines.place(setup, is_dialed)
   FollowedCall { lines, called: setup.called, id }
 }
 
@@ -69,7 +70,7 @@ pub fn FollowedCall.apply(edit self, operation: Operation) {
     :respond(extension, terminal, id, response) => {
       is_accepted = @lines.respond(extension, terminal, id, response)
       if extension != @called or id != @id or not @rang_at.has(terminal) { return }
-      if response is :answer { @has_answered = true }
+      if response is :answer | :stay { @has_answered = true }
       if @terminal_told is none and (is_accepted or not @has_left) {
         @terminal_told = if is_accepted { response.outcome } else { :timed_out }
       }
@@ -79,7 +80,7 @@ pub fn FollowedCall.apply(edit self, operation: Operation) {
       @lines.leave(extension, terminal)
       if extension == @called and @rang_at.has(terminal) { @has_left = true }
     }
-    :place(setup) => _ = @lines.place(setup) catch _ {}
+    :place(setup, is_dialed) => _ = @lines.place(setup, is_dialed) catch _ {}
     :stage(extension, id) => {
       is_ringing = not @rang_at.is_empty() and @terminal_told is none and not @has_left
       is_over = @lines.stage(extension, id) is none | some(:ended(_))

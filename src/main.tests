@@ -1,6 +1,6 @@
 // These tests run the real main on a simulated network and clock.
 import server/scenarios { checkpoint, close, send_sigterm, wait, write_bytes }
-import ./call { Extension, Offer, OfferId, Response, Setup }
+import ./call { Extension, Offer, OfferId, Releaser, Response, Setup }
 import ./element { Element }
 import ./message { Message }
 import ./refusal { Cause, Refusal }
@@ -51,6 +51,15 @@ fn ring(caller: Str, terminal: Str) -> OfferId {
 
 fn refused(cause: Cause, culprit: u8) -> Message { :refused(Refusal { cause, culprit }) }
 
+// What a terminal is told when it responds to a SETUP, whose caller doesn't stay.
+fn end_of_setup(id: OfferId, response: Response) -> List<Message> {
+  if response is :stay {
+    [:ended(id, :answered), :released(:caller)]
+  } else {
+    [:ended(id, response.outcome)]
+  }
+}
+
 test "a terminal registers, even if its frame arrives in pieces" {
   with_switch(() => {
     frame = message.encode(:register("101"))
@@ -98,7 +107,7 @@ test "the caller and the terminal both hear the terminal's response" {
   with_switch(() => {
     wait_at("desk", "101")
     id = ring("door", "desk")
-    expect send("desk", :respond(id, response)) == [:ended(id, response.outcome)]
+    expect send("desk", :respond(id, response)) == end_of_setup(id, response)
     expect receive("door") == [:outcome(reference, response.outcome)]
 
     expect send("desk", :respond(id, :answer)) == [refused(:no_such_offer, 0x85)]
@@ -182,7 +191,7 @@ test "after an offer, an extension is busy until its terminal waits again" {
   with_switch(() => {
     wait_at("desk", "101")
     id = ring("door", "desk")
-    expect send("desk", :respond(id, response)) == [:ended(id, response.outcome)]
+    expect send("desk", :respond(id, response)) == end_of_setup(id, response)
     expect send("gate", setup("101")) == [:outcome(reference, :busy)]
     expect send("desk", :wait) == [:waiting]
     _ = ring("gate", "desk")
@@ -403,7 +412,7 @@ test "whatever a ringing terminal has sent, it's told as soon as its offer times
 
     // What was drawn may happen to be a response to this offer, which then doesn't time out.
     if finished is some(:respond(id, response)) and id == offer.id {
-      expect heard[1..] == [:ended(id, response.outcome)]
+      expect heard[1..] == end_of_setup(id, response)
       expect told == [:outcome(reference, response.outcome)]
       return
     }
@@ -562,6 +571,80 @@ test "a DIAL ends as a timeout if its caller disconnects, or at a shutdown" {
   })
 }
 
+fn connect_visit() -> OfferId {
+  id = start_visit()
+  expect send("desk", :respond(id, :stay)) == [:ended(id, :answered)]
+  expect receive("door") == [:outcome(7, :answered)]
+  id
+}
+
+test "a terminal that stays for an old door panel is released by it" {
+  with_short_times(() => {
+    wait_at("desk", "101")
+    id = ring("door", "desk")
+    expect send("desk", :respond(id, :stay)) == [:ended(id, :answered), :released(:caller)]
+    expect receive("door") == [:outcome(reference, :answered)]
+    expect send("desk", :open(id)) == [refused(:not_connected, 0x85)]
+    expect receive("door") == []
+  })
+}
+
+test "either side releases a connected call, and both are then free" {
+  (first, second, releaser) =
+    each(("door", "desk", Releaser.caller), ("desk", "door", Releaser.terminal))
+  with_switch(() => {
+    id = connect_visit()
+    expect send(first, :release) == [:released(releaser)]
+    expect send(second, :release) == [:released(releaser), refused(:out_of_turn, 0x07)]
+    expect send("desk", :wait) == [:waiting]
+    expect dial_desk(8) > id
+  })
+}
+
+test "a side that disconnects, stalls or sends too large a frame has released" {
+  (gone, other, releaser) =
+    each(("door", "desk", Releaser.caller), ("desk", "door", Releaser.terminal))
+  way = each("disconnects", "stalls", "sends too much")
+  with_switch(() => {
+    _ = connect_visit()
+    match way {
+      "disconnects" => close(gone)
+      "stalls" => expect write_bytes(gone, [0x07, 0], 11s).is_closed()
+      else => {
+        reply = write_bytes(gone, [0x07, 0x10, 0x01], 1s)
+        expect messages_in(reply.bytes()) == [refused(:bad_length, 0x07)] and reply.is_closed()
+      }
+    }
+
+    expect receive(other) == [:released(releaser)]
+  })
+}
+
+test "a refusal leaves a connected call as it was" {
+  side = each("door", "desk")
+  with_switch(() => {
+    id = connect_visit()
+    expect send(side, :respond(id, :stay)) == [refused(:no_such_offer, 0x85)]
+    for request in [Message.wait, :register("101"), setup("101"), dial(8), :released(:switch)] {
+      expect send(side, request) == [refused(:out_of_turn, request.kind().code)]
+    }
+
+    expect send_bytes(side, [0x07, 0, 2, 0x8f, 0]) == [refused(:unknown_element, 0x8f)]
+    expect send("gate", setup("101")) == [:outcome(reference, :busy)]
+    expect send_bytes("door", [0x07, 0, 2, 0x0f, 0]) == [:released(:caller)]
+    expect receive("desk") == [:released(:caller)]
+  })
+}
+
+test "a terminal that dials is that call's caller" {
+  with_switch(() => {
+    expect send("door", :register("101")) == [:registered("101")]
+    _ = connect_visit()
+    expect send("door", :release) == [:released(:caller)]
+    expect send("door", :wait) == [:waiting]
+  })
+}
+
 // A plain model of the switch, written from README.md and NOTES.md.
 type Peer = desk | door | gate | hall | lift
 type Floor = first | second
@@ -642,7 +725,7 @@ fn Model.respond(edit self, peer: Peer, response: Response) {
     return
   }
 
-  expect send(peer.name, :respond(call.id, response)) == [:ended(call.id, response.outcome)]
+  expect send(peer.name, :respond(call.id, response)) == end_of_setup(call.id, response)
   expect receive(call.caller.name) == [:outcome(call.reference, response.outcome)]
   @calls.retain(other => other != call)
 }

@@ -56,7 +56,7 @@ test "each cause, outcome, response and releaser has the number that README.md g
   expect Outcome.all.map(outcome => "{outcome.code} {outcome.name}").join(", ")
     == "1 answered, 2 rejected, 3 busy, 4 timed_out"
   expect Response.all.map(response => "{response.code} {response.name}").join(", ")
-    == "1 answer, 2 reject, 3 busy"
+    == "1 answer, 2 reject, 3 busy, 4 stay"
   expect Releaser.all.map(releaser => "{releaser.code} {releaser.name}").join(", ")
     == "1 caller, 2 terminal, 3 switch"
 }
@@ -141,8 +141,8 @@ test "of several faults, the one that NOTES.md lists first is named" {
   expect decode([0x7f, 0, 2, 0x05]) fails Refusal { cause: :bad_length, .. }
 }
 
-test "a terminal can only answer, reject or signal busy" {
-  elements = [offer_element(1), byte(response_tag, each(u8(0), 4, 255))]
+test "a terminal can only answer, reject, signal busy or stay" {
+  elements = [offer_element(1), byte(response_tag, each(u8(0), 5, 255))]
   expect refusal_of(:respond, elements) == Refusal { cause: :invalid_value, culprit: 0x86 }
 }
 

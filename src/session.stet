@@ -1,14 +1,14 @@
 // Serves one connection, a request at a time.
 import tasks
 import server/listener { Connection, EndReason }
-import ./call { Extension, Offer, OfferId, Outcome, Setup }
-import ./exchange { Exchange, Terminal, Unplaced }
+import ./call { Extension, Offer, OfferId, Outcome, Response, Setup }
+import ./exchange { Exchange, Party, Terminal, Unplaced }
 import ./line { TerminalId }
 import ./message { Message }
 import ./refusal { Refusal }
 import ./wire
 
-part dialing
+part dialing, talking
 
 // SIGTERM doesn't interrupt a wait during a call, so a session looks this often, well within the
 // drain.
@@ -92,7 +92,7 @@ fn serve_terminal(edit connection: Connection, extension: Extension, ring_time: 
     connection.mark_idle()
     request = wire.receive(edit connection) else continue
     match request {
-      :wait => serve_wait(edit connection, terminal, ring_time)
+      :wait => if serve_wait(edit connection, terminal, ring_time) is :hung_up { return }
       :setup(setup) => if serve_call(edit connection, setup, ring_time) is :hung_up { return }
       :dial(setup) => if serve_dial(edit connection, setup, ring_time) is :hung_up { return }
       else => turn_down(edit connection, request)
@@ -109,7 +109,7 @@ fn register(edit connection: Connection, extension: Extension) -> Terminal fails
   terminal
 }
 
-fn serve_wait(edit connection: Connection, terminal: Terminal, ring_time: Duration)
+fn serve_wait(edit connection: Connection, terminal: Terminal, ring_time: Duration) -> Peer
     fails EndReason {
   // It takes one offer at most. The terminal is sent that offer once, and then its end once.
   claim before Exchange.take_offer(_, _) { Exchange.take_offer never returned some(_) }
@@ -145,10 +145,17 @@ fn serve_wait(edit connection: Connection, terminal: Terminal, ring_time: Durati
   connection.flush()
 
   // The session isn't marked idle here, or a shutdown would cut it off while it rings.
-  offer = terminal.next_offer(edit connection) else return
+  offer = terminal.next_offer(edit connection) else return :present
   wire.send(edit connection, :offer(offer))
-  outcome = ring(edit connection, terminal, offer, ring_time)
-  wire.send(edit connection, :ended(offer.id, outcome))
+  response = ring(edit connection, terminal, offer, ring_time)
+  if response is not some(:stay) {
+    wire.send(edit connection, :ended(offer.id, response?.outcome else :timed_out))
+    return :present
+  }
+
+  party = terminal.stay(offer.id)
+  wire.send(edit connection, :ended(offer.id, :answered))
+  talk(edit connection, party, :nothing)
 }
 
 spec fn has_sent_offer() -> Bool {
@@ -178,13 +185,13 @@ spec fn was_seen_over(offer: Offer) -> Bool {
   }
 }
 
-// Waits for the terminal's response to `offer`, and returns the offer's outcome.
+// Waits for the terminal's response to `offer`, and returns it. Returns none after a timeout.
 fn ring(
   edit connection: Connection,
   terminal: Terminal,
   offer: Offer,
   ring_time: Duration,
-) -> Outcome fails EndReason {
+) -> Response? fails EndReason {
   claim every wire.send(_, sent) returned _ { sent is :refused(_) }
 
   // The caller's session keeps the time too, but one that dials may be stuck in sending refusals.
@@ -199,19 +206,25 @@ fn ring(
 
     input = next_input(
       edit connection,
-      exchange.end_of(offer.called, offer.id),
+      exchange.news_of(offer.called, offer.id),
       deadline,
       () => exchange.has_ended(offer.called, offer.id),
     )
     match input {
-      :request(:respond(id, response)) if id == offer.id => return terminal.respond(id, response)
+      :request(:respond(id, response)) if id == offer.id => return if terminal.respond(
+        id, response,
+      ) {
+        response
+      } else {
+        none
+      }
       :request(request) => turn_down(edit connection, request)
       :closed => fail EndReason.closed
       :nothing => {}
     }
   }
 
-  :timed_out
+  none
 }
 
 // A hang-up is only noticed once, so it has to end the session. Otherwise a setup that the caller
@@ -297,7 +310,7 @@ fn wait_for_end(
   deadline = Clock.monotonic() + ring_time
   while not is_time_up(deadline) {
     event = connection.wait_for(
-      exchange.end_of(called, id),
+      exchange.news_of(called, id),
       time_to_next_check(deadline),
       () => exchange.has_ended(called, id),
     )

@@ -48,7 +48,7 @@ fn waiting_terminal(port: net.Port) -> Peer {
 }
 
 // A terminal responds by its caller's number, so an outcome that goes astray is noticed.
-fn response_to(caller: Int) -> Response { Response.all[caller % Response.all.size] }
+fn response_to(caller: Int) -> Response { [Response.answer, :reject, :busy][caller % 3] }
 
 fn call_every_terminal(port: net.Port) {
   var terminals = List.filled_by(terminal_count, _ => waiting_terminal(port))

@@ -1,0 +1,49 @@
+// The rules of one dialed call, apart from its offer: whether it's connected, and who released it.
+import ./call { Releaser }
+import ./line { TerminalId }
+
+pub table Side | releaser: Releaser | other: Releaser {
+  caller       | :caller            | :terminal
+  terminal     | :terminal          | :caller
+}
+
+// What a side of an answered call has to be told.
+pub data Status { releaser: Releaser? }
+
+// It's kept from the DIAL until both sides have left, since either may be the last to look at it.
+pub type Talk {
+  pub readonly terminal: TerminalId? = none,  // the one that answered and stayed
+  pub readonly releaser: Releaser? = none,
+  pub readonly has_caller: Bool = true,
+  pub readonly has_terminal: Bool = false,
+}
+
+pub fn Talk.new() -> Talk { Talk {} }
+
+pub fn Talk.is_unused(self) -> Bool { not @has_caller and not @has_terminal }
+
+// Returns none unless a terminal has stayed.
+pub fn Talk.status(self) -> Status? {
+  if @terminal is none { none } else { Status { releaser: @releaser } }
+}
+
+pub fn Talk.connect(edit self, terminal: TerminalId) {
+  @terminal = terminal
+  @has_terminal = true
+}
+
+// Returns false, and changes nothing, unless the call is connected.
+pub fn Talk.release(edit self, releaser: Releaser) -> Bool {
+  if @terminal is none or @releaser is not none { return false }
+  @releaser = releaser
+  true
+}
+
+// A side that leaves a connected call has released it.
+pub fn Talk.leave(edit self, side: Side) {
+  _ = @release(side.releaser)
+  match side {
+    :caller => @has_caller = false
+    :terminal => @has_terminal = false
+  }
+}

@@ -1,0 +1,22 @@
+test "only a connected call can be released, and the first to release it is named" {
+  var talk = Talk()
+  (first, second) = (each(Releaser.all), each(Releaser.all))
+  expect not talk.release(second) and talk.status() is none
+
+  talk.connect(1)
+  expect talk.release(first)
+  expect not talk.release(second)
+  talk.leave(each(Side.all))
+  expect talk.status()?.releaser == first
+}
+
+test "a call is kept until both sides have left, and the first to leave releases it" {
+  var talk = Talk()
+  talk.connect(1)
+  (first, second) = each((Side.caller, Side.terminal), (Side.terminal, Side.caller))
+  for _ in 0..2 { talk.leave(first) }  // A cleanup may run twice.
+
+  expect not talk.is_unused() and talk.status()?.releaser == first.releaser
+  talk.leave(second)
+  expect talk.is_unused()
+}

@@ -1,0 +1,35 @@
+// Serves either side of an answered call, if that side asked to stay, until it's sent RELEASED.
+part of session
+
+// `first` is what the peer had sent, and hasn't yet been served, when the call was answered.
+fn talk(edit connection: Connection, party: Party, take first: Input) -> Peer fails EndReason {
+  var input = first
+  loop {
+    crossed = heed(edit connection, party, input)
+    if party.status().releaser is some(releaser) {
+      wire.send(edit connection, :released(releaser))
+      if crossed is some(request) { turn_down(edit connection, request) }
+      return if input is :closed { :hung_up } else { :present }
+    }
+
+    input = next_input(
+      edit connection,
+      party.news(),
+      Clock.monotonic() + forever,
+      () => party.status().releaser is not none,
+    )
+  }
+}
+
+// Acts on `input`. If it's a request that crossed the call's end, this returns it, to be refused
+// once the peer has been told of that end.
+fn heed(edit connection: Connection, party: Party, input: Input) -> Message? fails EndReason {
+  match input {
+    :request(:release) => if not party.release() { return :release }
+    :request(request) => turn_down(edit connection, request)
+    :closed => _ = party.release()
+    :nothing => {}
+  }
+
+  none
+}
