@@ -1,15 +1,14 @@
 // Serves a DIAL. Unlike a caller that has sent SETUP, this one is heard while its offer is pending.
 part of session
 
-fn serve_dial(edit connection: Connection, setup: Setup, ring_time: Duration) -> Peer
-    fails EndReason {
+fn serve_dial(edit connection: Connection, setup: Setup, times: Times) -> Peer fails EndReason {
   connection.flush()
   (pending, party) = exchange.dial(setup) catch unplaced {
     wire.send(edit connection, unplaced_reply(setup, unplaced))
     return :present
   }
 
-  input = dial(edit connection, setup.called, pending.id, ring_time) catch _ {
+  input = dial(edit connection, setup.called, pending.id, times.ring) catch _ {
     // A caller that's cut off for a bad frame may still be listening for its outcome.
     outcome = pending.finish()
     _ = party.release()
@@ -18,8 +17,9 @@ fn serve_dial(edit connection: Connection, setup: Setup, ring_time: Duration) ->
   }
 
   outcome = pending.finish()
+  deadline = Clock.monotonic() + times.talk
   wire.send(edit connection, :outcome(setup.reference, outcome))
-  if outcome is :answered { return talk(edit connection, party, input) }
+  if outcome is :answered { return talk(edit connection, party, deadline, input) }
 
   // A RELEASE that crossed the terminal's response had no call to end.
   if input is :request(request) and outcome is not :timed_out {

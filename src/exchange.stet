@@ -385,3 +385,6 @@ pub fn Party.status(self) -> Status { Exchange.status(@called, @id, @side) }
 
 // Returns false if there's no connected call to end.
 pub fn Party.release(self) -> Bool { Exchange.release(@called, @id, @side.releaser) }
+
+// Releases the call on the switch's behalf, if it's still connected.
+pub fn Party.cut_off(self) { _ = Exchange.release(@called, @id, :switch) }

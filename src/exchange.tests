@@ -6,7 +6,7 @@ import ./message { Message }
 import ./session
 
 const switch_port = 7100
-const ring_time = 2s
+const times = session.Times { ring: 2s, talk: 2s }
 
 // What the peers have been sent, in the order that they read it.
 shared type Transcript { heard: List<(Text, Message)> = [] }
@@ -28,7 +28,7 @@ fn Transcript.told(self, name: Str) -> List<Message> {
 
 with fake_net, Exchange = new(), Peers = Transcript {}
 
-// These fall on both sides of the ring time, and exactly on it.
+// These fall on both sides of the ring time and the talk time, and exactly on them.
 table Delay | ms: Int {
   at_once   | 0
   soon      | 500
@@ -123,7 +123,7 @@ fn run_scripts(callees: [Callee], clients: [Client]) {
         switch_port,
         session.options,
         _ => {},
-        connection => session.serve(edit connection, ring_time),
+        connection => session.serve(edit connection, times),
         (_, _) => {},
       ),
     )
@@ -246,6 +246,21 @@ test "a dialing caller that doesn't read its refusals doesn't hold up the ring t
   run_scripts(callees, scripts(callees, []) + [Client { name: "caller 0", steps }])
   expect Peers.told("callee 0")[2..4] is [:offer(_), :ended(_, :timed_out)]
   expect Peers.told("caller 0") == []
+}
+
+test "a side that doesn't read doesn't hold up the talk time for the other" {
+  (stuck, other) = each(("caller 0", "callee 0"), ("callee 0", "caller 0"))
+  callees = [Callee { is_at_102: false, habit: :responds(:stay, :at_once) }]
+  setup = Setup { reference: 7, calling: "200", called: "101" }
+  steps = [Step { action: :dial(switch_port), after_ms: 500 }, say(:dial(setup))]
+  flood = [Step { action: :wake, after_ms: 1000 }] + flood_without_reading()
+  run_scripts(
+    callees,
+    scripts(callees, [])
+      + [Client { name: "caller 0", steps }, Client { name: stuck, steps: flood }],
+  )
+  expect Peers.told(other).has(:released(:switch))
+  expect not Peers.told(stuck).has(:released(:switch))
 }
 
 test "a waiting terminal that closes its sending side has disconnected" {

@@ -1,4 +1,5 @@
 // These tests run the real main on a simulated network and clock.
+import tasks
 import server/scenarios { checkpoint, close, send_sigterm, wait, write_bytes }
 import ./call { Extension, Offer, OfferId, Releaser, Response, Setup }
 import ./element { Element }
@@ -451,7 +452,11 @@ test "a terminal may be silent for hours between frames, but not within one" {
 
 // The ticket's cases have a door panel that dials with reference 7, from 200 to 101.
 fn with_short_times(scenario: fn()) {
-  scenarios.run(main, settings: ["--listen", "127.0.0.1:8090", "--ring-time", "5s"], scenario)
+  scenarios.run(
+    main,
+    settings: ["--listen", "127.0.0.1:8090", "--ring-time", "5s", "--talk-time", "2s"],
+    scenario,
+  )
 }
 
 fn dial(number: u16) -> Message {
@@ -642,6 +647,79 @@ test "a terminal that dials is that call's caller" {
     _ = connect_visit()
     expect send("door", :release) == [:released(:caller)]
     expect send("door", :wait) == [:waiting]
+  })
+}
+
+test "the switch releases a call 120 seconds after its answer, and the idle minute then starts" {
+  with_switch(() => {
+    id = start_visit()
+    wait(20s)
+    expect send("desk", :respond(id, :stay)) == [:ended(id, :answered)]
+    wait(119s)
+    expect receive("door") == [:outcome(7, :answered)]
+    expect receive("desk") == []
+    wait(500ms)
+    for name in ["door", "desk"] { expect receive(name) == [:released(:switch)] }
+
+    expect not write_bytes("door", [], 58s).is_closed()
+    expect write_bytes("door", [], 3s).is_closed()
+    expect send("desk", :wait) == [:waiting]
+  })
+}
+
+test "a call that's left off the hook is released, even partway through a frame" {
+  (door_cut, desk_cut) = (each(0, 2), each(2, 5))
+  with_short_times(() => {
+    id = connect_visit()
+    (open, release) = (message.encode(:open(id)), message.encode(:release))
+    expect send_bytes("desk", open[..desk_cut]) == []
+    expect send_bytes("door", release[..door_cut]) == []
+    wait(1s)
+    expect receive("door") == []
+    wait(100ms)
+    for name in ["door", "desk"] { expect receive(name) == [:released(:switch)] }
+
+    expect send_bytes("desk", open[desk_cut..]) == [refused(:not_connected, 0x85)]
+    expect send_bytes("door", release[door_cut..]) == [refused(:out_of_turn, 0x07)]
+  })
+}
+
+test "a shutdown releases a connected call within a second, even partway through a frame" {
+  (cut, pause) = (each(0, 2), each(0ms, 250ms, 700ms))
+  with_switch(() => {
+    _ = connect_visit()
+    for name in ["door", "desk"] {
+      expect send_bytes(name, message.encode(:release)[..cut]) == []
+    }
+
+    wait(pause)
+    since = checkpoint()
+    _ = tasks.all(
+      () => send_sigterm(),
+      () => {
+        for name in ["door", "desk"] {
+          expect messages_in(write_bytes(name, [], 1s).bytes()) == [:released(:switch)]
+        }
+
+        expect checkpoint().at - since.at < 1000
+      },
+    )
+
+    expect since.exit_codes() == [0]
+  })
+}
+
+test "each frame of a connected call has its own 10 seconds" {
+  side = each("door", "desk")
+  with_switch(() => {
+    _ = connect_visit()
+    frame = message.encode(:wait)
+    wait(11s)
+    expect send_bytes(side, frame[..1]) == []
+    for _ in 0..3 {
+      wait(9s)
+      expect send_bytes(side, frame[1..] + frame[..1]) == [refused(:out_of_turn, 0x02)]
+    }
   })
 }
 

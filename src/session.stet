@@ -10,9 +10,8 @@ import ./wire
 
 part dialing, talking
 
-// SIGTERM doesn't interrupt a wait during a call, so a session looks this often, well within the
-// drain.
-const shutdown_check_interval = 1s
+// SIGTERM doesn't interrupt a wait during a call, and has to end the call within a second.
+const shutdown_check_interval = 500ms
 
 pub const options: listener.Options = listener.Options {
   files_per_connection: 0,
@@ -21,7 +20,10 @@ pub const options: listener.Options = listener.Options {
   limits: tasks.Limits { cpu: :per_slice(10s), memory: 1 << 20 },
 }
 
-pub fn serve(edit connection: Connection, ring_time: Duration) fails EndReason {
+// How long an offer may ring, and how long a call may stay connected after its answer.
+pub data Times { ring: Duration, talk: Duration }
+
+pub fn serve(edit connection: Connection, times: Times) fails EndReason {
   // A call is placed only as the setup that was just read asks, once, and never after a hang-up.
   claim before Exchange.place(setup) {
     last wire.receive returned some(:setup(setup)) or last wire.receive returned some(:dial(setup))
@@ -73,9 +75,9 @@ pub fn serve(edit connection: Connection, ring_time: Duration) fails EndReason {
     connection.mark_idle()
     request = wire.receive(edit connection) else continue
     match request {
-      :register(extension) => return serve_terminal(edit connection, extension, ring_time)
-      :setup(setup) => if serve_call(edit connection, setup, ring_time) is :hung_up { return }
-      :dial(setup) => if serve_dial(edit connection, setup, ring_time) is :hung_up { return }
+      :register(extension) => return serve_terminal(edit connection, extension, times)
+      :setup(setup) => if serve_call(edit connection, setup, times.ring) is :hung_up { return }
+      :dial(setup) => if serve_dial(edit connection, setup, times) is :hung_up { return }
       else => turn_down(edit connection, request)
     }
   }
@@ -85,16 +87,15 @@ spec fn is_registered_as(extension: Str, terminal: TerminalId) -> Bool {
   Exchange.register(extension) returned terminal and Exchange.leave never called
 }
 
-fn serve_terminal(edit connection: Connection, extension: Extension, ring_time: Duration)
-    fails EndReason {
+fn serve_terminal(edit connection: Connection, extension: Extension, times: Times) fails EndReason {
   terminal = register(edit connection, extension)
   loop {
     connection.mark_idle()
     request = wire.receive(edit connection) else continue
     match request {
-      :wait => if serve_wait(edit connection, terminal, ring_time) is :hung_up { return }
-      :setup(setup) => if serve_call(edit connection, setup, ring_time) is :hung_up { return }
-      :dial(setup) => if serve_dial(edit connection, setup, ring_time) is :hung_up { return }
+      :wait => if serve_wait(edit connection, terminal, times) is :hung_up { return }
+      :setup(setup) => if serve_call(edit connection, setup, times.ring) is :hung_up { return }
+      :dial(setup) => if serve_dial(edit connection, setup, times) is :hung_up { return }
       else => turn_down(edit connection, request)
     }
   }
@@ -109,7 +110,7 @@ fn register(edit connection: Connection, extension: Extension) -> Terminal fails
   terminal
 }
 
-fn serve_wait(edit connection: Connection, terminal: Terminal, ring_time: Duration) -> Peer
+fn serve_wait(edit connection: Connection, terminal: Terminal, times: Times) -> Peer
     fails EndReason {
   // It takes one offer at most. The terminal is sent that offer once, and then its end once.
   claim before Exchange.take_offer(_, _) { Exchange.take_offer never returned some(_) }
@@ -147,15 +148,16 @@ fn serve_wait(edit connection: Connection, terminal: Terminal, ring_time: Durati
   // The session isn't marked idle here, or a shutdown would cut it off while it rings.
   offer = terminal.next_offer(edit connection) else return :present
   wire.send(edit connection, :offer(offer))
-  response = ring(edit connection, terminal, offer, ring_time)
+  response = ring(edit connection, terminal, offer, times.ring)
   if response is not some(:stay) {
     wire.send(edit connection, :ended(offer.id, response?.outcome else :timed_out))
     return :present
   }
 
   party = terminal.stay(offer.id)
+  deadline = Clock.monotonic() + times.talk
   wire.send(edit connection, :ended(offer.id, :answered))
-  talk(edit connection, party, :nothing)
+  talk(edit connection, party, deadline, :nothing)
 }
 
 spec fn has_sent_offer() -> Bool {
@@ -324,7 +326,7 @@ fn wait_for_end(
   :present
 }
 
-// A shutdown cuts every ring time short.
+// A shutdown cuts every ring time and talk time short.
 fn is_time_up(deadline: MonotonicTime) -> Bool {
   Clock.monotonic() >= deadline or listener.is_draining()
 }

@@ -2,22 +2,26 @@
 part of session
 
 // `first` is what the peer had sent, and hasn't yet been served, when the call was answered.
-fn talk(edit connection: Connection, party: Party, take first: Input) -> Peer fails EndReason {
+fn talk(
+  edit connection: Connection,
+  party: Party,
+  deadline: MonotonicTime,
+  take first: Input,
+) -> Peer fails EndReason {
   var input = first
   loop {
     crossed = heed(edit connection, party, input)
+
+    // Each side keeps the time, since the other may be stuck in sending.
+    if is_time_up(deadline) { party.cut_off() }
     if party.status().releaser is some(releaser) {
       wire.send(edit connection, :released(releaser))
       if crossed is some(request) { turn_down(edit connection, request) }
       return if input is :closed { :hung_up } else { :present }
     }
 
-    input = next_input(
-      edit connection,
-      party.news(),
-      Clock.monotonic() + forever,
-      () => party.status().releaser is not none,
-    )
+    input =
+      next_input(edit connection, party.news(), deadline, () => party.status().releaser is not none)
   }
 }
 
