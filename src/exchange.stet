@@ -24,6 +24,7 @@ pub shared port Exchange = Lines {
   stage,
   collect,
   status,
+  open,
   release,
   hang_up,
 }
@@ -271,7 +272,13 @@ fn Lines.collect(edit self, extension: Str, id: OfferId) -> Outcome? {
 
 // If only `side` asked to stay, the other side has released the call by answering or placing it.
 fn Lines.status(self, extension: Str, id: OfferId, side: Side) -> Status {
-  @talks.get((extension, id))?.status() else Status { releaser: side.other }
+  @talks.get((extension, id))?.status() else Status { open_count: 0, releaser: side.other }
+}
+
+fn Lines.open(edit self, extension: Str, terminal: TerminalId, id: OfferId) -> Bool {
+  edit found = @talks.get((extension, id)) else return false
+  news_of(extension, id).wake_all()
+  found.open(terminal)
 }
 
 fn Lines.release(edit self, extension: Str, id: OfferId, releaser: Releaser) -> Bool {
@@ -336,7 +343,7 @@ pub fn Terminal.respond(self, id: OfferId, response: Response) -> Bool {
 
 // Returns this terminal's side of the offer that it has just answered with `stay`.
 pub fn Terminal.stay(self, id: OfferId) -> Party {
-  Party { called: @extension, id, side: :terminal }
+  Party { called: @extension, id, role: :terminal(@id) }
 }
 
 pub fn Terminal.time_out(self, id: OfferId) { Exchange.time_out(@extension, @id, id) }
@@ -358,7 +365,10 @@ pub fn place(setup: Setup) -> PendingOffer fails Unplaced {
 // Places a call whose caller asks to stay.
 pub fn dial(setup: Setup) -> (PendingOffer, Party) fails Unplaced {
   id = Exchange.place(setup, true)
-  (pending_offer(setup.called, id), Party { called: setup.called, id, side: :caller })
+  (
+    pending_offer(setup.called, id),
+    Party { called: setup.called, id, role: :caller(setup.reference) },
+  )
 }
 
 fn pending_offer(called: Extension, id: OfferId) -> PendingOffer {
@@ -373,18 +383,29 @@ pub fn PendingOffer.finish(take self) -> Outcome {
   outcome else panic("only its caller removes an offer")
 }
 
+pub type Role = caller(reference: u16) | terminal(TerminalId)
+
+fn Role.side(self) -> Side {
+  if self is :caller(_) { :caller } else { :terminal }
+}
+
 // A side that has asked to stay in a call. Dropping it releases the call, however its connection
 // ends.
-pub unique type Party { called: Extension, id: OfferId, side: Side }
-  cleanup Exchange.hang_up(called, id, side)
+pub unique type Party { called: Extension, id: OfferId, pub readonly role: Role }
+  cleanup Exchange.hang_up(called, id, role.side())
 
 pub fn Party.news(self) -> tasks.Notify { news_of(@called, @id) }
 
 // This only has a meaning once the call has been answered.
-pub fn Party.status(self) -> Status { Exchange.status(@called, @id, @side) }
+pub fn Party.status(self) -> Status { Exchange.status(@called, @id, @role.side()) }
+
+// Returns false unless `id` is this call, it's connected, and this side is its terminal.
+pub fn Party.open(self, id: OfferId) -> Bool {
+  id == @id and @role is :terminal(terminal) and Exchange.open(@called, terminal, id)
+}
 
 // Returns false if there's no connected call to end.
-pub fn Party.release(self) -> Bool { Exchange.release(@called, @id, @side.releaser) }
+pub fn Party.release(self) -> Bool { Exchange.release(@called, @id, @role.side().releaser) }
 
 // Releases the call on the switch's behalf, if it's still connected.
 pub fn Party.cut_off(self) { _ = Exchange.release(@called, @id, :switch) }

@@ -723,6 +723,91 @@ test "each frame of a connected call has its own 10 seconds" {
   })
 }
 
+test "a visit" {
+  with_short_times(() => {
+    id = connect_visit()
+    expect send("gate", setup("101")) == [:outcome(reference, :busy)]
+    expect send_bytes("desk", frames([:open(id), :open(id)])) == [:opening(id), :opening(id)]
+    expect receive("door") == [:unlock(7), :unlock(7)]
+    expect send("door", :release) == [:released(:caller)]
+    expect receive("desk") == [:released(:caller)]
+    expect send("desk", :wait) == [:waiting]
+    expect dial_desk(8) != id
+  })
+}
+
+test "one button answers, opens, releases and waits again" {
+  with_short_times(() => {
+    id = start_visit()
+    expect send_bytes("desk", frames([:respond(id, :stay), :open(id), :release, :wait]))
+      == [:ended(id, :answered), :opening(id), :released(:terminal), :waiting]
+    expect receive("door") == [:outcome(7, :answered), :unlock(7), :released(:terminal)]
+  })
+}
+
+// Returns an OPEN that ends with an empty element.
+fn open_with(id: OfferId, tag: u8) -> List<u8> {
+  concat([[u8(0x06), 0, 12], message.encode(:open(id))[message.header_size..], [tag, 0]])
+}
+
+test "the wrong button unlocks nothing" {
+  not_connected: List<Message> = [refused(:not_connected, 0x85)]
+  with_short_times(() => {
+    id = start_visit()
+    expect send("desk", :open(id)) == not_connected
+    expect send("desk", :respond(id, :stay)) == [:ended(id, :answered)]
+    expect receive("door") == [:outcome(7, :answered)]
+    expect send("door", :open(id)) == not_connected
+    expect send_bytes("hall", frames([:register("101"), :open(id)]))
+      == [Message.registered("101")] + not_connected
+    expect send("desk", :open(id + 1)) == not_connected
+    expect send("desk", :wait) == [refused(:out_of_turn, 0x02)]
+    expect send_bytes("desk", open_with(id, 0x8f)) == [refused(:unknown_element, 0x8f)]
+    expect send_bytes("desk", open_with(id, 0x0f)) == [:opening(id)]
+    expect receive("door") == [:unlock(7)]
+  })
+}
+
+test "a terminal that's unplugged has still opened the door" {
+  with_short_times(() => {
+    id = start_visit()
+    expect send_bytes("desk", frames([:respond(id, :stay), :open(id)]))
+      == [:ended(id, :answered), :opening(id)]
+    close("desk")
+    wait(100ms)
+    expect receive("door") == [:outcome(7, :answered), :unlock(7), :released(:terminal)]
+    expect send("door", dial(8)) == [refused(:not_registered, 0x84)]
+  })
+}
+
+test "an UNLOCK doesn't wait for a frame that the door has partly sent" {
+  with_switch(() => {
+    id = connect_visit()
+    expect send_bytes("door", message.encode(:release)[..2]) == []
+    expect send("desk", :open(id)) == [:opening(id)]
+    expect receive("door") == [:unlock(7)]
+  })
+}
+
+test "an OPEN for an earlier call, or from a call at another extension, unlocks nothing" {
+  with_switch(() => {
+    wait_at("neighbor", "102")
+    earlier = connect_visit()
+    expect send("gate", :dial(Setup { reference: 9, calling: "201", called: "102" })) == []
+    expect receive("neighbor") is [:offer(offer)] and offer.id == earlier
+    expect send_bytes("neighbor", frames([:respond(earlier, :stay), :open(earlier)]))
+      == [:ended(earlier, :answered), :opening(earlier)]
+    expect receive("gate") == [:outcome(9, :answered), :unlock(9)]
+
+    expect send_bytes("desk", frames([:release, :wait])) == [:released(:terminal), :waiting]
+    expect receive("door") == [:released(:terminal)]
+    id = dial_desk(8)
+    expect send_bytes("desk", frames([:respond(id, :stay), :open(earlier), :open(id)]))
+      == [:ended(id, :answered), refused(:not_connected, 0x85), :opening(id)]
+    expect receive("door") == [:outcome(8, :answered), :unlock(8)]
+  })
+}
+
 // A plain model of the switch, written from README.md and NOTES.md.
 type Peer = desk | door | gate | hall | lift
 type Floor = first | second

@@ -1,4 +1,5 @@
-// The rules of one dialed call, apart from its offer: whether it's connected, and who released it.
+// The rules of one dialed call, apart from its offer: whether it's connected, how often its door
+// was opened, and who released it.
 import ./call { Releaser }
 import ./line { TerminalId }
 
@@ -8,11 +9,12 @@ pub table Side | releaser: Releaser | other: Releaser {
 }
 
 // What a side of an answered call has to be told.
-pub data Status { releaser: Releaser? }
+pub data Status { open_count: Int, releaser: Releaser? }
 
 // It's kept from the DIAL until both sides have left, since either may be the last to look at it.
 pub type Talk {
   pub readonly terminal: TerminalId? = none,  // the one that answered and stayed
+  pub readonly open_count: Int = 0,
   pub readonly releaser: Releaser? = none,
   pub readonly has_caller: Bool = true,
   pub readonly has_terminal: Bool = false,
@@ -24,12 +26,19 @@ pub fn Talk.is_unused(self) -> Bool { not @has_caller and not @has_terminal }
 
 // Returns none unless a terminal has stayed.
 pub fn Talk.status(self) -> Status? {
-  if @terminal is none { none } else { Status { releaser: @releaser } }
+  if @terminal is none { none } else { Status { open_count: @open_count, releaser: @releaser } }
 }
 
 pub fn Talk.connect(edit self, terminal: TerminalId) {
   @terminal = terminal
   @has_terminal = true
+}
+
+// Returns false, and changes nothing, unless the call is connected at `terminal`.
+pub fn Talk.open(edit self, terminal: TerminalId) -> Bool {
+  if @terminal != terminal or @releaser is not none { return false }
+  @open_count += 1
+  true
 }
 
 // Returns false, and changes nothing, unless the call is connected.

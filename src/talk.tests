@@ -20,3 +20,14 @@ test "a call is kept until both sides have left, and the first to leave releases
   talk.leave(second)
   expect talk.is_unused()
 }
+
+test "only the terminal that stayed can open the door, and only until the call is released" {
+  var talk = Talk()
+  expect not talk.open(1)
+
+  talk.connect(1)
+  expect [talk.open(1), talk.open(2), talk.open(1)] == [true, false, true]
+  expect talk.release(each(Releaser.all))
+  expect not talk.open(1)
+  expect talk.status()?.open_count == 2
+}
