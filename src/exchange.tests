@@ -112,22 +112,24 @@ fn no_offer_is_at_two_terminals() -> Bool {
 fn run(callees: [Callee], callers: [Caller]) { run_scripts(callees, scripts(callees, callers)) }
 
 fn run_scripts(callees: [Callee], clients: [Client]) {
-  always(no_offer_is_at_two_terminals, () => {
-    _ = with_peers(
-      25s,
-      [],
-      clients,
-      (event, received) => react(callees, event, edit received),
-      () => listener.serve(
-        "127.0.0.1",
-        switch_port,
-        session.options,
-        _ => {},
-        connection => session.serve(edit connection, times),
-        (_, _) => {},
-      ),
-    )
-  })
+  always(no_offer_is_at_two_terminals, () => run_unwatched(callees, clients))
+}
+
+fn run_unwatched(callees: [Callee], clients: [Client]) {
+  _ = with_peers(
+    25s,
+    [],
+    clients,
+    (event, received) => react(callees, event, edit received),
+    () => listener.serve(
+      "127.0.0.1",
+      switch_port,
+      session.options,
+      _ => {},
+      connection => session.serve(edit connection, times),
+      (_, _) => {},
+    ),
+  )
 }
 
 // Checks what a caller was told, if anything, against what became of its offer.
@@ -261,6 +263,22 @@ test "a side that doesn't read doesn't hold up the talk time for the other" {
   )
   expect Peers.told(other).has(:released(:switch))
   expect not Peers.told(stuck).has(:released(:switch))
+}
+
+test "a door that's behind with its UNLOCKs is still heard, and is then sent them all" {
+  callees = [Callee { is_at_102: false, habit: :responds(:stay, :at_once) }]
+  opens = List.filled(30_000, Message.open(2)).flat_map(each => message.encode(each))
+  steps = [
+    Step { action: :dial(switch_port), after_ms: 500 },
+    say(:dial(Setup { reference: 7, calling: "200", called: "101" })),
+    Step { action: :limit_reads(1400, 100) },
+    Step { action: :send(opens), after_ms: 100, peer: "callee 0" },
+    say(:release, 500),
+  ]
+  run_unwatched(callees, scripts(callees, []) + [Client { name: "caller 0", steps }])
+  expect Peers.told("callee 0").count(told => told == :opening(2)) == 30_000
+  expect Peers.told("caller 0")[1..]
+    == List.filled(30_000, Message.unlock(7)) + [:released(:caller)]
 }
 
 test "a waiting terminal that closes its sending side has disconnected" {

@@ -18,6 +18,7 @@ fn talk(
     while party.role is :caller(reference) and unlock_count < status.open_count {
       wire.send(edit connection, :unlock(reference))
       unlock_count += 1
+      if status.releaser is none { break }  // Or a flood of OPENs would keep its RELEASE unread.
     }
 
     if status.releaser is some(releaser) {
@@ -26,7 +27,13 @@ fn talk(
       return if input is :closed { :hung_up } else { :present }
     }
 
-    input = next_input(edit connection, party.news(), deadline, () => party.status() != status)
+    is_behind = party.role is :caller(_) and unlock_count < status.open_count
+    input = next_input(
+      edit connection,
+      party.news(),
+      if is_behind { Clock.monotonic() } else { deadline },
+      () => not is_behind and party.status() != status,
+    )
   }
 }
 
