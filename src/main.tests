@@ -815,17 +815,21 @@ type Floor = first | second
 type Action =
   | register(Peer, Floor)
   | wait(Peer, Floor)  // The peer registers first, if it hasn't yet.
-  | call(Peer, Floor, reference: u16)
+  | call(Peer, Floor, reference: u16, is_dialed: Bool)
   | respond(Peer, Response)
+  | stay  // The terminal that has rung longest responds, so that calls are often connected.
+  | open(Peer)
+  | release(Peer)
   | disconnect(Peer)
   | let_calls_time_out
 
-data ModelCall { caller: Peer, reference: u16, terminal: Peer, id: OfferId }
+data ModelCall { caller: Peer, reference: u16, terminal: Peer, id: OfferId, is_dialed: Bool }
 
 type Model {
   registered: Map<Peer, Extension> = Map(),
-  waiting: List<Peer> = [],  // longest first
-  calls: List<ModelCall> = [],
+  waiting: List<Peer> = [],     // longest first
+  calls: List<ModelCall> = [],  // those that ring
+  connected: List<ModelCall> = [],
   used_ids: Set<(Extension, OfferId)> = Set(),
 }
 
@@ -837,14 +841,18 @@ fn Model.call_ringing(self, peer: Peer) -> ModelCall? {
   @calls.first_where(call => call.terminal == peer)
 }
 
-// What a peer sends while it waits or calls is read later, so the model leaves it silent.
+fn ModelCall.has(self, peer: Peer) -> Bool { @caller == peer or @terminal == peer }
+
+fn Model.is_in_call(self, peer: Peer) -> Bool { (@calls + @connected).any(call => call.has(peer)) }
+
+// What a peer sends after a WAIT or a SETUP is read later, so the model leaves it silent.
 fn Model.is_held(self, peer: Peer) -> Bool {
-  @waiting.has(peer) or @calls.any(call => call.caller == peer)
+  @waiting.has(peer) or @calls.any(call => call.caller == peer and not call.is_dialed)
 }
 
 fn Model.register(edit self, peer: Peer, extension: Extension) {
   reply = send(peer.name, :register(extension))
-  if @registered.has(peer) {
+  if @registered.has(peer) or @is_in_call(peer) {
     expect reply == [refused(:out_of_turn, 0x01)]
   } else {
     expect reply == [:registered(extension)]
@@ -854,7 +862,7 @@ fn Model.register(edit self, peer: Peer, extension: Extension) {
 
 fn Model.wait(edit self, peer: Peer) {
   reply = send(peer.name, :wait)
-  if @call_ringing(peer) is not none {
+  if @is_in_call(peer) {
     expect reply == [refused(:out_of_turn, 0x02)]
   } else {
     expect reply == [:waiting]
@@ -862,10 +870,10 @@ fn Model.wait(edit self, peer: Peer) {
   }
 }
 
-fn Model.call(edit self, caller: Peer, request: Setup) {
-  reply = send(caller.name, :setup(request))
-  if @call_ringing(caller) is not none {
-    expect reply == [refused(:out_of_turn, 0x03)]
+fn Model.call(edit self, caller: Peer, request: Setup, is_dialed: Bool) {
+  reply = send(caller.name, if is_dialed { :dial(request) } else { :setup(request) })
+  if @is_in_call(caller) {
+    expect reply == [refused(:out_of_turn, if is_dialed { 0x05 } else { 0x03 })]
   } else if not @registered.values().has(request.called) {
     expect reply == [refused(:not_registered, 0x84)]
   } else if @waiting.find_where(peer => @registered[peer] == request.called) is some(at) {
@@ -874,7 +882,13 @@ fn Model.call(edit self, caller: Peer, request: Setup) {
     [:offer(offer)] = receive(terminal.name) else panic("{terminal} didn't ring")
     expect offer.calling == request.calling and offer.called == request.called
     expect @used_ids.add((offer.called, offer.id))
-    @calls.push(ModelCall { caller, reference: request.reference, terminal, id: offer.id })
+    @calls.push(ModelCall {
+      caller,
+      reference: request.reference,
+      terminal,
+      id: offer.id,
+      is_dialed,
+    })
   } else {
     expect reply == [:outcome(request.reference, :busy)]
   }
@@ -888,13 +902,59 @@ fn Model.respond(edit self, peer: Peer, response: Response) {
     return
   }
 
-  expect send(peer.name, :respond(call.id, response)) == end_of_setup(call.id, response)
-  expect receive(call.caller.name) == [:outcome(call.reference, response.outcome)]
+  var to_terminal: List<Message> = [:ended(call.id, response.outcome)]
+  var to_caller: List<Message> = [:outcome(call.reference, response.outcome)]
+  match (call.is_dialed, response) {
+    (true, :stay) => @connected.push(call)
+    (true, :answer) => to_caller.push(:released(:terminal))
+    (false, :stay) => to_terminal.push(:released(:caller))
+    else => {}
+  }
+
+  expect send(peer.name, :respond(call.id, response)) == to_terminal
+  expect receive(call.caller.name) == to_caller
   @calls.retain(other => other != call)
+}
+
+fn Model.open(self, peer: Peer) {
+  if @connected.first_where(call => call.terminal == peer) is some(call) {
+    expect send(peer.name, :open(call.id)) == [:opening(call.id)]
+    expect receive(call.caller.name) == [:unlock(call.reference)]
+  } else {
+    id = (@connected + @calls).first()?.id else 1
+    expect send(peer.name, :open(id)) == [refused(:not_connected, 0x85)]
+  }
+}
+
+fn Model.release(edit self, peer: Peer) {
+  reply = send(peer.name, :release)
+  if @connected.any(call => call.has(peer)) {
+    expect reply == [:released(@end_connected(peer) else panic("it's connected"))]
+  } else if @calls.find_where(call => call.caller == peer) is some(at) {
+    call = @calls.remove(at)
+    expect reply == [:outcome(call.reference, :timed_out)]
+    expect receive(call.terminal.name) == [:ended(call.id, :timed_out)]
+  } else {
+    expect reply == [refused(:out_of_turn, 0x07)]
+  }
+}
+
+// Expects the other side of the peer's connected call, if it has one, to hear that it released.
+fn Model.end_connected(edit self, peer: Peer) -> Releaser? {
+  call = @connected.remove(try @connected.find_where(each => each.has(peer)))
+  (other, releaser) = if call.caller == peer {
+    (call.terminal, Releaser.caller)
+  } else {
+    (call.caller, Releaser.terminal)
+  }
+
+  expect receive(other.name) == [:released(releaser)]
+  releaser
 }
 
 fn Model.disconnect(edit self, peer: Peer) {
   close(peer.name)
+  _ = @end_connected(peer)
   for call in @calls {
     if call.caller == peer {
       expect receive(call.terminal.name) == [:ended(call.id, :timed_out)]
@@ -917,7 +977,12 @@ fn Model.let_calls_time_out(edit self) {
     expect receive(call.terminal.name) == [:ended(call.id, :timed_out)]
   }
 
+  for call in @connected {
+    for peer in [call.caller, call.terminal] { expect receive(peer.name) == [:released(:switch)] }
+  }
+
   @calls.clear()
+  @connected.clear()
 
   // These would soon be closed for their silence.
   for peer in Peer.all {
@@ -927,16 +992,26 @@ fn Model.let_calls_time_out(edit self) {
 
 fn Model.act(edit self, action: Action) {
   match action {
-    :register(peer, _) | :wait(peer, _) | :call(peer, _, _) | :respond(peer, _)
-      if @is_held(peer) => {}
+    :register(peer, _)
+        | :wait(peer, _)
+        | :call(peer, _, _, _)
+        | :respond(peer, _)
+        | :open(peer)
+        | :release(peer) if @is_held(peer) => {}
     :register(peer, floor) => @register(peer, extension_on(floor))
     :wait(peer, floor) => {
       if not @registered.has(peer) { @register(peer, extension_on(floor)) }
       @wait(peer)
     }
-    :call(peer, floor, number) =>
-      @call(peer, Setup { reference: number, calling: "2{Int(peer)}", called: extension_on(floor) })
+    :call(peer, floor, number, is_dialed) => @call(
+      peer,
+      Setup { reference: number, calling: "2{Int(peer)}", called: extension_on(floor) },
+      is_dialed,
+    )
     :respond(peer, response) => @respond(peer, response)
+    :stay => if @calls.first()?.terminal is some(peer) { @respond(peer, :stay) }
+    :open(peer) => @open(peer)
+    :release(peer) => @release(peer)
     :disconnect(peer) => @disconnect(peer)
     :let_calls_time_out => @let_calls_time_out()
   }
@@ -947,9 +1022,10 @@ fn expect_silence() {
   for peer in Peer.all { expect write_bytes(peer.name, [], 10ms).bytes() == [] }
 }
 
-// The actions together take less than the ring time, so no call times out unasked.
-test "every peer hears exactly what a plain model says" (actions: [Action; 30]) {
-  with_switch(() => {
+// The actions together take less than the ring time and the talk time, so no call times out
+// unasked.
+test "every peer hears exactly what a plain model says" (actions: [Action; 45]) {
+  scenarios.run(main, settings: ["--listen", "127.0.0.1:8090", "--talk-time", "30s"], () => {
     var model = Model {}
     expect_silence()
     for action in actions {
