@@ -36,7 +36,15 @@ table Delay | ms: Int {
   late      | 2500
 }
 
-type Habit = responds(Response, Delay) | ignores | disconnects(Delay)
+type Parting = releases | closes_sending_side | disconnects | resets | lingers
+
+// A terminal that lets its caller in stays, opens at once, opens again later and then parts.
+type Habit =
+  | responds(Response, Delay)
+  | ignores
+  | disconnects(Delay)
+  | lets_in(answer: Delay, open_again: Delay, parting: Parting)
+
 data Callee { is_at_102: Bool, habit: Habit }
 data Caller { calls_102: Bool, delay: Delay, gives_up: Delay? }
 
@@ -82,6 +90,24 @@ fn index_of(peer: Str) -> Int {
   peer.words().last()?.to_int() else panic("a peer has a number")
 }
 
+fn part(parting: Parting, after_ms: Int) -> List<Step> {
+  match parting {
+    :releases => [say(:release, after_ms)]
+    :closes_sending_side => [Step { action: :shutdown, after_ms }]
+    :disconnects => [Step { action: :close, after_ms }]
+    :resets => [Step { action: :reset, after_ms }]
+    :lingers => []
+  }
+}
+
+// Whether `peer` is a terminal whose call is over once it's been sent `incoming`.
+fn is_free_after(callees: [Callee], peer: Str, incoming: Message) -> Bool {
+  if not peer.starts_with("callee") { return false }
+  stays = callees[index_of(peer)].habit is :lets_in(_, _, _) | :responds(:stay, _)
+  incoming is :released(_)
+    or (incoming is :ended(_, outcome) and (outcome != :answered or not stays))
+}
+
 fn react(callees: [Callee], event: PeerEvent, edit received: List<u8>) -> List<Step> {
   var steps = List<Step>()
   while message.body_size(received) is some(size) and received.size >= message.header_size + size {
@@ -91,12 +117,16 @@ fn react(callees: [Callee], event: PeerEvent, edit received: List<u8>) -> List<S
 
     received.remove_range(0, message.header_size + size)
     Peers.record(event.peer, incoming)
-    if incoming is :ended(_, _) { steps.push(say(:wait)) }
+    if is_free_after(callees, event.peer, incoming) { steps.push(say(:wait)) }
     :offer(offer) = incoming else continue
     match callees[index_of(event.peer)].habit {
       :responds(response, delay) => steps.push(say(:respond(offer.id, response), delay.ms))
       :disconnects(delay) => steps.push(Step { action: :close, after_ms: delay.ms })
       :ignores => {}
+      :lets_in(answer, open_again, parting) => {
+        steps.push(say(:respond(offer.id, :stay), answer.ms))
+        steps += [say(:open(offer.id)), say(:open(offer.id), open_again.ms)] + part(parting, 0)
+      }
     }
   }
 
@@ -150,7 +180,10 @@ fn check_call(callees: [Callee], index: Int, caller: Caller) {
 
   reply = told.first() else return
   :outcome(_, outcome) = reply else panic("a call that rang was refused")
-  if outcome is :answered { expect callee.habit is :responds(:answer | :stay, _) }
+  if outcome is :answered {
+    expect callee.habit is :responds(:answer | :stay, _) | :lets_in(_, _, _)
+  }
+
   if outcome is :busy { expect callee.habit is :responds(:busy, _) }
   for incoming in Peers.told(peer) {
     if incoming is :ended(id, its_outcome) and id == offer.id { expect its_outcome == outcome }
@@ -206,6 +239,130 @@ test "whatever fails, no call rings twice or is told two outcomes" {
   expect Exchange.lines.is_empty() and Exchange.talks.is_empty()
 }
 
+// A caller that dials, and parts that long afterwards, whether or not it has been answered.
+data Visitor { delay: Delay, patience: Delay, parting: Parting }
+
+fn visitor_setup(index: Int) -> Setup {
+  Setup { reference: u16(2000 + index), calling: "3{index}", called: "101" }
+}
+
+fn visitor_scripts(visitors: [Visitor]) -> List<Client> {
+  List.filled_by(visitors.size, index => {
+    Visitor { delay, patience, parting } = visitors[index]
+    steps = [
+      Step { action: :dial(switch_port), after_ms: 100 },
+      say(:dial(visitor_setup(index)), 500 + delay.ms),
+    ] + part(parting, patience.ms)
+    Client { name: "visitor {index}", steps }
+  })
+}
+
+// Returns what a terminal was told from an offer until its next, without the replies about no call.
+fn told_during(peer: Str, offer: Offer) -> List<Message> {
+  told = Peers.told(peer)
+  rest = told[(told.find(:offer(offer)) else panic("it rang there")) + 1..]
+  rest[..rest.find_where(each => each is :offer(_)) else rest.size].filter(
+    each => each is not :waiting | :refused(_)
+  )
+}
+
+// Returns how many of `told` are `repeated`, and the releaser. Nothing else may come among them.
+fn count_until_released(told: [Message], repeated: Message) -> (Int, Releaser?) {
+  releaser: Releaser? = if told.last() is some(:released(by)) { by } else { none }
+  count = told.size - (if releaser is none { 0 } else { 1 })
+  expect told[..count].all(each => each == repeated)
+  (count, releaser)
+}
+
+// Checks a visit from both sides. Unless `is_network_sound`, either side may have been cut off.
+fn check_visit(callees: [Callee], index: Int, visitor: Visitor, is_network_sound: Bool) {
+  setup = visitor_setup(index)
+  var told = Peers.told("visitor {index}")
+  if told.last() is some(:refused(refusal)) and refusal.cause is :out_of_turn {
+    expect visitor.parting is :releases
+    _ = told.pop()
+  }
+
+  is_door_listening = is_network_sound and visitor.parting is not :disconnects | :resets
+  if is_door_listening { expect not told.is_empty() }
+  if told.first() != :outcome(setup.reference, :answered) {
+    expect told is [] | [:outcome(_, _)] | [:refused(_)]
+    return
+  }
+
+  (unlocks, releaser) = count_until_released(told[1..], :unlock(setup.reference))
+  if is_door_listening { expect releaser is not none }
+
+  (peer, offer) = Peers.offers().first_where(((_, offer)) => offer.calling == setup.calling)
+    else panic("a call was answered that rang nowhere")
+  habit = callees[index_of(peer)].habit
+  expect unlocks <= if habit is :lets_in(_, _, _) { 2 } else { 0 }
+
+  its_told = told_during(peer, offer)
+  if habit is :responds(:answer, _) {
+    expect its_told is [] | [:ended(_, :answered)] and releaser is none | some(:terminal)
+    return
+  }
+
+  is_terminal_listening = is_network_sound and habit is not :lets_in(_, _, :disconnects | :resets)
+  if its_told.is_empty() and not is_terminal_listening { return }
+  expect its_told.first() == :ended(offer.id, :answered)
+  (openings, its_releaser) = count_until_released(its_told[1..], :opening(offer.id))
+  if is_terminal_listening { expect its_releaser is not none }
+  if releaser is not none { expect unlocks >= openings }
+  if its_releaser is not none { expect unlocks <= openings }
+  if releaser is not none and its_releaser is not none { expect releaser == its_releaser }
+}
+
+test "whatever the peers do, both sides of a visit agree, and nothing is left behind" (
+  habits: [Habit; 2],
+  host: (Delay, Delay, Parting),
+  visitors: [Visitor; 4],
+  caller: Caller,
+) {
+  callees = ([Habit.lets_in(host.0, host.1, host.2)] + habits[..]).map(habit => Callee {
+    is_at_102: false,
+    habit,
+  })
+
+  run_scripts(callees, scripts(callees, [caller]) + visitor_scripts(visitors))
+  for index, visitor in visitors { check_visit(callees, index, visitor, true) }
+
+  expect Peers.told("caller 0").size == 1
+  check_call(callees, 0, caller)
+  expect Exchange.lines.is_empty() and Exchange.talks.is_empty()
+}
+
+// In these, a RELEASE meets an answer, an OPEN, another RELEASE or the talk time's end.
+const racing_visits: List<(Habit, Delay)> = [
+  (:lets_in(:soon, :soon, :lingers), :soon),
+  (:responds(:answer, :soon), :soon),
+  (:responds(:reject, :soon), :soon),
+  (:lets_in(:at_once, :soon, :releases), :soon),
+  (:lets_in(:at_once, :at_limit, :closes_sending_side), :at_limit),
+]
+
+test "in whatever order a race is settled, both sides of a visit agree" {
+  (habit, patience) = each(racing_visits)
+  callees = [Callee { is_at_102: false, habit }]
+  visitor = Visitor { delay: :at_once, patience, parting: :releases }
+  sim.set_max_delay(20ms)
+  simulate(only: [], () => run_scripts(callees, scripts(callees, []) + visitor_scripts([visitor])))
+  check_visit(callees, 0, visitor, true)
+}
+
+test "whatever fails, no door is unlocked unasked, and no call has two releasers" {
+  callees = [Parting.releases, Parting.lingers].map(parting => {
+    Callee { is_at_102: false, habit: :lets_in(:at_once, :soon, parting) }
+  })
+
+  visitors = List.filled(2, Visitor { delay: :at_once, patience: :soon, parting: :releases })
+  simulate(() => run_scripts(callees, scripts(callees, []) + visitor_scripts(visitors)))
+  for index, visitor in visitors { check_visit(callees, index, visitor, false) }
+
+  expect Exchange.lines.is_empty() and Exchange.talks.is_empty()
+}
+
 test "a caller that closes its sending side gets its outcome, and no reply to what it sent ahead" {
   callees = List.filled(2, Callee { is_at_102: false, habit: :ignores })
   setup = Setup { reference: 7, calling: "200", called: "101" }
@@ -248,6 +405,24 @@ test "a dialing caller that doesn't read its refusals doesn't hold up the ring t
   run_scripts(callees, scripts(callees, []) + [Client { name: "caller 0", steps }])
   expect Peers.told("callee 0")[2..4] is [:offer(_), :ended(_, :timed_out)]
   expect Peers.told("caller 0") == []
+}
+
+test "a side that closes its sending side has released, and is told so even after part of a frame" {
+  (peer, releaser) = each(("visitor 0", Releaser.caller), ("callee 0", Releaser.terminal))
+  callees = [Callee { is_at_102: false, habit: :lets_in(:at_once, :at_once, :lingers) }]
+  visitor = Visitor { delay: :at_once, patience: :at_once, parting: :lingers }
+  steps = [
+    Step { action: :send(copy message.encode(:release)[..each(0, 2)]), after_ms: 1000 },
+    Step { action: :shutdown },
+  ]
+  run_scripts(
+    callees,
+    scripts(callees, []) + visitor_scripts([visitor]) + [Client { name: peer, steps }],
+  )
+  expect Peers.told("visitor 0")
+    == [:outcome(2000, :answered), :unlock(2000), :unlock(2000), :released(releaser)]
+  expect Peers.told("callee 0")[3..7]
+    == [:ended(2, :answered), :opening(2), :opening(2), :released(releaser)]
 }
 
 test "a side that doesn't read doesn't hold up the talk time for the other" {
