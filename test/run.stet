@@ -69,6 +69,33 @@ fn call_every_terminal(port: net.Port) {
   }
 }
 
+// Connects many calls at once. Each terminal opens its door a different number of times.
+fn connect_every_terminal(port: net.Port) -> List<Peer> {
+  var terminals = List.filled_by(terminal_count, _ => waiting_terminal(port))
+  var doors = List.filled_by(terminal_count, _ => connect(port))
+  for index, door in doors {
+    door.send(:dial(Setup { reference: u16(index), calling: "{index}", called: "101" }))
+  }
+
+  for edit terminal in terminals {
+    offer = terminal.receive_offer()
+    open_count = offer.calling.to_int() else panic("not a number")
+    terminal.send(:respond(offer.id, :stay))
+    for _ in 0..open_count { terminal.send(:open(offer.id)) }
+
+    terminal.must_receive(:ended(offer.id, :answered))
+    for _ in 0..open_count { terminal.must_receive(:opening(offer.id)) }
+  }
+
+  for index, edit door in doors {
+    door.must_receive(:outcome(u16(index), :answered))
+    for _ in 0..index { door.must_receive(:unlock(u16(index))) }
+  }
+
+  terminals.append(doors)
+  terminals
+}
+
 // The setup is padded with some 2,000 empty elements, and then left to ring until it times out.
 fn send_largest_setup(port: net.Port) {
   var terminal = waiting_terminal(port), caller = connect(port)
@@ -91,10 +118,14 @@ fn main() {
     else panic("the switch didn't start")
   if Exec.stream(server, :output)?.next() is none { panic("the switch didn't start") }
 
-  tasks.limit_waits(60s, () => {
+  var connected = tasks.limit_waits(60s, () => {
     call_every_terminal(port)
     send_largest_setup(port)
+    connect_every_terminal(port)
   })
 
   if exec.stop(server, :term, 10s) is not :exited(0) { panic("the switch didn't stop cleanly") }
+  tasks.limit_waits(10s, () => {
+    for edit peer in connected { peer.must_receive(:released(:switch)) }
+  })
 }
