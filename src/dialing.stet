@@ -2,6 +2,47 @@
 part of session
 
 fn serve_dial(edit connection: Connection, setup: Setup, times: Times) -> Peer fails EndReason {
+  // A DIAL gets the reply that a setup would, once, unless its connection fails. It's sent nothing
+  // else but refusals, and what follows an answer.
+  claim Exchange.place.calls.size <= 1
+  claim before Exchange.place(placed) { placed == setup and Connection.flush returned _ }
+  claim before wire.send(_, sent) {
+    match sent {
+      :unlock(_) | :released(_) => has_sent_answer(setup)
+      :refused(_) if Exchange.place returned _ => true
+      else => is_reply_to(setup, sent) and not has_sent_outcome()
+    }
+  }
+
+  claim if succeeds {
+    after Exchange.place returned _ { has_sent_outcome() }
+  }
+
+  claim if succeeds and Exchange.place never returned _ { wire.send.calls.size == 1 }
+
+  // After an answer, it's served as that call's caller, unless it has been cut off.
+  claim before talk(_, party, _, _) {
+    party.role == :caller(setup.reference)
+      and party.called == setup.called
+      and Exchange.place returned party.id
+  }
+
+  claim talk.calls.size <= 1
+  claim if succeeds {
+    not has_sent_answer(setup) or talk returned _ or dial failed _
+  }
+
+  // It ends its own offer and no other, and leaves the call, even if its connection fails.
+  claim if succeeds or fails {
+    Exchange.collect.calls.size == (if Exchange.place returned _ { 1 } else { 0 })
+      and after Exchange.place returned id {
+        Exchange.collect(setup.called, id) called
+          and Exchange.hang_up(setup.called, id, :caller) called
+      }
+  }
+
+  claim if succeeds and result is :present { not has_seen_hang_up() }
+
   connection.flush()
   (pending, party) = exchange.dial(setup) catch unplaced {
     wire.send(edit connection, unplaced_reply(setup, unplaced))
@@ -27,6 +68,14 @@ fn serve_dial(edit connection: Connection, setup: Setup, times: Times) -> Peer f
   }
 
   if input is :closed { :hung_up } else { :present }
+}
+
+spec fn has_sent_outcome() -> Bool {
+  any wire.send(_, sent) returned _ { sent is :outcome(_, _) }
+}
+
+spec fn has_sent_answer(setup: Setup) -> Bool {
+  wire.send(_, :outcome(setup.reference, :answered)) returned _
 }
 
 // Waits until the offer ends, its time is up, the switch is stopping or the caller gives up. In

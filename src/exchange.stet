@@ -385,14 +385,17 @@ pub fn PendingOffer.finish(take self) -> Outcome {
 
 pub type Role = caller(reference: u16) | terminal(TerminalId)
 
-fn Role.side(self) -> Side {
+pub fn Role.side(self) -> Side {
   if self is :caller(_) { :caller } else { :terminal }
 }
 
 // A side that has asked to stay in a call. Dropping it releases the call, however its connection
 // ends.
-pub unique type Party { called: Extension, id: OfferId, pub readonly role: Role }
-  cleanup Exchange.hang_up(called, id, role.side())
+pub unique type Party {
+  pub readonly called: Extension,
+  pub readonly id: OfferId,
+  pub readonly role: Role,
+} cleanup Exchange.hang_up(called, id, role.side())
 
 pub fn Party.news(self) -> tasks.Notify { news_of(@called, @id) }
 

@@ -24,16 +24,24 @@ pub const options: listener.Options = listener.Options {
 pub data Times { ring: Duration, talk: Duration }
 
 pub fn serve(edit connection: Connection, times: Times) fails EndReason {
-  // A call is placed only as the setup that was just read asks, once, and never after a hang-up.
-  claim before Exchange.place(setup) {
-    last wire.receive returned some(:setup(setup)) or last wire.receive returned some(:dial(setup))
+  // A call is placed only as the request that was just read asks, once, and never after a hang-up.
+  claim before Exchange.place(setup, is_dialed) {
+    if is_dialed {
+      last wire.receive returned some(:dial(setup))
+    } else {
+      last wire.receive returned some(:setup(setup))
+    }
   }
 
   claim before serve_call(_, _, _) {
     after serve_call returned _ { wire.receive called }
   }
 
-  claim before Exchange.place(_) { Connection.wait_for never returned :peer_closed }
+  claim before serve_dial(_, _, _) {
+    after serve_dial returned _ { wire.receive called }
+  }
+
+  claim before Exchange.place(_) { not has_seen_hang_up() }
 
   // A connection registers once, where it asked to, and acts only as that terminal until it ends.
   claim Exchange.register.calls.size <= 1
@@ -45,6 +53,7 @@ pub fn serve(edit connection: Connection, times: Times) fails EndReason {
   claim before Exchange.take_offer(extension, terminal) { is_registered_as(extension, terminal) }
   claim before Exchange.respond(extension, terminal, _, _) { is_registered_as(extension, terminal) }
   claim before Exchange.time_out(extension, terminal, _) { is_registered_as(extension, terminal) }
+  claim before Exchange.open(extension, terminal, _) { is_registered_as(extension, terminal) }
   claim if succeeds or fails {
     Exchange.leave.calls.size == Exchange.register.calls.size
       and after Exchange.register(extension) returned terminal {
@@ -70,8 +79,13 @@ pub fn serve(edit connection: Connection, times: Times) fails EndReason {
   claim never uses Exchange.take_offer except [serve_wait]
   claim never uses Exchange.respond except [serve_wait]
   claim never uses Exchange.time_out except [serve_wait]
+  claim never uses Exchange.open except [heed]
+  claim never uses Exchange.status except [talk]
+  claim never uses talk except [serve_dial, serve_wait]
 
   loop {
+    invariant not has_seen_hang_up()
+
     connection.mark_idle()
     request = wire.receive(edit connection) else continue
     match request {
@@ -83,6 +97,10 @@ pub fn serve(edit connection: Connection, times: Times) fails EndReason {
   }
 }
 
+spec fn has_seen_hang_up() -> Bool {
+  Connection.wait_for returned :peer_closed or Connection.wait_for_more_input_or failed _
+}
+
 spec fn is_registered_as(extension: Str, terminal: TerminalId) -> Bool {
   Exchange.register(extension) returned terminal and Exchange.leave never called
 }
@@ -90,6 +108,8 @@ spec fn is_registered_as(extension: Str, terminal: TerminalId) -> Bool {
 fn serve_terminal(edit connection: Connection, extension: Extension, times: Times) fails EndReason {
   terminal = register(edit connection, extension)
   loop {
+    invariant not has_seen_hang_up()
+
     connection.mark_idle()
     request = wire.receive(edit connection) else continue
     match request {
@@ -121,6 +141,7 @@ fn serve_wait(edit connection: Connection, terminal: Terminal, times: Times) -> 
       :ended(id, outcome) =>
         has_sent_offer() and not has_sent_end() and is_end_of_offer(id, outcome)
       :waiting => Exchange.start_waiting called
+      :opening(_) | :released(_) => has_sent_end() and has_stayed()
       else => sent is :refused(_)
     }
   }
@@ -140,6 +161,33 @@ fn serve_wait(edit connection: Connection, terminal: Terminal, times: Times) -> 
     last wire.receive returned some(:respond(id, response))
       and any Exchange.take_offer returned some(offer) { offer.id == id }
   }
+
+  // A terminal that stays is served as that call's terminal, and leaves it however this ends.
+  claim before talk(_, party, _, _) {
+    party.role is :terminal(_)
+      and any Exchange.take_offer returned some(offer) { offer.id == party.id }
+      and Exchange.respond(party.called, _, party.id, :stay) returned true
+  }
+
+  claim talk.calls.size <= 1
+  claim if succeeds { not has_stayed() or talk returned _ }
+  claim if succeeds or fails {
+    Exchange.hang_up.calls.size == if has_stayed() { 1 } else { 0 }
+  }
+
+  claim if succeeds or fails {
+    every Exchange.hang_up(extension, id, side) returned _ {
+      side is :terminal and Exchange.respond(extension, _, id, :stay).calls.size == 1
+    }
+  }
+
+  // The exchange is asked to open a door only for an OPEN that was just read, and once for each.
+  claim before Exchange.open(_, _, id) {
+    last wire.receive returned some(:open(id))
+      and after Exchange.open returned _ { wire.receive called }
+  }
+
+  claim if succeeds and result is :present { not has_seen_hang_up() }
 
   terminal.start_waiting()
   wire.send(edit connection, :waiting)
@@ -168,6 +216,8 @@ spec fn has_sent_end() -> Bool {
   any wire.send(_, sent) returned _ { sent is :ended(_, _) }
 }
 
+spec fn has_stayed() -> Bool { Exchange.respond(_, _, _, :stay) returned true }
+
 // Whether `id` is the offer that was taken, and `outcome` is the response that the exchange
 // accepted. It's a timeout only if the response came too late, or the offer was seen to be over.
 spec fn is_end_of_offer(id: OfferId, outcome: Outcome) -> Bool {
@@ -195,11 +245,15 @@ fn ring(
   ring_time: Duration,
 ) -> Response? fails EndReason {
   claim every wire.send(_, sent) returned _ { sent is :refused(_) }
+  claim every Exchange.respond(_, _, id, response) returned is_accepted {
+    succeeds and id == offer.id and result == if is_accepted { response } else { none }
+  }
 
   // The caller's session keeps the time too, but one that dials may be stuck in sending refusals.
   deadline = Clock.monotonic() + ring_time
   while not exchange.has_ended(offer.called, offer.id) {
     invariant every wire.send(_, sent) returned _ { sent is :refused(_) }
+    invariant Exchange.respond never called and not has_seen_hang_up()
 
     if is_time_up(deadline) {
       terminal.time_out(offer.id)
@@ -213,12 +267,9 @@ fn ring(
       () => exchange.has_ended(offer.called, offer.id),
     )
     match input {
-      :request(:respond(id, response)) if id == offer.id => return if terminal.respond(
-        id, response,
-      ) {
-        response
-      } else {
-        none
+      :request(:respond(id, response)) if id == offer.id => {
+        is_accepted = terminal.respond(id, response)
+        return if is_accepted { response } else { none }
       }
       :request(request) => turn_down(edit connection, request)
       :closed => fail EndReason.closed
@@ -250,6 +301,8 @@ fn serve_call(edit connection: Connection, setup: Setup, ring_time: Duration) ->
     Exchange.collect.calls.size == (if Exchange.place returned _ { 1 } else { 0 })
       and after Exchange.place returned id { Exchange.collect(setup.called, id) called }
   }
+
+  claim if succeeds and result is :present { not has_seen_hang_up() }
 
   connection.flush()
   (reply, caller) = make_call(edit connection, setup, ring_time)
