@@ -36,6 +36,8 @@ pub type Lines {
   // A new line's ids start above those of every line that was removed, so none is used twice.
   first_free_id: u64 = 1,
 }
+  // A new call never meets an older one's talk.
+  claim every (extension, id), _ in @talks { id < @next_id(extension) }
   // An offer is only made by `place`, and is kept until `collect`. So none moves to another line.
   claim every method except [place, collect] {
     every extension: Text, id: OfferId {
@@ -67,6 +69,10 @@ pub type Lines {
         @is_waiting(extension, terminal)
       }
     }
+  }
+
+  claim every method except [place, respond, open, release, hang_up] {
+    identical(@talks, old @talks)
   }
 
   // An extension's ids are never used again, even if its line is removed in between.

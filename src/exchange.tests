@@ -498,3 +498,27 @@ test "a followed call notes what each side is told" {
   expect call.rang_at == [terminal]
   expect call.caller_told == [outcome] and call.terminal_told == outcome
 }
+
+test "a followed call notes its openings, its unlocks and its releaser" {
+  var lines = new()
+  terminal = lines.register("101")
+  lines.start_waiting("101", terminal)
+  var call = FollowedCall(lines, Setup { reference: 7, calling: "200", called: "101" }, true)
+  open = Operation.open("101", terminal, call.id)
+  operations: List<Operation> = [
+    :take_offer("101", terminal),
+    :respond("101", terminal, call.id, :stay),
+    open,
+    open,
+    :release("101", call.id, :switch),
+    open,
+    :status("101", call.id, :terminal),
+    :hang_up("101", call.id, :terminal),
+    :collect("101", call.id),
+    :status("101", call.id, :caller),
+  ]
+  for operation in operations { call.apply(operation) }
+
+  expect call.opening_count == 2 and call.unlock_count == 2
+  expect call.caller.released_by == :switch and call.terminal.released_by == :switch
+}

@@ -19,6 +19,16 @@ pub type Talk {
   pub readonly has_caller: Bool = true,
   pub readonly has_terminal: Bool = false,
 }
+  // Once a call is released, its door stays shut and its releaser stays the same.
+  claim every method {
+    if old @releaser is not none {
+      @releaser == old @releaser and @open_count == old @open_count
+    }
+  }
+
+  claim every method except [open] { @open_count == old @open_count }
+
+pub spec fn Talk.is_connected(self) -> Bool { @terminal is not none and @releaser is none }
 
 pub fn Talk.new() -> Talk { Talk {} }
 
@@ -36,6 +46,9 @@ pub fn Talk.connect(edit self, terminal: TerminalId) {
 
 // Returns false, and changes nothing, unless the call is connected at `terminal`.
 pub fn Talk.open(edit self, terminal: TerminalId) -> Bool {
+  claim result == ((old self).is_connected() and @terminal == terminal)
+  claim self == Talk { ..old self, open_count: old @open_count + if result { 1 } else { 0 } }
+
   if @terminal != terminal or @releaser is not none { return false }
   @open_count += 1
   true
@@ -43,6 +56,9 @@ pub fn Talk.open(edit self, terminal: TerminalId) -> Bool {
 
 // Returns false, and changes nothing, unless the call is connected.
 pub fn Talk.release(edit self, releaser: Releaser) -> Bool {
+  claim result == (old self).is_connected()
+  claim self == if result { Talk { ..old self, releaser } } else { old self }
+
   if @terminal is none or @releaser is not none { return false }
   @releaser = releaser
   true
@@ -50,6 +66,8 @@ pub fn Talk.release(edit self, releaser: Releaser) -> Bool {
 
 // A side that leaves a connected call has released it.
 pub fn Talk.leave(edit self, side: Side) {
+  claim @releaser == if (old self).is_connected() { side.releaser } else { old @releaser }
+
   _ = @release(side.releaser)
   match side {
     :caller => @has_caller = false
