@@ -41,7 +41,8 @@ reply. That keeps a web page from sending frames from its visitor's browser.
   an invalid value. Of elements that are out of order, it's the first that isn't in its place.
 - An element that belongs to another type of message counts as unknown. A skipped element isn't
   passed on to the callee.
-- Extensions are compared digit by digit, so 101 and 0101 are different. A connection registers once.
+- Extensions are compared digit by digit, so 101 and 0101 are different. A connection registers
+  once.
 - A caller that closes its sending side has hung up. That's noticed while it has an offer pending,
   so a terminal may ring for an instant. It's still sent that offer's outcome, and then the
   connection ends. What it had sent after a SETUP has no reply. What it had sent after a DIAL is
