@@ -1,7 +1,10 @@
 # Notes
 
 ## Open questions
-None.
+- Should a waiting terminal's other messages be refused at once, now that the switch listens to it?
+  Rule 9 says no, so they're still left until it rings, unless a DIAL follows them.
+- Should a waiting terminal that stalls partway through a DIAL keep its place for good? For now it
+  keeps it for the 10 seconds that any frame has, and is then cut off.
 
 ## Rules that must always hold
 1. A message is read exactly as it was written.
@@ -19,10 +22,15 @@ None.
    name the same releaser.
 9. An intercom that uses none of the codes for connected calls (types `05` to `07` and `27` to `29`,
    and response 4) is never sent one, and gets the answers that it got before they were added.
+10. If I dial while I wait, my DIAL is served at once, unless a call has rung here first.
+11. Once my DIAL has ended my wait, I'm not rung until I ask to wait again.
 
 Rules 2 and 3 have one exception, which the owner has accepted. If a connection's first bytes have
 STUN's `21 12 a4 42` at offset 4 or 6, as an added element could put there, it's closed with no
 reply. That keeps a web page from sending frames from its visitor's browser.
+
+Rule 10 gives way to rule 9 in one case. The switch reads no further once a waiting terminal has
+64 KB of other messages with no reply, so a DIAL behind those isn't seen until the terminal rings.
 
 ## Other rules
 - The top bit is part of a tag's identity. `04` isn't the element `84` with its bit cleared, but an
@@ -30,8 +38,13 @@ reply. That keeps a web page from sending frames from its visitor's browser.
 - Several terminals may register one extension, and an offer goes to the one that has waited
   longest. If that one declines or disappears, the offer isn't passed on. So a terminal that loses
   power while it waits can cost one call, until TCP keepalive drops it some minutes later.
-- A terminal can only stop waiting by disconnecting. What it sends while it waits, even a RELEASE,
-  has no reply until someone calls it.
+- A terminal can only stop waiting by dialing or disconnecting. Anything but a DIAL that it sends
+  while it waits, even a RELEASE, has no reply until someone calls it or a whole DIAL follows. It's
+  then refused ahead of that DIAL, even a malformed one, as it would be in a call.
+- A DIAL ends the wait however the call turns out, even with busy or cause 10. A malformed one
+  doesn't, and the terminal keeps its place.
+- If a call has fallen to a waiting terminal by the time that its DIAL is read, the call wins. The
+  terminal rings, and the DIAL gets cause 9.
 - Anyone who can reach the switch may use any extension. A caller needn't register, and its calling
   extension is taken on trust.
 - A caller that hangs up ends its offer as a timeout. A terminal that disconnects while it rings
@@ -53,9 +66,9 @@ reply. That keeps a web page from sending frames from its visitor's browser.
 - A RESPOND that crosses its offer's timeout changes nothing. The terminal gets ENDED with the
   timeout, and may then get REFUSED with cause 11.
 - While a terminal rings, anything but a RESPOND to that offer is refused.
-- A frame has to arrive within 10 seconds of its first byte, or of its turn if it was sent ahead. A
-  connection that hasn't registered is closed after 60 idle seconds, and a terminal may be silent
-  for any time.
+- A frame has to arrive within 10 seconds of its first byte, or of its turn if it was sent ahead.
+  While a terminal waits, only a DIAL with nothing ahead of it has its turn. A connection that
+  hasn't registered is closed after 60 idle seconds, and a terminal may be silent for any time.
 - At SIGTERM, pending offers end as timeouts within a second, and both sides are told. Connected
   calls are released by the switch within a second.
 - A DIAL that's given up at once may ring for an instant, or not at all.
