@@ -2,8 +2,6 @@
 // the calls that were dialed. Sessions reach it through a `Terminal`, a `PendingOffer` or a
 // `Party`, which clean up after themselves.
 import tasks
-import server/listener { Connection }
-import server/waiters
 import ./call { Extension, Offer, OfferId, Outcome, Releaser, Response, Setup }
 import ./line { Line, Progress, Stage, TerminalId }
 import ./talk { Side, Status, Talk }
@@ -11,11 +9,13 @@ import ./talk { Side, Status, Talk }
 part followed_call
 
 const call_changed = tasks.Notify.new()
+const turn_came = tasks.Notify.new()
 
 pub shared port Exchange = Lines {
   register,
   start_waiting,
-  answer_waiter,
+  stop_waiting,
+  is_due_to_ring,
   take_offer,
   respond,
   time_out,
@@ -32,7 +32,6 @@ pub shared port Exchange = Lines {
 pub type Lines {
   lines: Map<Text, Line> = Map(),
   talks: Map<(Text, OfferId), Talk> = Map(),
-  queue: waiters.Waiters = waiters.Waiters.new(),
   // A new line's ids start above those of every line that was removed, so none is used twice.
   first_free_id: u64 = 1,
 }
@@ -55,14 +54,14 @@ pub type Lines {
     }
   }
 
-  // A terminal counts as waiting from when it asks until it takes an offer or leaves.
+  // A terminal counts as waiting from when it asks until it stops, takes an offer or leaves.
   claim every method except [start_waiting] {
     every extension: Text, terminal: TerminalId {
       if @is_waiting(extension, terminal) { (old self).is_waiting(extension, terminal) }
     }
   }
 
-  claim every method except [take_offer, leave] {
+  claim every method except [stop_waiting, take_offer, leave] {
     every extension: Text, terminal: TerminalId {
       if (old self).has_terminal(extension, terminal)
           and (old self).is_waiting(extension, terminal) {
@@ -146,9 +145,16 @@ fn Lines.start_waiting(edit self, extension: Str, terminal: TerminalId) {
   if edit @lines.get(extension) is some(found) { found.start_waiting(terminal) }
 }
 
-fn Lines.answer_waiter(edit self, extension: Str, query: waiters.Query) -> waiters.Reply {
-  queued: Size = @lines.get(extension)?.queued_count() else 0
-  @queue.answer(query, _ => queued)
+fn Lines.stop_waiting(edit self, extension: Str, terminal: TerminalId) {
+  claim not @is_waiting(extension, terminal)
+  claim has_same_waiting_but(self, old self, extension, terminal)
+  claim has_same_lines_but(self, old self, extension)
+
+  if edit @lines.get(extension) is some(found) { found.stop_waiting(terminal) }
+}
+
+fn Lines.is_due_to_ring(self, extension: Str, terminal: TerminalId) -> Bool {
+  @lines.get(extension) is some(found) and found.due_to_ring().has(terminal)
 }
 
 fn Lines.take_offer(edit self, extension: Extension, terminal: TerminalId) -> Offer? {
@@ -160,8 +166,10 @@ fn Lines.take_offer(edit self, extension: Extension, terminal: TerminalId) -> Of
       and @stage(extension, offer.id) == :ringing(terminal)
       and has_same_offers_but(self, old self, extension, offer.id)
   } else {
-    has_same_offers(self, old self) and every id: OfferId { @stage(extension, id) != :queued }
+    has_same_offers(self, old self)
   }
+
+  claim (result is not none) == (old self).is_due_to_ring(extension, terminal)
 
   claim @is_waiting(extension, terminal)
     == (result is none and (old self).is_waiting(extension, terminal))
@@ -226,6 +234,7 @@ fn Lines.leave(edit self, extension: Str, terminal: TerminalId) {
 
   edit found = @lines.get(extension) else return
   if found.leave(terminal) is some(id) { news_of(extension, id).wake_all() }
+  wake_last_due(extension, found)
   @remove_if_unused(extension)
 }
 
@@ -250,7 +259,7 @@ fn Lines.place(edit self, setup: Setup, is_dialed: Bool) -> OfferId fails Unplac
   if found.terminals.is_empty() { fail Unplaced.not_registered }
   id = found.place(setup.calling) else fail Unplaced.busy
   if is_dialed { @talks[(setup.called, id)] = Talk() }
-  @queue.wake(setup.called, found.queued_count())
+  wake_last_due(setup.called, found)
   id
 }
 
@@ -312,6 +321,16 @@ pub fn news_of(extension: Str, id: OfferId) -> tasks.Notify {
   call_changed.derive_from_text("{extension}/{id}")
 }
 
+// Wakes a waiting terminal when it's due to ring.
+fn turn_of(extension: Str, terminal: TerminalId) -> tasks.Notify {
+  turn_came.derive_from_text("{extension}/{terminal}")
+}
+
+// A new offer, or a terminal that leaves, makes at most one more terminal due to ring.
+fn wake_last_due(extension: Str, changed: Line) {
+  if changed.due_to_ring().last() is some(terminal) { turn_of(extension, terminal).wake_all() }
+}
+
 pub fn has_ended(extension: Str, id: OfferId) -> Bool {
   match Exchange.stage(extension, id) {
     some(:queued) | some(:ringing(_)) => false
@@ -327,20 +346,18 @@ pub fn register(extension: Extension) -> Terminal {
   Terminal { extension, id: Exchange.register(extension) }
 }
 
-// From now until it gets an offer, callers can count on this terminal.
+// From now until it takes an offer or stops waiting, callers can count on this terminal.
 pub fn Terminal.start_waiting(self) { Exchange.start_waiting(@extension, @id) }
 
-// Waits in line for an offer, which then rings here. Returns none if the switch is stopping.
-pub fn Terminal.next_offer(self, edit connection: Connection) -> Offer? fails listener.EndReason {
-  waiters.wait_in_queue(
-    edit connection,
-    [@extension.bytes],
-    forever,
-    waiters.WaitOptions {},
-    query => Exchange.answer_waiter(@extension, query),
-    _ => Exchange.take_offer(@extension, @id),
-  )
-}
+// Call this straight after `take_offer` has returned none, or a caller may be left counting on it.
+pub fn Terminal.stop_waiting(self) { Exchange.stop_waiting(@extension, @id) }
+
+pub fn Terminal.turn(self) -> tasks.Notify { turn_of(@extension, @id) }
+
+pub fn Terminal.is_due_to_ring(self) -> Bool { Exchange.is_due_to_ring(@extension, @id) }
+
+// If this terminal is due to ring, this ends its wait and returns the offer that now rings here.
+pub fn Terminal.take_offer(self) -> Offer? { Exchange.take_offer(@extension, @id) }
 
 // Ends an offer that rang here. Returns false if the response comes too late.
 pub fn Terminal.respond(self, id: OfferId, response: Response) -> Bool {

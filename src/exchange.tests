@@ -2,6 +2,7 @@
 import fake_net
 import sim
 import test_peers { Client, PeerEvent, Step, with_peers }
+import server/listener
 import ./message { Message }
 import ./session
 
@@ -227,7 +228,7 @@ test "whatever the peers do, each caller gets one reply, and nothing is left beh
     check_call(callees, index, caller)
   }
 
-  expect Exchange.lines.is_empty() and Exchange.talks.is_empty() and Exchange.queue.count() == 0
+  expect Exchange.lines.is_empty() and Exchange.talks.is_empty()
 }
 
 // A caller whose connection fails may hear nothing.
@@ -463,6 +464,24 @@ test "a waiting terminal that closes its sending side has disconnected" {
   run_scripts(callees, clients)
   expect Peers.told("callee 0") == [:registered("101"), :waiting]
   expect Peers.told("caller 0") is [:refused(refusal)] and refusal.cause is :not_registered
+}
+
+test "an offer that a terminal was due to take goes at once to the next, if that one leaves" {
+  terminals = List.filled_by(2, _ => Exchange.register("101"))
+  for terminal in terminals { Exchange.start_waiting("101", terminal) }
+
+  started = Clock.monotonic()
+  (was_woken, _) = tasks.all(
+    () => turn_of("101", terminals[1])
+      .wait_until(1s, () => { Exchange.is_due_to_ring("101", terminals[1]) }),
+    () => {
+      _ = tasks.sleep(10ms)
+      _ = Exchange.place(Setup { reference: 7, calling: "200", called: "101" }, false)
+      _ = tasks.sleep(10ms)
+      Exchange.leave("101", terminals[0])
+    },
+  )
+  expect was_woken and Clock.monotonic() - started == 20ms
 }
 
 test "an extension whose last terminal has left isn't registered, even while it holds an offer" {

@@ -3,10 +3,11 @@
 // parts say that a caller and a terminal are told what is noted here.
 part of exchange
 
-// `answer_waiter` is left out, since it changes no offer.
+// `is_due_to_ring` is left out, since it changes nothing.
 pub type Operation =
   | register(Extension)
   | start_waiting(Extension, TerminalId)
+  | stop_waiting(Extension, TerminalId)
   | take_offer(Extension, TerminalId)
   | respond(Extension, TerminalId, OfferId, Response)
   | time_out(Extension, TerminalId, OfferId)
@@ -122,6 +123,7 @@ pub fn FollowedCall.apply(edit self, operation: Operation) {
   match operation {
     :register(extension) => _ = @lines.register(extension)
     :start_waiting(extension, terminal) => @lines.start_waiting(extension, terminal)
+    :stop_waiting(extension, terminal) => @lines.stop_waiting(extension, terminal)
     :take_offer(extension, terminal) => {
       offer = @lines.take_offer(extension, terminal) else return
       if offer.called == @called and offer.id == @id { @rang_at.push(terminal) }

@@ -9,7 +9,7 @@ pub data Progress { calling: Extension, stage: Stage }
 
 pub type Line {
   pub readonly terminals: Set<TerminalId> = Set(),
-  pub readonly waiting: Set<TerminalId> = Set(),  // the terminals that have asked for an offer
+  pub readonly waiting: List<TerminalId> = [],  // those that have asked for an offer, longest first
   pub readonly offers: Map<OfferId, Progress> = Map(),  // oldest first
   pub readonly next_id: u64,  // for terminals and offers alike
 }
@@ -32,7 +32,9 @@ pub type Line {
   }
 
   claim every method except [register, leave] { identical(@terminals, old @terminals) }
-  claim every method except [start_waiting, take_offer, leave] { identical(@waiting, old @waiting) }
+  claim every method except [start_waiting, stop_waiting, take_offer, leave] {
+    identical(@waiting, old @waiting)
+  }
 
 spec fn may_follow(earlier: Stage, later: Stage) -> Bool {
   later == earlier or match earlier {
@@ -44,6 +46,12 @@ spec fn may_follow(earlier: Stage, later: Stage) -> Bool {
 
 spec fn lacks_only(later: Set<TerminalId>, earlier: Set<TerminalId>, gone: TerminalId) -> Bool {
   every each: TerminalId { later.has(each) == (earlier.has(each) and each != gone) }
+}
+
+// Whether `gone` has left the line, and all the others are still in it, in their order.
+spec fn closes_up(later: [TerminalId], earlier: [TerminalId], gone: TerminalId) -> Bool {
+  later == earlier.filter(each => each != gone)
+    and every each: TerminalId { later.has(each) == (earlier.has(each) and each != gone) }
 }
 
 pub fn Line.new(first_id: u64) -> Line { Line { next_id: first_id } }
@@ -58,6 +66,9 @@ pub fn Line.queued_count(self) -> Size {
 
   @offers.count((_, offer) => offer.stage is :queued)
 }
+
+// Returns the terminals at the front of the line, one for each queued offer.
+pub fn Line.due_to_ring(self) -> [TerminalId] { @waiting.first_items(@queued_count()) }
 
 pub fn Line.register(edit self) -> TerminalId {
   claim identical(@offers, old @offers)
@@ -78,7 +89,16 @@ pub fn Line.start_waiting(edit self, terminal: TerminalId) {
     @waiting.has(each) == (each == terminal or (old @waiting).has(each))
   }
 
-  @waiting.add(terminal)
+  claim (old @waiting).has(terminal) or @waiting == old @waiting + [terminal]
+
+  @waiting.push_unique(terminal)
+}
+
+pub fn Line.stop_waiting(edit self, terminal: TerminalId) {
+  claim identical(@offers, old @offers)
+  claim closes_up(@waiting, old @waiting, terminal)
+
+  @waiting.retain(other => other != terminal)
 }
 
 // Queues an offer. Returns none if the line is busy, which is when each waiting terminal already
@@ -98,24 +118,27 @@ pub fn Line.place(edit self, calling: Extension) -> OfferId? {
   id
 }
 
-// Makes the oldest queued offer ring at `terminal`.
+// Makes the oldest queued offer ring at `terminal`, unless those ahead of it will take them all.
 pub fn Line.take_offer(edit self, terminal: TerminalId) -> OfferId? {
   claim if result is some(id) {
-    (old self).stage(id) == :queued and @stage(id) == :ringing(terminal)
+    (old self).stage(id) == :queued
+      and @stage(id) == :ringing(terminal)
+      and (old self).due_to_ring().has(terminal)
   } else {
-    every _, offer in @offers { offer.stage != :queued }
+    not (old self).due_to_ring().has(terminal)
   }
 
   claim every other: OfferId { result == other or @stage(other) == (old self).stage(other) }
   claim if result is none {
     identical(@waiting, old @waiting)
   } else {
-    lacks_only(@waiting, old @waiting, terminal)
+    closes_up(@waiting, old @waiting, terminal)
   }
 
+  if not @due_to_ring().has(terminal) { return none }
   id = try @oldest_at(:queued)
   @offers[id].stage = :ringing(terminal)
-  @waiting.swap_remove(terminal)
+  @stop_waiting(terminal)
   id
 }
 
@@ -154,10 +177,10 @@ pub fn Line.leave(edit self, terminal: TerminalId) -> OfferId? {
 
   claim every other: OfferId { result == other or @stage(other) == (old self).stage(other) }
   claim lacks_only(@terminals, old @terminals, terminal)
-  claim lacks_only(@waiting, old @waiting, terminal)
+  claim closes_up(@waiting, old @waiting, terminal)
 
+  @stop_waiting(terminal)
   @terminals.swap_remove(terminal)
-  @waiting.swap_remove(terminal)
   id = try @oldest_at(:ringing(terminal))
   @offers[id].stage = :ended(:rejected)
   id

@@ -53,6 +53,18 @@ test "offers go out oldest first, each to one terminal" {
   expect not line.respond(terminals[1], ids[1], :answer)
 }
 
+test "a terminal can't take an offer ahead of its turn, or once it has stopped waiting" {
+  var line = Line(1)
+  [first, second, third] = List.filled_by(3, _ => line.add_waiting_terminal()) else panic("three")
+  line.stop_waiting(first)
+  id = line.must_place()
+  expect line.take_offer(first) is none and line.take_offer(third) is none
+
+  line.start_waiting(first)
+  expect line.take_offer(second) == id
+  expect line.waiting == [third, first]
+}
+
 test "an answer that comes after the timeout is too late" {
   var line = Line(1)
   terminal = line.add_waiting_terminal()

@@ -8,7 +8,7 @@ import ./message { Message }
 import ./refusal { Refusal }
 import ./wire
 
-part dialing, talking
+part waiting, dialing, talking
 
 // SIGTERM doesn't interrupt a wait during a call, and has to end the call within a second.
 const shutdown_check_interval = 500ms
@@ -50,6 +50,7 @@ pub fn serve(edit connection: Connection, times: Times) fails EndReason {
   }
 
   claim before Exchange.start_waiting(extension, terminal) { is_registered_as(extension, terminal) }
+  claim before Exchange.stop_waiting(extension, terminal) { is_registered_as(extension, terminal) }
   claim before Exchange.take_offer(extension, terminal) { is_registered_as(extension, terminal) }
   claim before Exchange.respond(extension, terminal, _, _) { is_registered_as(extension, terminal) }
   claim before Exchange.time_out(extension, terminal, _) { is_registered_as(extension, terminal) }
@@ -76,6 +77,7 @@ pub fn serve(edit connection: Connection, times: Times) fails EndReason {
   claim never uses Exchange.place except [serve_call, serve_dial]
   claim never uses Exchange.collect except [serve_call, serve_dial]
   claim never uses Exchange.start_waiting except [serve_wait]
+  claim never uses Exchange.stop_waiting except [serve_wait]
   claim never uses Exchange.take_offer except [serve_wait]
   claim never uses Exchange.respond except [serve_wait]
   claim never uses Exchange.time_out except [serve_wait]
@@ -194,7 +196,12 @@ fn serve_wait(edit connection: Connection, terminal: Terminal, times: Times) -> 
   connection.flush()
 
   // The session isn't marked idle here, or a shutdown would cut it off while it rings.
-  offer = terminal.next_offer(edit connection) else return :present
+  wait_in_line(edit connection, terminal)
+  offer = terminal.take_offer() else {
+    terminal.stop_waiting()
+    return :present
+  }
+
   wire.send(edit connection, :offer(offer))
   response = ring(edit connection, terminal, offer, times.ring)
   if response is not some(:stay) {
