@@ -404,6 +404,20 @@ test "whatever a ringing terminal has sent, it's told as soon as its offer times
 
   scenarios.run(main, settings: ["--listen", "127.0.0.1:8090", "--ring-time", "3s"], () => {
     wait_at("desk", "101")
+
+    // A DIAL ends the wait, so the desk is then no longer there to ring.
+    if is_sent_before_offer and finished is some(:dial(dialed)) {
+      expect send_bytes("desk", sent)
+        == if dialed.called == "101" {
+          [:outcome(dialed.reference, :busy)]
+        } else {
+          [refused(:not_registered, 0x84)]
+        }
+
+      expect send("door", setup("101")) == [:outcome(reference, :busy)]
+      return
+    }
+
     if is_sent_before_offer { expect send_bytes("desk", sent) == [] }
 
     first_reply = send("door", setup("101"))
@@ -808,6 +822,155 @@ test "an OPEN for an earlier call, or from a call at another extension, unlocks 
   })
 }
 
+// In these, a handset at 101 and the concierge at 100 are both waiting.
+fn with_concierge(scenario: fn()) {
+  scenarios.run(main, settings: ["--listen", "127.0.0.1:8090", "--ring-time", "5s"], () => {
+    wait_at("handset", "101")
+    wait_at("concierge", "100")
+    scenario()
+    for name in ["handset", "concierge", "second", "door"] { expect receive(name) == [] }
+  })
+}
+
+fn dial_out(called: Extension) -> Message { :dial(Setup { reference: 9, calling: "101", called }) }
+
+const dial_9: List<u8> = [
+  0x05, 0, 0x0e, 0x82, 2, 0, 9, 0x83, 3, '1', '0', '1', 0x84, 3, '1', '0', '0',
+]
+
+const dial_with_no_number: List<u8> = [0x05, 0, 9, 0x82, 2, 0, 9, 0x83, 3, '1', '0', '1']
+
+// Expects the named terminal to have been sent just this offer, and returns its id.
+fn offer_at(name: Str, calling: Extension, called: Extension) -> OfferId {
+  [:offer(offer)] = receive(name) else panic("{name} didn't ring")
+  expect offer.calling == calling and offer.called == called
+  offer.id
+}
+
+fn door_rings(name: Str) -> OfferId {
+  expect send("door", dial(7)) == []
+  offer_at(name, "200", "101")
+}
+
+test "a waiting handset calls the concierge" {
+  with_concierge(() => {
+    expect send_bytes("handset", dial_9) == []
+    id = offer_at("concierge", "101", "100")
+    expect send("door", dial(7)) == [:outcome(7, :busy)]
+    expect send("concierge", :respond(id, :stay)) == [:ended(id, :answered)]
+    expect receive("handset") == [:outcome(9, :answered)]
+    expect send("handset", :release) == [:released(:caller)]
+    expect receive("concierge") == [:released(:caller)]
+    expect send("door", dial(7)) == [:outcome(7, :busy)]
+    expect send("handset", :wait) == [:waiting]
+    _ = door_rings("handset")
+  })
+}
+
+test "a handset that has dialed joins the back of the line" {
+  with_concierge(() => {
+    wait_at("second", "101")
+    expect send_bytes("handset", dial_9) == []
+    id = offer_at("concierge", "101", "100")
+    expect send("concierge", :respond(id, :reject)) == [:ended(id, :rejected)]
+    expect receive("handset") == [:outcome(9, :rejected)]
+    expect send("handset", :wait) == [:waiting]
+    _ = door_rings("second")
+  })
+}
+
+test "a handset that dials its own flat rings another handset, and never itself" {
+  with_concierge(() => {
+    expect send("handset", dial_out("101")) == [:outcome(9, :busy)]
+    expect send("handset", :wait) == [:waiting]
+    wait_at("second", "101")
+    expect send("handset", dial_out("101")) == []
+    _ = offer_at("second", "101", "101")
+  })
+}
+
+test "a wrong number ends the wait, and WAITING comes before a DIAL in the same write" {
+  with_concierge(() => {
+    expect send("handset", dial_out("555")) == [refused(:not_registered, 0x84)]
+    expect send("door", dial(7)) == [:outcome(7, :busy)]
+    expect send_bytes("handset", message.encode(:wait) + dial_9) == [:waiting]
+    _ = offer_at("concierge", "101", "100")
+  })
+}
+
+test "a DIAL with no number is refused at once, and its handset keeps its place" {
+  with_concierge(() => {
+    wait_at("second", "101")
+    expect write_bytes("handset", dial_with_no_number, 200ms).bytes()
+      == [0x26, 0, 6, 0x88, 1, 5, 0x89, 1, 0x84]
+    _ = door_rings("handset")
+  })
+}
+
+test "a visitor gets in ahead of a DIAL that's partly sent" {
+  cut = each(1, 5, 16)
+  with_concierge(() => {
+    expect send_bytes("handset", dial_9[..cut]) == []
+    id = door_rings("handset")
+    expect send_bytes("handset", dial_9[cut..]) == [refused(:out_of_turn, 0x05)]
+    expect send("handset", :respond(id, :answer)) == [:ended(id, :answered)]
+    expect receive("door") == [:outcome(7, :answered), :released(:terminal)]
+  })
+}
+
+test "a waiting handset's DIAL may come hours later, in pieces, and be given up" {
+  cut = each(1, 3, 16)
+  with_concierge(() => {
+    wait(2h)
+    expect send_bytes("handset", dial_9[..cut]) == []
+    wait(9s)
+    expect send_bytes("handset", dial_9[cut..]) == []
+    id = offer_at("concierge", "101", "100")
+    expect send("handset", :release) == [:outcome(9, :timed_out)]
+    expect receive("concierge") == [:ended(id, :timed_out)]
+  })
+}
+
+test "a waiting handset is cut off for a DIAL that's too large, or that stalls" {
+  is_too_large = each(false, true)
+  with_concierge(() => {
+    reply = if is_too_large {
+      write_bytes("handset", [0x05, 0x10, 0x01], 200ms)
+    } else {
+      write_bytes("handset", dial_9[..5], 11s)
+    }
+
+    expect messages_in(reply.bytes())
+      == if is_too_large { [refused(:bad_length, 0x05)] } else { [] }
+    expect reply.is_closed()
+    expect send("door", dial(7)) == [refused(:not_registered, 0x84)]
+  })
+}
+
+test "anything else from a waiting handset is left until it rings, however long that takes" {
+  (bytes, refusal) = each(
+    (message.encode(setup("100")), refused(:out_of_turn, 0x03)),
+    (message.encode(:release), refused(:out_of_turn, 0x07)),
+    (message.encode(:open(1)), refused(:not_connected, 0x85)),
+    (concat([[u8(0x70), 0, 17], dial_9]), refused(:unknown_message, 0x70)),
+  )
+  (cut, is_after_bad_dial) = (each(2, bytes.size), each(false, true))
+  with_concierge(() => {
+    if is_after_bad_dial {
+      expect send_bytes("handset", dial_with_no_number + bytes[..cut])
+        == [refused(:missing_element, 0x84)]
+    } else {
+      for byte in bytes[..cut] { expect send_bytes("handset", [byte]) == [] }
+    }
+
+    wait(2m)
+    expect receive("handset") == []
+    expect send("door", dial(7)) == []
+    expect receive("handset") + send_bytes("handset", bytes[cut..]) is [:offer(_), told]
+      and told == refusal
+  })
+}
+
 // A plain model of the switch, written from README.md and NOTES.md.
 type Peer = desk | door | gate | hall | lift
 type Floor = first | second
@@ -837,6 +1000,10 @@ fn extension_on(floor: Floor) -> Extension {
   if floor is :first { "101" } else { "0101" }
 }
 
+fn setup_from(peer: Peer, floor: Floor, number: u16) -> Setup {
+  Setup { reference: number, calling: "2{Int(peer)}", called: extension_on(floor) }
+}
+
 fn Model.call_ringing(self, peer: Peer) -> ModelCall? {
   @calls.first_where(call => call.terminal == peer)
 }
@@ -845,7 +1012,8 @@ fn ModelCall.has(self, peer: Peer) -> Bool { @caller == peer or @terminal == pee
 
 fn Model.is_in_call(self, peer: Peer) -> Bool { (@calls + @connected).any(call => call.has(peer)) }
 
-// What a peer sends after a WAIT or a SETUP is read later, so the model leaves it silent.
+// What a peer sends after a WAIT or a SETUP is read later, so the model leaves it silent, unless
+// it's waiting and dials.
 fn Model.is_held(self, peer: Peer) -> Bool {
   @waiting.has(peer) or @calls.any(call => call.caller == peer and not call.is_dialed)
 }
@@ -872,6 +1040,7 @@ fn Model.wait(edit self, peer: Peer) {
 
 fn Model.call(edit self, caller: Peer, request: Setup, is_dialed: Bool) {
   reply = send(caller.name, if is_dialed { :dial(request) } else { :setup(request) })
+  @waiting.retain(peer => peer != caller)
   if @is_in_call(caller) {
     expect reply == [refused(:out_of_turn, if is_dialed { 0x05 } else { 0x03 })]
   } else if not @registered.values().has(request.called) {
@@ -992,6 +1161,8 @@ fn Model.let_calls_time_out(edit self) {
 
 fn Model.act(edit self, action: Action) {
   match action {
+    :call(peer, floor, number, true) if @waiting.has(peer) =>
+      @call(peer, setup_from(peer, floor, number), true)
     :register(peer, _)
         | :wait(peer, _)
         | :call(peer, _, _, _)
@@ -1003,11 +1174,7 @@ fn Model.act(edit self, action: Action) {
       if not @registered.has(peer) { @register(peer, extension_on(floor)) }
       @wait(peer)
     }
-    :call(peer, floor, number, is_dialed) => @call(
-      peer,
-      Setup { reference: number, calling: "2{Int(peer)}", called: extension_on(floor) },
-      is_dialed,
-    )
+    :call(peer, floor, number, is_dialed) => @call(peer, setup_from(peer, floor, number), is_dialed)
     :respond(peer, response) => @respond(peer, response)
     :stay => if @calls.first()?.terminal is some(peer) { @respond(peer, :stay) }
     :open(peer) => @open(peer)

@@ -115,7 +115,14 @@ fn serve_terminal(edit connection: Connection, extension: Extension, times: Time
     connection.mark_idle()
     request = wire.receive(edit connection) else continue
     match request {
-      :wait => if serve_wait(edit connection, terminal, times) is :hung_up { return }
+      :wait => {
+        peer = match serve_wait(edit connection, terminal, times) {
+          :dialed(setup) => serve_dial(edit connection, setup, times)
+          :served(peer) => peer
+        }
+
+        if peer is :hung_up { return }
+      }
       :setup(setup) => if serve_call(edit connection, setup, times.ring) is :hung_up { return }
       :dial(setup) => if serve_dial(edit connection, setup, times) is :hung_up { return }
       else => turn_down(edit connection, request)
@@ -132,7 +139,10 @@ fn register(edit connection: Connection, extension: Extension) -> Terminal fails
   terminal
 }
 
-fn serve_wait(edit connection: Connection, terminal: Terminal, times: Times) -> Peer
+// After `dialed`, the terminal has left the line, and its DIAL has yet to be served.
+type WaitEnd = dialed(Setup) | served(Peer)
+
+fn serve_wait(edit connection: Connection, terminal: Terminal, times: Times) -> WaitEnd
     fails EndReason {
   // It takes one offer at most. The terminal is sent that offer once, and then its end once.
   claim before Exchange.take_offer(_, _) { Exchange.take_offer never returned some(_) }
@@ -152,8 +162,8 @@ fn serve_wait(edit connection: Connection, terminal: Terminal, times: Times) -> 
     after Exchange.take_offer returned some(_) { has_sent_end() }
   }
 
-  // WAITING isn't held back during the wait, which may last for hours.
-  claim before Exchange.take_offer(_, _) {
+  // No reply is held back during the wait, which may last for hours.
+  claim before listen(_, _) {
     after wire.send returned _ { Connection.flush returned _ }
   }
 
@@ -189,30 +199,31 @@ fn serve_wait(edit connection: Connection, terminal: Terminal, times: Times) -> 
       and after Exchange.open returned _ { wire.receive called }
   }
 
-  claim if succeeds and result is :present { not has_seen_hang_up() }
+  claim if succeeds and result != :served(:hung_up) { not has_seen_hang_up() }
 
   terminal.start_waiting()
   wire.send(edit connection, :waiting)
-  connection.flush()
 
   // The session isn't marked idle here, or a shutdown would cut it off while it rings.
-  wait_in_line(edit connection, terminal)
+  dialed = wait_in_line(edit connection, terminal)
   offer = terminal.take_offer() else {
     terminal.stop_waiting()
-    return :present
+    return if dialed is some(setup) { :dialed(setup) } else { :served(:present) }
   }
 
+  // An offer wins over a DIAL that crosses it, since its caller wasn't told busy.
   wire.send(edit connection, :offer(offer))
+  if dialed is some(setup) { turn_down(edit connection, :dial(setup)) }
   response = ring(edit connection, terminal, offer, times.ring)
   if response is not some(:stay) {
     wire.send(edit connection, :ended(offer.id, response?.outcome else :timed_out))
-    return :present
+    return :served(:present)
   }
 
   party = terminal.stay(offer.id)
   deadline = Clock.monotonic() + times.talk
   wire.send(edit connection, :ended(offer.id, :answered))
-  talk(edit connection, party, deadline, :nothing)
+  :served(talk(edit connection, party, deadline, :nothing))
 }
 
 spec fn has_sent_offer() -> Bool {

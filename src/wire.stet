@@ -1,6 +1,6 @@
 // Sends and receives whole messages on a connection.
 import server/listener { Connection }
-import ./message { Message }
+import ./message { Kind, Message }
 import ./refusal { Cause, Refusal }
 
 pub const max_body_size = 4096
@@ -9,6 +9,11 @@ pub const max_body_size = 4096
 pub fn can_receive(connection: Connection) -> Bool {
   body_size = message.body_size(connection.buffered()) else return false
   body_size > max_body_size or connection.buffered_size() >= message.header_size + body_size
+}
+
+// Returns whether the next frame has begun to arrive, and has a DIAL's type.
+pub fn is_dial_next(connection: Connection) -> Bool {
+  connection.buffered().first() == Kind.dial.code
 }
 
 // Reads the next frame. If it's malformed, this tells the peer why and returns none.
