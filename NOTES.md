@@ -60,7 +60,8 @@ Rule 10 gives way to rule 9 in one case. The switch reads no further once a wait
   so a terminal may ring for an instant. It's still sent that offer's outcome, and then the
   connection ends. What it had sent after a SETUP has no reply. What it had sent after a DIAL is
   served first.
-- A waiting terminal that closes its sending side has disconnected.
+- A waiting terminal that closes its sending side has disconnected. A DIAL that arrives along with
+  the close is still served, unless earlier messages were being left until it rang.
 - If a waiting terminal disconnects just before it takes an offer, the offer goes to the extension's
   next waiting terminal, or times out.
 - A RESPOND that crosses its offer's timeout changes nothing. The terminal gets ENDED with the

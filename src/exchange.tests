@@ -466,6 +466,18 @@ test "a waiting terminal that closes its sending side has disconnected" {
   expect Peers.told("caller 0") is [:refused(refusal)] and refusal.cause is :not_registered
 }
 
+test "a waiting terminal's session ends when it's canceled, whatever it has sent" {
+  steps = [
+    Step { action: :dial(switch_port), after_ms: 100 },
+    say(:register("101")),
+    say(:wait),
+    Step { action: :send(copy message.encode(:release)[..each(0, 2, 3)]), after_ms: 100 },
+  ]
+  _ = tasks.limit_waits(2500ms, () => run_scripts([], [Client { name: "handset", steps }]))
+  expect Peers.told("handset") == [:registered("101"), :waiting]
+  expect Exchange.lines.is_empty()
+}
+
 test "an offer that a terminal was due to take goes at once to the next, if that one leaves" {
   terminals = List.filled_by(2, _ => Exchange.register("101"))
   for terminal in terminals { Exchange.start_waiting("101", terminal) }

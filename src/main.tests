@@ -957,7 +957,8 @@ test "anything else from a waiting handset is left until it rings, however long 
   (cut, is_after_bad_dial) = (each(2, bytes.size), each(false, true))
   with_concierge(() => {
     if is_after_bad_dial {
-      expect send_bytes("handset", dial_with_no_number + bytes[..cut])
+      for byte in dial_with_no_number[..5] { expect send_bytes("handset", [byte]) == [] }
+      expect send_bytes("handset", dial_with_no_number[5..] + bytes[..cut])
         == [refused(:missing_element, 0x84)]
     } else {
       for byte in bytes[..cut] { expect send_bytes("handset", [byte]) == [] }
@@ -968,6 +969,87 @@ test "anything else from a waiting handset is left until it rings, however long 
     expect send("door", dial(7)) == []
     expect receive("handset") + send_bytes("handset", bytes[cut..]) is [:offer(_), told]
       and told == refusal
+  })
+}
+
+test "what a waiting handset sent before a DIAL is refused first, and doesn't touch its call" {
+  (pause, is_malformed) = (each(none, 0s, 2m), each(false, true))
+  earlier = frames([:release, :wait, setup("100"), :respond(2, :answer), :open(2)]) + [0x70, 0, 0]
+  refusals = [
+    refused(:out_of_turn, 0x07),
+    refused(:out_of_turn, 0x02),
+    refused(:out_of_turn, 0x03),
+    refused(:no_such_offer, 0x85),
+    refused(:not_connected, 0x85),
+    refused(:unknown_message, 0x70),
+  ]
+  with_concierge(() => {
+    wait_at("second", "101")
+    var unsent = earlier + if is_malformed { dial_with_no_number } else { dial_9 }
+    if pause is some(duration) {
+      for size in [2, earlier.size] {
+        expect send_bytes("handset", unsent[..size]) == []
+        unsent.remove_range(0, size)
+        wait(duration)
+      }
+    }
+
+    if is_malformed {
+      expect send_bytes("handset", unsent + message.encode(:wait))
+        == refusals[..] + [refused(:missing_element, 0x84)]
+      expect send("door", dial(7)) == []
+      expect receive("handset") is [:offer(_), told] and told == refused(:out_of_turn, 0x02)
+    } else {
+      expect send_bytes("handset", unsent) == refusals
+      _ = offer_at("concierge", "101", "100")
+      _ = door_rings("second")
+    }
+  })
+}
+
+test "a waiting handset's oversized frame is left until it rings, unless it's a DIAL" {
+  with_concierge(() => {
+    expect send_bytes("handset", [0x03, 0x10, 0x01]) == []
+    wait(1m)
+    expect send("door", dial(7)) == [:outcome(7, :rejected)]
+    expect receive("handset") is [:offer(_), told] and told == refused(:bad_length, 0x03)
+  })
+}
+
+// Returns `count` WAITs of the largest size.
+fn large_waits(count: Size) -> List<u8> {
+  List.filled(count, [0x02, 0x10, 0] + List.filled(4096, u8(0))).join([])
+}
+
+test "a DIAL is seen behind less than 64 KB, and a handset that has sent more still rings" {
+  with_concierge(() => {
+    expect send_bytes("handset", large_waits(15) + dial_9)
+      == List.filled(15, refused(:out_of_turn, 0x02))
+    _ = offer_at("concierge", "101", "100")
+
+    wait_at("second", "101")
+    expect send_bytes("second", large_waits(20)) == []
+    expect send("door", dial(7)) == []
+    told = receive("second")
+    expect told[0] is :offer(_) and told[1..] == List.filled(20, refused(:out_of_turn, 0x02))
+  })
+}
+
+test "whatever a waiting handset has sent, its disconnection and a shutdown are both noticed" {
+  sent = each(List<u8>(), copy dial_9[..5], message.encode(:release), large_waits(16))
+  is_shutdown = each(false, true)
+  with_switch(() => {
+    wait_at("handset", "101")
+    expect send_bytes("handset", sent) == []
+    if is_shutdown {
+      since = checkpoint()
+      send_sigterm()
+      expect since.exit_codes() == [0] and checkpoint().at - since.at < 4000
+    } else {
+      close("handset")
+      wait(100ms)
+      expect send("door", dial(7)) == [refused(:not_registered, 0x84)]
+    }
   })
 }
 

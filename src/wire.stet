@@ -16,6 +16,18 @@ pub fn is_dial_next(connection: Connection) -> Bool {
   connection.buffered().first() == Kind.dial.code
 }
 
+// Returns whether `receive` can read on through a DIAL, well formed or not, without waiting.
+pub fn can_receive_dial(connection: Connection) -> Bool {
+  var rest = connection.buffered()
+  while message.body_size(rest) is some(body_size) {
+    frame_size = message.header_size + body_size
+    if rest[0] == Kind.dial.code { return body_size > max_body_size or rest.size >= frame_size }
+    rest = rest.slice(frame_size, rest.size) else return false
+  }
+
+  false
+}
+
 // Reads the next frame. If it's malformed, this tells the peer why and returns none.
 pub fn receive(edit connection: Connection) -> Message? fails listener.EndReason {
   // It returns just the message that the bytes which it took hold, and misses none.
