@@ -466,6 +466,110 @@ test "a waiting terminal that closes its sending side has disconnected" {
   expect Peers.told("caller 0") is [:refused(refusal)] and refusal.cause is :not_registered
 }
 
+// Each terminal dials 101 once, at the same moment as a caller that has the same delay.
+fn dialing_scripts(delays: [Delay]) -> List<Client> {
+  List.filled_by(delays.size, index => {
+    setup = Setup { reference: 9, calling: "4{index}", called: "101" }
+    Client { name: "callee {index}", steps: [say(:dial(setup), 600 + delays[index].ms)] }
+  })
+}
+
+// Checks that a terminal only rang while it waited, and that its DIAL was only refused as it rang.
+// Returns the replies to that DIAL.
+fn check_dialing_terminal(index: Int) -> List<Message> {
+  var is_waiting = false, is_ringing = false, replies = List<Message>()
+  for incoming in Peers.told("callee {index}") {
+    match incoming {
+      :waiting => is_waiting = true
+      :offer(offer) => {
+        expect is_waiting and offer.calling != "4{index}"
+        is_waiting = false
+        is_ringing = true
+      }
+      :ended(_, _) => is_ringing = false
+      :outcome(_, _) => {
+        is_waiting = false
+        replies.push(incoming)
+      }
+      :refused(refusal) if refusal.culprit == 0x05 => {
+        expect is_ringing and refusal.cause is :out_of_turn
+        replies.push(incoming)
+      }
+      else => {}
+    }
+  }
+
+  replies
+}
+
+fn rejecting(delay: Delay) -> Callee {
+  Callee { is_at_102: false, habit: :responds(:reject, delay) }
+}
+
+// Every terminal rejects in good time, so a timeout would be a call that rang for nobody.
+fn check_crossing_calls(callees: [Callee], callers: [Caller]) {
+  for index in 0..callees.size {
+    expect check_dialing_terminal(index) is [:outcome(9, :rejected | :busy)] | [:refused(_)]
+  }
+
+  for index, caller in callers {
+    expect Peers.told("caller {index}") is [:outcome(_, :rejected | :busy)]
+    check_call(callees, index, caller)
+  }
+
+  expect Exchange.lines.is_empty() and Exchange.talks.is_empty()
+}
+
+test "in whatever order DIALs and calls cross, each is served or rings, and none is stranded" {
+  count = each(1, 2, 3)
+  (callees, callers) = (List.filled(count, rejecting(:soon)), crowd(each(1, 2)))
+  clients = scripts(callees, callers) + dialing_scripts(List.filled(count, Delay.at_once))
+  sim.set_max_delay(20ms)
+  simulate(only: [], () => run_scripts(callees, clients))
+  check_crossing_calls(callees, callers)
+}
+
+test "whenever terminals dial and are called, each call is served or rings" (
+  terminals: [(Bool, Delay); 4],
+  delays: [Delay; 4],
+) {
+  callees = terminals.map(((is_quick, _)) => rejecting(if is_quick { :at_once } else { :soon }))
+  callers = delays.map(delay => Caller { calls_102: false, delay, gives_up: none })
+  run_scripts(callees, scripts(callees, callers) + dialing_scripts(terminals.map(each => each.1)))
+  check_crossing_calls(callees, callers)
+}
+
+test "whatever fails, a terminal that has dialed isn't rung until it waits again" {
+  (callees, callers) = (List.filled(2, rejecting(:at_once)), crowd(1))
+  clients = scripts(callees, callers) + dialing_scripts([:at_once, :soon])
+  simulate(() => run_scripts(callees, clients))
+  for index in 0..2 { expect check_dialing_terminal(index).size <= 1 }
+
+  expect Exchange.lines.is_empty() and Exchange.talks.is_empty()
+}
+
+test "a waiting terminal that dials and closes its sending side gets its outcome" {
+  callees = List.filled(2, Callee { is_at_102: false, habit: :ignores })
+  var dialing = dialing_scripts([:at_once])
+  dialing[0].steps.push(Step { action: :shutdown })
+  run_scripts(callees, scripts(callees, []) + dialing)
+  expect Peers.told("callee 0") == [:registered("101"), :waiting, :outcome(9, :timed_out)]
+}
+
+test "a waiting terminal that doesn't read its refusals doesn't keep the next from ringing" {
+  callees = List.filled(2, rejecting(:at_once))
+  malformed_dials = List.filled(20_000, [u8(0x05), 0, 0]).flat_map(each => copy each[..])
+  var clients =
+    scripts(callees, List.filled(2, Caller { calls_102: false, delay: :soon, gives_up: none }))
+  clients[0].steps += [
+    Step { action: :limit_reads(0, 1000), after_ms: 100 },
+    Step { action: :send(malformed_dials), after_ms: 100 },
+  ]
+  clients[2].steps[0].after_ms = 150
+  run_scripts(callees, clients)
+  expect Peers.offers().map(((peer, _)) => peer) == ["callee 1"]
+}
+
 test "a waiting terminal's session ends when it's canceled, whatever it has sent" {
   steps = [
     Step { action: :dial(switch_port), after_ms: 100 },

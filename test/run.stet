@@ -4,7 +4,7 @@ import exec
 import net
 import settings
 import tasks
-import /src/call { Offer, Response, Setup }
+import /src/call { Extension, Offer, Response, Setup }
 import /src/message { Message }
 import /src/refusal { Refusal }
 import /src/wire
@@ -38,11 +38,11 @@ fn Peer.receive_offer(edit self) -> Offer {
 
 fn connect(port: net.Port) -> Peer { Peer { socket: net.connect("127.0.0.1", port) } }
 
-fn waiting_terminal(port: net.Port) -> Peer {
+fn waiting_terminal(port: net.Port, extension: Extension = "101") -> Peer {
   var terminal = connect(port)
-  terminal.send(:register("101"))
+  terminal.send(:register(extension))
   terminal.send(:wait)
-  terminal.must_receive(:registered("101"))
+  terminal.must_receive(:registered(extension))
   terminal.must_receive(:waiting)
   terminal
 }
@@ -96,18 +96,61 @@ fn connect_every_terminal(port: net.Port) -> List<Peer> {
   terminals
 }
 
-// The setup is padded with some 2,000 empty elements, and then left to ring until it times out.
+// Adds some 2,000 empty elements to a message, whose body has to have an even size.
+fn padded_to_largest(outgoing: Message) -> List<u8> {
+  var frame = message.encode(outgoing)
+  frame.grow_to(message.header_size + wire.max_body_size, 0)
+  concat([frame[..1], u16(wire.max_body_size).be_bytes(), frame[3..]])
+}
+
+// The setup is left to ring until it times out.
 fn send_largest_setup(port: net.Port) {
   var terminal = waiting_terminal(port), caller = connect(port)
-  var frame = message.encode(:setup(Setup { reference: 1, calling: "200", called: "101" }))
-  frame.grow_to(message.header_size + wire.max_body_size, 0)
-  caller.socket.add(concat([frame[..1], u16(wire.max_body_size).be_bytes(), frame[3..]]))
+  frame = padded_to_largest(:setup(Setup { reference: 1, calling: "200", called: "101" }))
+  caller.socket.add(frame)
   offer = terminal.receive_offer()
   caller.must_receive(:outcome(1, :timed_out))
   terminal.must_receive(:ended(offer.id, :timed_out))
 
   caller.socket.add(concat([frame[..1], u16(wire.max_body_size + 1).be_bytes()]))
   caller.must_receive(:refused(Refusal { cause: :bad_length, culprit: frame[0] }))
+}
+
+// Each handset dials the concierge as it waits. The last sends the largest DIAL, behind as many
+// other messages as the switch reads past.
+fn dial_from_every_terminal(port: net.Port) {
+  var handsets = List.filled_by(terminal_count, _ => waiting_terminal(port, "102"))
+  var desks = List.filled_by(terminal_count, _ => waiting_terminal(port, "100"))
+  stray_count = ((64 << 10) - wire.max_body_size) / message.header_size - 1
+  for index, handset in handsets {
+    dial = Message.dial(Setup { reference: u16(index), calling: "{index}", called: "100" })
+    if index < terminal_count - 1 {
+      handset.send(dial)
+    } else {
+      handset.socket.add(List.filled(stray_count, message.encode(:release)).join([]))
+      handset.socket.add(padded_to_largest(dial))
+    }
+  }
+
+  for edit desk in desks {
+    offer = desk.receive_offer()
+    desk.send(:respond(offer.id, response_to(offer.calling.to_int() else panic("not a number"))))
+  }
+
+  for _ in 0..stray_count {
+    handsets[terminal_count - 1].must_receive(:refused(Refusal {
+      cause: :out_of_turn,
+      culprit: 0x07,
+    }))
+  }
+
+  for index, edit handset in handsets {
+    handset.must_receive(:outcome(u16(index), response_to(index).outcome))
+  }
+
+  var door = connect(port)
+  door.send(:setup(Setup { reference: 1, calling: "200", called: "102" }))
+  door.must_receive(:outcome(1, :busy))
 }
 
 fn main() {
@@ -121,6 +164,7 @@ fn main() {
   var connected = tasks.limit_waits(60s, () => {
     call_every_terminal(port)
     send_largest_setup(port)
+    dial_from_every_terminal(port)
     connect_every_terminal(port)
   })
 
