@@ -158,9 +158,10 @@ fn Lines.is_due_to_ring(self, extension: Str, terminal: TerminalId) -> Bool {
 }
 
 fn Lines.take_offer(edit self, extension: Extension, terminal: TerminalId) -> Offer? {
-  // A terminal is only given a call that was placed to its extension, and that hasn't rung yet.
+  // Only a waiting terminal is given a call, which was placed to its extension and hasn't rung yet.
   claim if result is some(offer) {
     offer.called == extension
+      and (old self).is_waiting(extension, terminal)
       and (old self).offer(extension, offer.id)
         == Progress { calling: offer.calling, stage: :queued }
       and @stage(extension, offer.id) == :ringing(terminal)

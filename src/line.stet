@@ -15,6 +15,8 @@ pub type Line {
 }
   claim every id, _ in @offers { id < @next_id }
   claim every terminal in @terminals { terminal < @next_id }
+  // No terminal is in the line twice, or two callers would count on it.
+  claim every terminal in @waiting { @waiting.count(each => each == terminal) == 1 }
   // No offer goes back a stage or moves to another terminal, and no id is used again.
   claim every method {
     @next_id >= old @next_id and every id, offer in @offers {
@@ -68,7 +70,11 @@ pub fn Line.queued_count(self) -> Size {
 }
 
 // Returns the terminals at the front of the line, one for each queued offer.
-pub fn Line.due_to_ring(self) -> [TerminalId] { @waiting.first_items(@queued_count()) }
+pub fn Line.due_to_ring(self) -> [TerminalId] {
+  claim result == @waiting[..min(@queued_count(), @waiting.size)]
+
+  @waiting.first_items(@queued_count())
+}
 
 pub fn Line.register(edit self) -> TerminalId {
   claim identical(@offers, old @offers)

@@ -65,6 +65,13 @@ pub fn serve(edit connection: Connection, times: Times) fails EndReason {
   // Callers only count on a terminal that has just asked for an offer.
   claim before Exchange.start_waiting(_, _) { last wire.receive returned some(:wait) }
 
+  // A terminal is out of the line before its own call is placed, and takes no offer until it has
+  // joined the line again.
+  claim before Exchange.place(_) { is_out_of_line() }
+  claim before Exchange.take_offer(_, _) {
+    after Exchange.stop_waiting returned _ { Exchange.start_waiting called }
+  }
+
   // Nothing goes around the claims of `serve_call`, `serve_dial` and `serve_wait`.
   claim never uses wire.send except [
     serve_call,
@@ -107,10 +114,24 @@ spec fn is_registered_as(extension: Str, terminal: TerminalId) -> Bool {
   Exchange.register(extension) returned terminal and Exchange.leave never called
 }
 
+spec fn is_out_of_line() -> Bool {
+  after Exchange.start_waiting returned _ {
+    Exchange.stop_waiting called or Exchange.take_offer returned some(_)
+  }
+}
+
+spec fn has_served_dials() -> Bool {
+  after serve_wait returned :dialed(setup) { serve_dial(_, setup, _) called }
+}
+
 fn serve_terminal(edit connection: Connection, extension: Extension, times: Times) fails EndReason {
+  // No DIAL that ended a wait is dropped.
+  claim if succeeds or fails { has_served_dials() }
+
   terminal = register(edit connection, extension)
   loop {
-    invariant not has_seen_hang_up()
+    invariant not has_seen_hang_up() and is_out_of_line()
+    invariant has_served_dials()
 
     connection.mark_idle()
     request = wire.receive(edit connection) else continue
@@ -161,6 +182,20 @@ fn serve_wait(edit connection: Connection, terminal: Terminal, times: Times) -> 
   claim if succeeds {
     after Exchange.take_offer returned some(_) { has_sent_end() }
   }
+
+  // A DIAL that's read during the wait is handed on to be served, unless a call rings here first.
+  claim if succeeds {
+    after wait_in_line returned some(setup) { result == :dialed(setup) or has_sent_offer() }
+  }
+
+  claim before turn_down(_, request) { request is not :dial(_) or has_sent_offer() }
+  claim if succeeds and result is :dialed(setup) {
+    last wire.receive returned some(:dial(setup)) and not has_sent_offer()
+  }
+
+  // It always leaves the line, but without an offer only if none was due to it.
+  claim if succeeds { is_out_of_line() }
+  claim before Exchange.stop_waiting(_, _) { last Exchange.take_offer returned none }
 
   // No reply is held back during the wait, which may last for hours.
   claim before listen(_, _) {

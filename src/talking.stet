@@ -35,10 +35,14 @@ fn talk(edit connection: Connection, party: Party, deadline: MonotonicTime, firs
       and (releaser == party.role.side().releaser or last is_time_up returned true)
   }
 
+  // Each opening is for an OPEN that was just read here, if the peer had sent nothing beforehand.
+  claim before Exchange.open(_, _, id) { first is not :nothing or is_new_request(:open(id)) }
+
   var input = first, unlock_count = 0, peer = Peer.present
   loop {
     invariant not has_sent_released()
     invariant if party.role is :caller(reference) { unlocks_sent(reference) == unlock_count }
+    invariant if first is :nothing and input is :request(request) { is_new_request(request) }
     invariant peer is :hung_up
       or input is :closed
       or (first is not :closed and not has_seen_hang_up())
@@ -72,6 +76,12 @@ fn talk(edit connection: Connection, party: Party, deadline: MonotonicTime, firs
       () => not is_behind and party.status() != status,
     )
   }
+}
+
+// Whether `request` is the last that was read, and no door has been opened since.
+spec fn is_new_request(request: Message) -> Bool {
+  last wire.receive returned some(request)
+    and after Exchange.open returned _ { wire.receive called }
 }
 
 spec fn unlocks_sent(reference: u16) -> Int { wire.send(_, :unlock(reference)).calls.size }

@@ -11,7 +11,23 @@ const max_read_ahead = 64 << 10
 // Waits until the terminal dials, it's due to ring or the switch is stopping. In the first case,
 // it returns what was dialed.
 fn wait_in_line(edit connection: Connection, terminal: Terminal) -> Setup? fails EndReason {
+  // It returns any DIAL that it reads, and sends nothing but refusals of other messages.
+  claim every wire.receive returned request {
+    if request is some(:dial(setup)) { succeeds and result == setup }
+  }
+
+  claim if succeeds and result is some(setup) { last wire.receive returned some(:dial(setup)) }
+  claim before turn_down(_, request) { request is not :dial(_) }
+  claim every wire.send(_, sent) returned _ { sent is :refused(_) }
+  claim if succeeds { not has_seen_hang_up() }
+
+  // It never goes back to waiting with a whole DIAL unread.
+  claim before listen(_, _) { last wire.can_receive_dial returned false }
+
   while not terminal.is_due_to_ring() and not listener.is_draining() {
+    invariant every wire.send(_, sent) returned _ { sent is :refused(_) }
+    invariant not has_read_dial() and not has_seen_hang_up()
+
     if wire.can_receive_dial(connection) {
       if receive_dial(edit connection) is some(setup) { return setup }
     } else {
@@ -23,9 +39,16 @@ fn wait_in_line(edit connection: Connection, terminal: Terminal) -> Setup? fails
   none
 }
 
+spec fn has_read_dial() -> Bool {
+  any wire.receive returned request { request is some(:dial(_)) }
+}
+
 // Refuses whatever comes before the next DIAL, and returns that DIAL unless it's malformed.
 fn receive_dial(edit connection: Connection) -> Setup? fails EndReason {
   loop {
+    invariant every wire.send(_, sent) returned _ { sent is :refused(_) }
+    invariant not has_read_dial()
+
     is_dial = wire.is_dial_next(connection)
     match wire.receive(edit connection) {
       some(:dial(setup)) => return setup
