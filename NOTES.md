@@ -30,14 +30,17 @@ STUN's `21 12 a4 42` at offset 4 or 6, as an added element could put there, it's
 reply. That keeps a web page from sending frames from its visitor's browser.
 
 Rule 10 gives way to rule 9 in one case. The switch reads no further once a waiting terminal has
-64 KB of other messages with no reply, so a DIAL behind those isn't seen until the terminal rings.
+64 KB of other messages with no reply, so a DIAL that ends beyond that isn't seen until the terminal
+rings.
 
 ## Other rules
 - The top bit is part of a tag's identity. `04` isn't the element `84` with its bit cleared, but an
   unknown one, so it can't stand in for a mandatory element.
 - Several terminals may register one extension, and an offer goes to the one that has waited
   longest. If that one declines or disappears, the offer isn't passed on. So a terminal that loses
-  power while it waits can cost one call, until TCP keepalive drops it some minutes later.
+  power while it waits can cost one call, until TCP keepalive drops it some minutes later. One
+  that stops reading the refusals of its DIALs keeps its place too, and the calls that fall to it
+  time out, until it's cut off a minute later.
 - A terminal can only stop waiting by dialing or disconnecting. Anything but a DIAL that it sends
   while it waits, even a RELEASE, has no reply until someone calls it or a whole DIAL follows. It's
   then refused ahead of that DIAL, even a malformed one, as it would be in a call.
