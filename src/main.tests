@@ -590,6 +590,53 @@ test "a DIAL ends as a timeout if its caller disconnects, or at a shutdown" {
   })
 }
 
+// Sends a frame's first byte, and then the rest.
+fn send_in_pieces(name: Str, request: Message) -> List<Message> {
+  frame = message.encode(request)
+  expect write_bytes(name, frame[..1], 100ms).bytes() == []
+  send_bytes(name, frame[1..])
+}
+
+test "a caller whose DIAL has rung for 12 seconds may give up in pieces" {
+  with_switch(() => {
+    id = start_visit()
+    wait(12s)
+    expect send_in_pieces("door", :wait) == [refused(:out_of_turn, 0x02)]
+    expect send_in_pieces("door", :release) == [:outcome(7, :timed_out)]
+    expect receive("desk") == [:ended(id, :timed_out)]
+    expect send("door", dial(7)) == [:outcome(7, :busy)]
+  })
+}
+
+test "a caller's frame may begin before the answer and end long after it" {
+  with_switch(() => {
+    id = start_visit()
+    wait(8700ms)
+    expect send_bytes("door", [0x02]) == []
+    wait(300ms)
+    expect send("desk", :respond(id, :stay)) == [:ended(id, :answered)]
+    expect receive("door") == [:outcome(7, :answered)]
+    wait(2300ms)
+    expect send("desk", :open(id)) == [:opening(id)]
+    expect receive("door") == [:unlock(7)]
+    wait(5800ms)
+    expect send_bytes("door", [0, 0]) == [refused(:out_of_turn, 0x02)]
+  })
+}
+
+test "a dialing caller's frame that really stalls is given its 10 seconds, and no more" {
+  with_switch(() => {
+    id = start_visit()
+    wait(12s)
+    early = write_bytes("door", [0x07], 9900ms)
+    expect early.bytes() == [] and not early.is_closed()
+
+    late = write_bytes("door", [], 200ms)
+    expect messages_in(late.bytes()) == [:outcome(7, :timed_out)] and late.is_closed()
+    expect receive("desk") == [:ended(id, :timed_out)]
+  })
+}
+
 fn connect_visit() -> OfferId {
   id = start_visit()
   expect send("desk", :respond(id, :stay)) == [:ended(id, :answered)]
