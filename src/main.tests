@@ -1100,6 +1100,78 @@ test "whatever a waiting handset has sent, its disconnection and a shutdown are 
   })
 }
 
+type Request = register | wait | setup | dial | misdial | stay | reject | open | release
+
+// `offer` is the last one that rang at the sender.
+fn message_for(request: Request, own: Extension, other: Extension, offer: OfferId) -> Message {
+  match request {
+    :register => :register(own)
+    :wait => :wait
+    :setup => :setup(Setup { reference, calling: own, called: other })
+    :dial => :dial(Setup { reference, calling: own, called: other })
+    :misdial => :dial(Setup { reference, calling: own, called: "555" })
+    :stay => :respond(offer, :stay)
+    :reject => :respond(offer, :reject)
+    :open => :open(offer)
+    :release => :release
+  }
+}
+
+type Talker { name: Text, own: Extension, other: Extension, offer: OfferId = 0 }
+
+fn Talker.frame(self, request: Request) -> List<u8> {
+  message.encode(message_for(request, @own, @other, @offer))
+}
+
+// This takes about 200 ms at most, and expects the connection to stay open.
+fn Talker.write(edit self, bytes: [u8]) {
+  reply = write_bytes(@name, bytes, 100ms)
+  expect not reply.is_closed()
+  for told in messages_in(reply.bytes()) {
+    if told is :offer(offer) { @offer = offer.id }
+  }
+}
+
+table Silence | time: Duration {
+  no_time     | 0s
+  short       | 2s
+  long        | 12s
+}
+
+// A frame that takes over 9 seconds to arrive, while the other peer sends one of its own.
+data SlowFrame { silence: Silence, request: Request, cut: u8, meanwhile: Request }
+
+test "whatever came before it or happens meanwhile, a frame has 10 seconds from its first byte" (
+  is_waiting: Bool,
+  slow_frames: [SlowFrame; 12],
+) {
+  with_switch(() => {
+    var slow = Talker { name: "slow", own: "200", other: "101" }
+    var quick = Talker { name: "quick", own: "101", other: "200" }
+    wait_at(quick.name, quick.own)
+    if is_waiting { wait_at(slow.name, slow.own) }
+
+    var rest = List<u8>()
+    for SlowFrame { silence, request, cut, meanwhile } in slow_frames {
+      // With no silence, a frame begins in the write that ends the one before.
+      if silence is not :no_time {
+        slow.write(replace(edit rest, []))
+        wait(silence.time)
+      }
+
+      frame = slow.frame(request)
+      at = 1 + cut % (frame.size - 1)
+      slow.write(rest + frame[..at])
+      rest = copy frame[at..]
+      wait(4s)
+      quick.write(quick.frame(meanwhile))
+      wait(5400ms)
+    }
+
+    slow.write(rest)
+  })
+}
+
 // A plain model of the switch, written from README.md and NOTES.md.
 type Peer = desk | door | gate | hall | lift
 type Floor = first | second
