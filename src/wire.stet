@@ -62,6 +62,7 @@ pub fn receive(edit connection: Connection) -> Message? fails listener.EndReason
     sent is :refused(refusal) and (message.decode failed refusal or is_oversized(refusal))
   }
 
+  is_awaited = not can_receive(connection)
   header = connection.peek(message.header_size)
   body_size = message.body_size(header) else panic("the header is whole")
   if body_size > max_body_size {
@@ -69,6 +70,13 @@ pub fn receive(edit connection: Connection) -> Message? fails listener.EndReason
     connection.mark_idle()
     connection.flush()
     fail :too_long
+  }
+
+  // The listener times a frame that it waited for until there's a reply, and a DIAL has none while
+  // it rings. This stops that clock, so that the next frame has its own time.
+  if is_awaited {
+    _ = connection.peek(message.header_size + body_size)
+    connection.mark_idle()
   }
 
   frame = connection.read_exact(message.header_size + body_size)
