@@ -841,6 +841,28 @@ test "a terminal that's unplugged has still opened the door" {
   })
 }
 
+test "a stuck button unlocks the door 1,000 times in a call, and works again in the next" {
+  too_many: List<u8> = [0x26, 0, 6, 0x88, 1, 9, 0x89, 1, 6]
+  with_switch(() => {
+    id = connect_visit()
+    told = send_bytes("desk", frames(List.filled(1002, Message.open(id))))
+    expect told.count(each => each == :opening(id)) == 1000
+    expect frames(told[1000..]) == too_many + too_many
+    expect receive("door") == List.filled(1000, Message.unlock(7))
+
+    expect send("desk", :open(id + 1)) == [refused(:not_connected, 0x85)]
+    expect send("door", :open(id)) == [refused(:not_connected, 0x85)]
+    expect send_bytes("desk", frames([:release, :open(id), :wait]))
+      == [:released(:terminal), refused(:not_connected, 0x85), :waiting]
+    expect receive("door") == [:released(:terminal)]
+
+    next = dial_desk()
+    expect send_bytes("desk", frames([:respond(next, :stay), :open(next)]))
+      == [:ended(next, :answered), :opening(next)]
+    expect receive("door") == [:outcome(7, :answered), :unlock(7)]
+  })
+}
+
 test "an UNLOCK doesn't wait for a frame that the door has partly sent" {
   with_switch(() => {
     id = connect_visit()
