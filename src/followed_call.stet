@@ -50,6 +50,8 @@ pub type FollowedCall {
   claim @unlock_count <= @opening_count
   claim if @unlock_count > 0 { @caller_told == [:answered] }
   claim if @caller.released_by is not none { @unlock_count == @opening_count }
+  // However often it's asked, the door is unlocked 1,000 times at most.
+  claim @unlock_count <= 1000 and @opening_count <= 1000
   // Both sides are told the same releaser.
   claim if @caller.released_by is some(first) and @terminal.released_by is some(second) {
     first == second
