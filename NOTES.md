@@ -26,6 +26,7 @@
 11. Once my DIAL has ended my wait, I'm not rung until I ask to wait again.
 12. I'm never cut off for a slow frame until it has had 10 seconds from its first byte, or from its
     turn if I sent it ahead.
+13. My door is sent 1,000 UNLOCKs at most in one call.
 
 Rules 2 and 3 have one exception, which the owner has accepted. If a connection's first bytes have
 STUN's `21 12 a4 42` at offset 4 or 6, as an added element could put there, it's closed with no

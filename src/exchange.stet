@@ -426,7 +426,8 @@ pub fn Party.news(self) -> tasks.Notify { news_of(@called, @id) }
 // This only has a meaning once the call has been answered.
 pub fn Party.status(self) -> Status { Exchange.status(@called, @id, @role.side()) }
 
-// Returns false unless `id` is this call, it's connected, and this side is its terminal.
+// Returns false unless `id` is this call, it's connected and has an opening left, and this side is
+// its terminal.
 pub fn Party.open(self, id: OfferId) -> Bool {
   id == @id and @role is :terminal(terminal) and Exchange.open(@called, terminal, id)
 }

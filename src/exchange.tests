@@ -57,6 +57,10 @@ fn say(outgoing: Message, after_ms: Int = 0) -> Step {
   Step { after_ms, action: :send(message.encode(outgoing)) }
 }
 
+fn copies_of(outgoing: Message, count: Size) -> List<u8> {
+  List.filled(count, message.encode(outgoing)).join([])
+}
+
 // Each caller has a number of its own, by which its offer is known.
 fn setup_of(index: Int, caller: Caller) -> Setup {
   Setup {
@@ -394,7 +398,7 @@ test "a dialing caller that closes its sending side is served what it sent, and 
 
 // Its session is soon stuck in sending the refusals.
 fn flood_without_reading() -> List<Step> {
-  junk = List.filled(20_000, Message.wait).flat_map(each => message.encode(each))
+  junk = copies_of(:wait, 20_000)
   [Step { action: :limit_reads(0, 1000) }, Step { action: :send(junk), after_ms: 100 }]
 }
 
@@ -443,18 +447,19 @@ test "a side that doesn't read doesn't hold up the talk time for the other" {
 
 test "a door that's behind with its UNLOCKs is still heard, and is then sent them all" {
   callees = [Callee { is_at_102: false, habit: :responds(:stay, :at_once) }]
-  opens = List.filled(30_000, Message.open(2)).flat_map(each => message.encode(each))
   steps = [
     Step { action: :dial(switch_port), after_ms: 500 },
     say(:dial(Setup { reference: 7, calling: "200", called: "101" })),
-    Step { action: :limit_reads(1400, 100) },
-    Step { action: :send(opens), after_ms: 100, peer: "callee 0" },
+    Step { action: :limit_reads(140, 100), after_ms: 50 },
+    Step { action: :send(copies_of(:wait, 7200)) },  // Their refusals nearly fill the network.
+    Step { action: :send(copies_of(:open(2), 30_000)), after_ms: 100, peer: "callee 0" },
     say(:release, 500),
+    Step { action: :limit_reads(14_000, 100), after_ms: 2000 },
   ]
   run_unwatched(callees, scripts(callees, []) + [Client { name: "caller 0", steps }])
-  expect Peers.told("callee 0").count(told => told == :opening(2)) == 30_000
-  expect Peers.told("caller 0")[1..]
-    == List.filled(30_000, Message.unlock(7)) + [:released(:caller)]
+  expect Peers.told("callee 0").count(told => told == :opening(2)) == 1000
+  expect Peers.told("caller 0")[1 + 7200..]
+    == List.filled(1000, Message.unlock(7)) + [:released(:caller)]
 }
 
 test "a waiting terminal that closes its sending side has disconnected" {

@@ -3,6 +3,8 @@
 import ./call { Releaser }
 import ./line { TerminalId }
 
+const max_open_count = 1000
+
 pub table Side | releaser: Releaser | other: Releaser {
   caller       | :caller            | :terminal
   terminal     | :terminal          | :caller
@@ -19,6 +21,7 @@ pub type Talk {
   pub readonly has_caller: Bool = true,
   pub readonly has_terminal: Bool = false,
 }
+  claim @open_count <= max_open_count
   // Once a call is released, its door stays shut and its releaser stays the same.
   claim every method {
     if old @releaser is not none {
@@ -44,12 +47,16 @@ pub fn Talk.connect(edit self, terminal: TerminalId) {
   @has_terminal = true
 }
 
-// Returns false, and changes nothing, unless the call is connected at `terminal`.
+// Returns false, and changes nothing, unless the call is connected at `terminal` and has an opening
+// left.
 pub fn Talk.open(edit self, terminal: TerminalId) -> Bool {
-  claim result == ((old self).is_connected() and @terminal == terminal)
+  claim result == ((old self).is_connected() and @terminal == terminal and old @open_count < 1000)
   claim self == Talk { ..old self, open_count: old @open_count + if result { 1 } else { 0 } }
 
-  if @terminal != terminal or @releaser is not none { return false }
+  if @terminal != terminal or @releaser is not none or @open_count >= max_open_count {
+    return false
+  }
+
   @open_count += 1
   true
 }

@@ -126,7 +126,11 @@ fn heed(edit connection: Connection, party: Party, input: Input) -> Message? fai
     :request(:release) if party.release() => {}
     :request(request) => {
       if request is :open(_) | :release and party.status().releaser is not none { return request }
-      turn_down(edit connection, request)
+      if request == :open(party.id) and party.role is :terminal(_) {  // It has no opening left.
+        wire.refuse(edit connection, :out_of_turn, request.kind().code)
+      } else {
+        turn_down(edit connection, request)
+      }
     }
     :closed => _ = party.release()
     :nothing => {}
