@@ -563,7 +563,7 @@ test "a waiting terminal that dials and closes its sending side gets its outcome
 
 test "a waiting terminal that doesn't read its refusals doesn't keep the next from ringing" {
   callees = List.filled(2, rejecting(:at_once))
-  malformed_dials = List.filled(20_000, [u8(0x05), 0, 0]).flat_map(each => copy each[..])
+  malformed_dials = empty_frames(0x05, 20_000)
   var clients =
     scripts(callees, List.filled(2, Caller { calls_102: false, delay: :soon, gives_up: none }))
   clients[0].steps += [
@@ -573,6 +573,33 @@ test "a waiting terminal that doesn't read its refusals doesn't keep the next fr
   clients[2].steps[0].after_ms = 150
   run_scripts(callees, clients)
   expect Peers.offers().map(((peer, _)) => peer) == ["callee 1"]
+}
+
+// A handset that registers 101 ahead of the callees, and then takes `steps`.
+fn handset(steps: [Step]) -> Client {
+  registering = [Step { action: :dial(switch_port), after_ms: 20 }, say(:register("101"))]
+  Client { name: "handset", steps: registering[..] + steps }
+}
+
+const stop_reading = Step { action: :limit_reads(0, 1000) }
+
+fn empty_frames(code: u8, count: Size) -> List<u8> {
+  List.filled(count, List.filled_by(3, at => if at == 0 { code } else { u8(0) })).join([])
+}
+
+test "a handset that floods and reads nothing costs one call, and the next rings the second" {
+  flood = empty_frames(each(0x05, 0x02), 100_000)
+  callees = [rejecting(:at_once)]
+  visitors = [Delay.at_once, Delay.late].map(delay => Visitor {
+    delay,
+    patience: :at_once,
+    parting: :lingers,
+  })
+
+  stuck = handset([say(:wait), stop_reading, Step { action: :send(flood), after_ms: 200 }])
+  run_scripts(callees, [stuck] + scripts(callees, []) + visitor_scripts(visitors))
+  expect Peers.told("visitor 0") == [:outcome(2000, :timed_out)]
+  expect Peers.told("visitor 1") == [:outcome(2001, :rejected)]
 }
 
 test "a waiting terminal's session ends when it's canceled, whatever it has sent" {
