@@ -602,6 +602,55 @@ test "a handset that floods and reads nothing costs one call, and the next rings
   expect Peers.told("visitor 1") == [:outcome(2001, :rejected)]
 }
 
+table Stray  | code: u8 {
+  wait       | 0x02
+  release    | 0x07
+  unknown    | 0x70
+  empty_dial | 0x05
+}
+
+// The refusals of `many` are more than the network holds, and `too_many` are over 64 KB themselves.
+table Amount | count: Size {
+  zero       | 0
+  one        | 1
+  many       | 8_000
+  too_many   | 22_000
+}
+
+fn stray_frames(bursts: [(Stray, Amount)]) -> List<u8> {
+  bursts.flat_map(((stray, amount)) => empty_frames(stray.code, amount.count))
+}
+
+test "whatever a handset sent before it stopped reading or went, it costs one call at most" (
+  refused_first: Amount,
+  bursts: [(Stray, Amount); 2],
+  is_dialing: Bool,
+  parting: Parting,
+  is_patient: [Bool; 3],
+) {
+  var sent = stray_frames([(:unknown, refused_first)]) + message.encode(:wait)
+  sent += stray_frames(bursts)
+  if is_dialing {
+    sent += message.encode(:dial(Setup { ..visitor_setup(9), called: "555" }))
+  }
+
+  stuck = handset([stop_reading, Step { action: :send(sent) }][..] + part(parting, 200))
+
+  // Each visitor calls once the one before has been told an outcome, or has given up.
+  callees = List.filled(3, rejecting(:at_once))
+  var visitors = visitor_scripts(is_patient.map(waits => Visitor {
+    delay: :at_once,
+    patience: :soon,
+    parting: if waits { :lingers } else { :releases },
+  }))
+
+  for index, edit visitor in visitors { visitor.steps[1].after_ms += 2500 * index }
+
+  run_scripts(callees, [stuck] + scripts(callees, []) + visitors)
+  expect Peers.offers().size >= visitors.size - 1
+  expect Exchange.lines.is_empty() and Exchange.talks.is_empty()
+}
+
 test "a waiting terminal's session ends when it's canceled, whatever it has sent" {
   steps = [
     Step { action: :dial(switch_port), after_ms: 100 },
