@@ -27,6 +27,8 @@
 12. I'm never cut off for a slow frame until it has had 10 seconds from its first byte, or from its
     turn if I sent it ahead.
 13. My door is sent 1,000 UNLOCKs at most in one call.
+14. A handset that has gone, or has stopped reading, costs its flat one call at most each time it
+    waits.
 
 Rules 2 and 3 have one exception, which the owner has accepted. If a connection's first bytes have
 STUN's `21 12 a4 42` at offset 4 or 6, as an added element could put there, it's closed with no
@@ -41,9 +43,10 @@ rings.
   unknown one, so it can't stand in for a mandatory element.
 - Several terminals may register one extension, and an offer goes to the one that has waited
   longest. If that one declines or disappears, the offer isn't passed on. So a terminal that loses
-  power while it waits can cost one call, until TCP keepalive drops it some minutes later. One
-  that stops reading the refusals of its DIALs keeps its place too, and the calls that fall to it
-  time out, until it's cut off a minute later.
+  power while it waits can cost one call, until TCP keepalive drops it some minutes later.
+- A terminal that isn't reading takes the call that falls to it, and so leaves the line. It's sent
+  the OFFER once it has caught up, and may still answer within the ring time. A connection that
+  holds up the switch's replies for a minute is cut off.
 - A terminal can only stop waiting by dialing or disconnecting. Anything but a DIAL that it sends
   while it waits, even a RELEASE, has no reply until someone calls it or a whole DIAL follows. It's
   then refused ahead of that DIAL, even a malformed one, as it would be in a call.

@@ -602,6 +602,25 @@ test "a handset that floods and reads nothing costs one call, and the next rings
   expect Peers.told("visitor 1") == [:outcome(2001, :rejected)]
 }
 
+test "a handset that reads again is sent the call that fell to it, and may still answer in time" {
+  (stuck_for, outcome) = each((1000, Outcome.answered), (3000, Outcome.timed_out))
+  callees = [Callee { is_at_102: false, habit: :responds(:answer, :at_once) }]
+  var clients = scripts(callees, crowd(1))
+  clients[0].steps += [
+    stop_reading,
+    Step { action: :send(empty_frames(0x05, 8000)), after_ms: 100 },
+    Step { action: :limit_reads(100_000, 10), after_ms: stuck_for },
+  ]
+  run_unwatched(callees, clients)
+  expect Peers.told("caller 0") == [:outcome(1000, outcome)]
+
+  told = Peers.told("callee 0")
+  expect told.count(each => each is :refused(refusal) and refusal.cause is :missing_element) == 8000
+  expect told.filter(each => each is not :refused(_))[1..]
+      is [:waiting, :offer(_), :ended(2, its_outcome), :waiting]
+    and its_outcome == outcome
+}
+
 table Stray  | code: u8 {
   wait       | 0x02
   release    | 0x07

@@ -169,8 +169,12 @@ fn serve_wait(edit connection: Connection, terminal: Terminal, times: Times) -> 
   claim before Exchange.take_offer(_, _) { Exchange.take_offer never returned some(_) }
   claim before Exchange.start_waiting(_, _) { Exchange.take_offer never called }
   claim before wire.send(_, sent) {
+    if sent is :offer(offer) { Exchange.take_offer returned some(offer) }
+  }
+
+  claim before wire.send(_, sent) {
     match sent {
-      :offer(offer) => Exchange.take_offer returned some(offer) and not has_sent_offer()
+      :offer(_) => not has_sent_offer()
       :ended(id, outcome) =>
         has_sent_offer() and not has_sent_end() and is_end_of_offer(id, outcome)
       :waiting => Exchange.start_waiting called
@@ -179,13 +183,11 @@ fn serve_wait(edit connection: Connection, terminal: Terminal, times: Times) -> 
     }
   }
 
-  claim if succeeds {
-    after Exchange.take_offer returned some(_) { has_sent_end() }
-  }
+  claim if succeeds { Exchange.take_offer never returned some(_) or has_sent_end() }
 
   // A DIAL that's read during the wait is handed on to be served, unless a call rings here first.
   claim if succeeds {
-    after wait_in_line returned some(setup) { result == :dialed(setup) or has_sent_offer() }
+    after wait_in_line returned (some(setup), _) { result == :dialed(setup) or has_sent_offer() }
   }
 
   claim before turn_down(_, request) { request is not :dial(_) or has_sent_offer() }
@@ -236,12 +238,10 @@ fn serve_wait(edit connection: Connection, terminal: Terminal, times: Times) -> 
 
   claim if succeeds and result != :served(:hung_up) { not has_seen_hang_up() }
 
-  terminal.start_waiting()
-  wire.send(edit connection, :waiting)
-
   // The session isn't marked idle here, or a shutdown would cut it off while it rings.
-  dialed = wait_in_line(edit connection, terminal)
-  offer = terminal.take_offer() else {
+  terminal.start_waiting()
+  (dialed, taken) = wait_in_line(edit connection, terminal)
+  offer = taken else terminal.take_offer() else {
     terminal.stop_waiting()
     return if dialed is some(setup) { :dialed(setup) } else { :served(:present) }
   }
@@ -249,6 +249,8 @@ fn serve_wait(edit connection: Connection, terminal: Terminal, times: Times) -> 
   // An offer wins over a DIAL that crosses it, since its caller wasn't told busy.
   wire.send(edit connection, :offer(offer))
   if dialed is some(setup) { turn_down(edit connection, :dial(setup)) }
+  prove has_sent_offer() and not has_sent_end()
+  prove Exchange.respond never called and Exchange.hang_up never called
   response = ring(edit connection, terminal, offer, times.ring)
   if response is not some(:stay) {
     wire.send(edit connection, :ended(offer.id, response?.outcome else :timed_out))
@@ -256,8 +258,10 @@ fn serve_wait(edit connection: Connection, terminal: Terminal, times: Times) -> 
   }
 
   party = terminal.stay(offer.id)
+  prove Exchange.respond(party.called, _, offer.id, :stay).calls.size == 1
   deadline = Clock.monotonic() + times.talk
   wire.send(edit connection, :ended(offer.id, :answered))
+  prove has_sent_offer() and has_sent_end() and has_stayed()
   :served(talk(edit connection, party, deadline, :nothing))
 }
 
@@ -271,11 +275,12 @@ spec fn has_sent_end() -> Bool {
 
 spec fn has_stayed() -> Bool { Exchange.respond(_, _, _, :stay) returned true }
 
-// Whether `id` is the offer that was taken, and `outcome` is the response that the exchange
+// Whether `id` is the offer that was sent, and `outcome` is the response that the exchange
 // accepted. It's a timeout only if the response came too late, or the offer was seen to be over.
 spec fn is_end_of_offer(id: OfferId, outcome: Outcome) -> Bool {
-  any Exchange.take_offer returned some(offer) {
-    offer.id == id
+  any wire.send(_, sent) returned _ {
+    sent is :offer(offer)
+      and offer.id == id
       and if Exchange.respond returned true {
         any Exchange.respond(_, _, _, response) returned true { outcome == response.outcome }
       } else {
