@@ -124,6 +124,7 @@ fn react(callees: [Callee], event: PeerEvent, edit received: List<u8>) -> List<S
     Peers.record(event.peer, incoming)
     if is_free_after(callees, event.peer, incoming) { steps.push(say(:wait)) }
     :offer(offer) = incoming else continue
+    if event.peer == "handset" { continue }  // It has no habit, and only follows its script.
     match callees[index_of(event.peer)].habit {
       :responds(response, delay) => steps.push(say(:respond(offer.id, response), delay.ms))
       :disconnects(delay) => steps.push(Step { action: :close, after_ms: delay.ms })
@@ -668,6 +669,27 @@ test "whatever a handset sent before it stopped reading or went, it costs one ca
   run_scripts(callees, [stuck] + scripts(callees, []) + visitors)
   expect Peers.offers().size >= visitors.size - 1
   expect Exchange.lines.is_empty() and Exchange.talks.is_empty()
+}
+
+test "a handset that sends 100,000 WAITs and disconnects is noticed before the next call" {
+  flood = Step { action: :send(copies_of(:wait, 100_000)), after_ms: 200 }
+  gone = handset([say(:wait), flood, Step { action: :close }])
+  callees = [rejecting(:at_once)]
+  caller = Caller { calls_102: false, delay: :at_limit, gives_up: none }
+  run_unwatched(callees, [gone] + scripts(callees, [caller]))
+  expect Peers.offers().map(((peer, _)) => peer) == ["callee 0"]
+}
+
+const dial_102 = Message.dial(Setup { reference: 9, calling: "101", called: "102" })
+
+test "a DIAL that comes with a half-close is served, even behind a stray RELEASE" {
+  callees = [Callee { is_at_102: true, habit: :ignores }]
+  leaving =
+    handset([say(:wait), say(:release, 200), say(dial_102, 1000), Step { action: :shutdown }])
+  run_scripts(callees, [leaving] + scripts(callees, []))
+  expect Peers.told("handset")[2..] is [:refused(refusal), :outcome(9, :timed_out)]
+    and refusal.cause is :out_of_turn
+    and refusal.culprit == 0x07
 }
 
 test "a waiting terminal's session ends when it's canceled, whatever it has sent" {

@@ -1104,6 +1104,30 @@ test "a DIAL is seen behind less than 64 KB, and a handset that has sent more st
   })
 }
 
+fn waits(count: Size) -> List<u8> { frames(List.filled(count, Message.wait)) }
+
+fn wait_refusals(count: Size) -> List<Message> { List.filled(count, refused(:out_of_turn, 0x02)) }
+
+test "a handset that has sent WAIT for eight days can still dial" {
+  count = each(21_839, 21_840, 21_845)
+  with_concierge(() => {
+    wait_at("second", "101")
+    expect send_bytes("handset", waits(count)) == []
+    expect send_bytes("handset", dial_9) == wait_refusals(count)
+    _ = offer_at("concierge", "101", "100")
+  })
+}
+
+test "a handset whose WAITs reach 64 KB is refused the whole ones, and keeps its place" {
+  with_concierge(() => {
+    wait_at("second", "101")
+    expect send_bytes("handset", waits(21_846)) == wait_refusals(21_845)
+    expect send("door", dial(7)) == []
+    told = receive("handset")
+    expect told[0] is :offer(_) and told[1..] == wait_refusals(1)
+  })
+}
+
 test "whatever a waiting handset has sent, its disconnection and a shutdown are both noticed" {
   sent = each(List<u8>(), copy dial_9[..5], message.encode(:release), large_waits(16))
   is_shutdown = each(false, true)
