@@ -4,6 +4,7 @@ import sim
 import test_peers { Client, PeerEvent, Step, with_peers }
 import server/listener
 import ./message { Message }
+import ./refusal { Refusal }
 import ./session
 
 const switch_port = 7100
@@ -690,6 +691,54 @@ test "a DIAL that comes with a half-close is served, even behind a stray RELEASE
   expect Peers.told("handset")[2..] is [:refused(refusal), :outcome(9, :timed_out)]
     and refusal.cause is :out_of_turn
     and refusal.culprit == 0x07
+}
+
+// A frame of an unknown type, of `size` bytes in all.
+fn unknown_frame(size: Int) -> List<u8> {
+  concat([[u8(0x70)], u16(size - 3).be_bytes(), List.filled(size - 3, u8(0))])
+}
+
+type Sequel = stays | dials | dials_and_closes | closes
+
+test "however much a waiting handset has sent, its DIAL or its close is noticed at once" (
+  blocks: u8,
+  short_by: u8,
+  is_slow: Bool,
+  sequel: Sequel,
+) {
+  // Every 16 of these make 64 KB, so they often end just short of that, or of a multiple.
+  var sizes = List.filled(8 * (blocks % 7) + 1 - blocks / 7 % 2, 4096)
+  if edit sizes.last() is some(size) { size -= short_by % 20 }
+
+  // By the rule, the whole messages among 65,536 bytes with no reply are refused.
+  var refused_count = 0
+  while sizes[refused_count..].sum() >= 65_536 { refused_count += 16 }
+
+  pause = if is_slow { 12_000 } else { 0 }
+  strays = Step { action: :send(sizes.flat_map(size => unknown_frame(size))), after_ms: 200 }
+  var steps = [say(:wait), strays][..] + [Step { action: :wake, after_ms: pause }]
+  if sequel is :dials | :dials_and_closes { steps.push(say(dial_102)) }
+  if sequel is :dials_and_closes | :closes { steps.push(Step { action: :shutdown }) }
+
+  callees = [rejecting(:at_once), Callee { is_at_102: true, habit: :ignores }]
+  var clients = [handset(steps)] + scripts(callees, crowd(1))
+  edit caller = clients.last() else panic("there's a caller")
+  caller.steps[0].after_ms += pause
+  run_scripts(callees, clients)
+
+  refusal = Message.refused(Refusal { cause: :unknown_message, culprit: 0x70 })
+  told = Peers.told("handset")[2..]
+  match sequel {
+    :stays => expect told.find_where(each => each is :offer(_)) == refused_count
+      and told.count(each => each == refusal) == sizes.size
+    :closes => expect told == List.filled(refused_count, refusal)
+    :dials | :dials_and_closes =>
+      expect told == List.filled(sizes.size, refusal) + [:outcome(9, :timed_out)]
+  }
+
+  expect Peers.told("caller 0")
+    == [:outcome(1000, if sequel is :stays { :timed_out } else { :rejected })]
+  expect Peers.told("callee 0").any(each => each is :offer(_)) == (sequel is not :stays)
 }
 
 test "a waiting terminal's session ends when it's canceled, whatever it has sent" {
