@@ -1,11 +1,5 @@
 # Notes
 
-## Open questions
-- Should a waiting terminal's other messages be refused at once, now that the switch listens to it?
-  Rule 9 says no, so they're still left until it rings, unless a DIAL follows them.
-- Should a waiting terminal that stalls partway through a DIAL keep its place for good? For now it
-  keeps it for the 10 seconds that any frame has, and is then cut off.
-
 ## Rules that must always hold
 1. A message is read exactly as it was written.
 2. A message whose mandatory elements are missing or out of order is never acted on, and its sender
@@ -34,9 +28,9 @@ Rules 2 and 3 have one exception, which the owner has accepted. If a connection'
 STUN's `21 12 a4 42` at offset 4 or 6, as an added element could put there, it's closed with no
 reply. That keeps a web page from sending frames from its visitor's browser.
 
-Rule 10 gives way to rule 9 in one case. The switch reads no further once a waiting terminal has
-64 KB of other messages with no reply, so a DIAL that ends beyond that isn't seen until the terminal
-rings.
+Rule 9 has these exceptions, which the owner has accepted:
+- A handset that has stopped reading leaves the line with the first call that falls to it.
+- A waiting terminal's messages are refused before it rings, once 65,536 bytes have no reply.
 
 ## Other rules
 - The top bit is part of a tag's identity. `04` isn't the element `84` with its bit cleared, but an
@@ -48,8 +42,14 @@ rings.
   the OFFER once it has caught up, and may still answer within the ring time. A connection that
   holds up the switch's replies for a minute is cut off.
 - A terminal can only stop waiting by dialing or disconnecting. Anything but a DIAL that it sends
-  while it waits, even a RELEASE, has no reply until someone calls it or a whole DIAL follows. It's
-  then refused ahead of that DIAL, even a malformed one, as it would be in a call.
+  while it waits, even a RELEASE, has no reply until someone calls it, a whole DIAL follows or
+  65,536 bytes have no reply. It's then refused as it would be in a call, and ahead of that DIAL,
+  even a malformed one.
+- Only the whole messages among those 65,536 bytes are refused, and the count starts again with the
+  rest. A frame that's too large gets cause 1 and ends the connection, as ever.
+- A waiting terminal that stalls partway through a DIAL is cut off after 10 seconds.
+- A RESPOND or an OPEN that was sent during a wait counts from when it's read, even if it guessed
+  the offer's number.
 - A DIAL ends the wait however the call turns out, even with busy or cause 10. A malformed one
   doesn't, and the terminal keeps its place.
 - If a call has fallen to a waiting terminal by the time that its DIAL is read, the call wins. The
@@ -67,10 +67,11 @@ rings.
   once.
 - A caller that closes its sending side has hung up. That's noticed while it has an offer pending,
   so a terminal may ring for an instant. It's still sent that offer's outcome, and then the
-  connection ends. What it had sent after a SETUP has no reply. What it had sent after a DIAL is
-  served first.
+  connection ends. What it had sent after a SETUP has no reply, unless that's over 64 KB and the
+  hang-up is noticed late. What it had sent after a DIAL is served first.
 - A waiting terminal that closes its sending side has disconnected. A DIAL that arrives along with
-  the close is still served, unless earlier messages were being left until it rang.
+  the close is still served, whatever came before it. If that DIAL gets busy or cause 10, anything
+  after it but another DIAL may be refused or have no reply.
 - If a waiting terminal disconnects just before it takes an offer, the offer goes to the extension's
   next waiting terminal, or times out.
 - A RESPOND that crosses its offer's timeout changes nothing. The terminal gets ENDED with the
@@ -80,7 +81,8 @@ rings.
   While a terminal waits, only a DIAL with nothing ahead of it has its turn. A connection that
   hasn't registered is closed after 60 idle seconds, and a terminal may be silent for any time.
 - At SIGTERM, pending offers end as timeouts within a second, and both sides are told. Connected
-  calls are released by the switch within a second.
+  calls are released by the switch within a second. What a waiting terminal had sent may be served
+  before its connection closes.
 - A DIAL that's given up at once may ring for an instant, or not at all.
 - An OPEN or a RELEASE that crosses the end of its call changes nothing. Its sender is told of that
   end, and then gets cause 12 or 9.

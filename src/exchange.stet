@@ -150,7 +150,9 @@ fn Lines.stop_waiting(edit self, extension: Str, terminal: TerminalId) {
   claim has_same_waiting_but(self, old self, extension, terminal)
   claim has_same_lines_but(self, old self, extension)
 
-  if edit @lines.get(extension) is some(found) { found.stop_waiting(terminal) }
+  edit found = @lines.get(extension) else return
+  found.stop_waiting(terminal)
+  wake_last_due(extension, found)
 }
 
 fn Lines.is_due_to_ring(self, extension: Str, terminal: TerminalId) -> Bool {
@@ -350,7 +352,7 @@ pub fn register(extension: Extension) -> Terminal {
 // From now until it takes an offer or stops waiting, callers can count on this terminal.
 pub fn Terminal.start_waiting(self) { Exchange.start_waiting(@extension, @id) }
 
-// Call this straight after `take_offer` has returned none, or a caller may be left counting on it.
+// An offer that this terminal was due to take goes to the next.
 pub fn Terminal.stop_waiting(self) { Exchange.stop_waiting(@extension, @id) }
 
 pub fn Terminal.turn(self) -> tasks.Notify { turn_of(@extension, @id) }

@@ -693,6 +693,21 @@ test "a DIAL that comes with a half-close is served, even behind a stray RELEASE
     and refusal.culprit == 0x07
 }
 
+test "of what came with a waiting handset's close, each DIAL is served, but no SETUP rings" {
+  callees = [Callee { is_at_102: true, habit: :ignores }]
+  setup = Setup { reference: 8, calling: "101", called: "101" }
+  last_words = [Message.dial(setup), :dial(setup), :setup(Setup { ..setup, called: "102" })]
+  leaving = handset([
+    say(:wait),
+    say(:release, 200),
+    Step { action: :send(last_words.flat_map(each => message.encode(each))), after_ms: 1000 },
+    Step { action: :shutdown },
+  ])
+  run_scripts(callees, [leaving] + scripts(callees, []))
+  expect Peers.told("handset")[2..] is [:refused(_), :outcome(8, :busy), :outcome(8, :busy)]
+  expect Peers.offers().is_empty()
+}
+
 // A frame of an unknown type, of `size` bytes in all.
 fn unknown_frame(size: Int) -> List<u8> {
   concat([[u8(0x70)], u16(size - 3).be_bytes(), List.filled(size - 3, u8(0))])
@@ -757,6 +772,7 @@ test "an offer that a terminal was due to take goes at once to the next, if that
   terminals = List.filled_by(2, _ => Exchange.register("101"))
   for terminal in terminals { Exchange.start_waiting("101", terminal) }
 
+  stays_registered = each(false, true)
   started = Clock.monotonic()
   (was_woken, _) = tasks.all(
     () => turn_of("101", terminals[1])
@@ -765,7 +781,11 @@ test "an offer that a terminal was due to take goes at once to the next, if that
       _ = tasks.sleep(10ms)
       _ = Exchange.place(Setup { reference: 7, calling: "200", called: "101" }, false)
       _ = tasks.sleep(10ms)
-      Exchange.leave("101", terminals[0])
+      if stays_registered {
+        Exchange.stop_waiting("101", terminals[0])
+      } else {
+        Exchange.leave("101", terminals[0])
+      }
     },
   )
   expect was_woken and Clock.monotonic() - started == 20ms

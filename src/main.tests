@@ -304,6 +304,18 @@ test "a setup that was sent ahead is served in its turn, unless its caller has h
   })
 }
 
+test "a caller's hang-up is noticed at once behind just under 64 KB of setups" {
+  with_switch(() => {
+    for name in ["first", "second"] { wait_at(name, "101") }
+
+    id = ring("door", "first")
+    expect send_bytes("door", frames(List.filled(65_535 / 17, setup("101")))) == []
+    close("door")
+    expect receive("first") == [:ended(id, :timed_out)]
+    expect receive("second") == []
+  })
+}
+
 test "what a terminal sends while it waits is read once it rings, and holds back no reply" {
   with_switch(() => {
     expect send("desk", :register("101")) == [:registered("101")]
@@ -1090,17 +1102,17 @@ fn large_waits(count: Size) -> List<u8> {
   List.filled(count, [0x02, 0x10, 0] + List.filled(4096, u8(0))).join([])
 }
 
-test "a DIAL is seen behind less than 64 KB, and a handset that has sent more still rings" {
+test "a DIAL is seen behind the largest frames, and a handset that has sent over 64 KB still rings" {
   with_concierge(() => {
     expect send_bytes("handset", large_waits(15) + dial_9)
       == List.filled(15, refused(:out_of_turn, 0x02))
     _ = offer_at("concierge", "101", "100")
 
     wait_at("second", "101")
-    expect send_bytes("second", large_waits(20)) == []
+    expect send_bytes("second", large_waits(20)) == wait_refusals(15)
     expect send("door", dial(7)) == []
     told = receive("second")
-    expect told[0] is :offer(_) and told[1..] == List.filled(20, refused(:out_of_turn, 0x02))
+    expect told[0] is :offer(_) and told[1..] == wait_refusals(5)
   })
 }
 
@@ -1128,12 +1140,47 @@ test "a handset whose WAITs reach 64 KB is refused the whole ones, and keeps its
   })
 }
 
+test "what's left of a waiting handset's messages isn't timed, however slowly they came" {
+  is_called = each(false, true)
+  with_concierge(() => {
+    for byte in waits(3) + [0x02] {
+      expect send_bytes("handset", [byte]) == []
+      wait(11s)
+    }
+
+    if is_called {
+      expect send("door", dial(7)) == []
+      expect receive("handset")[1..] == wait_refusals(3)
+      expect send_bytes("handset", [0]) == []
+      wait(3s)
+      expect send_bytes("handset", [0]) == wait_refusals(1)
+    } else {
+      // The DIAL has its turn once the messages ahead of it reach 64 KB.
+      expect send_bytes("handset", [u8(0), 0][..] + waits(21_838) + dial_9[..2]) == []
+      wait(1m)
+      expect send_bytes("handset", dial_9[2..10]) == wait_refusals(21_842)
+      wait(9500ms)
+      expect send_bytes("handset", dial_9[10..]) == []
+      _ = offer_at("concierge", "101", "100")
+    }
+  })
+}
+
+test "a waiting handset is cut off once 64 KB of an oversized frame has no reply" {
+  with_concierge(() => {
+    frame = [0x03, 0xff, 0xff] + List.filled(65_533, u8(0))
+    expect send_bytes("handset", frame[..65_535]) == []
+    reply = write_bytes("handset", frame[65_535..], 200ms)
+    expect messages_in(reply.bytes()) == [refused(:bad_length, 0x03)] and reply.is_closed()
+  })
+}
+
 test "whatever a waiting handset has sent, its disconnection and a shutdown are both noticed" {
   sent = each(List<u8>(), copy dial_9[..5], message.encode(:release), large_waits(16))
   is_shutdown = each(false, true)
   with_switch(() => {
     wait_at("handset", "101")
-    expect send_bytes("handset", sent) == []
+    expect send_bytes("handset", sent) == wait_refusals(if sent.size >= 65_536 { 15 } else { 0 })
     if is_shutdown {
       since = checkpoint()
       send_sigterm()

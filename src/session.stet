@@ -24,7 +24,8 @@ pub const options: listener.Options = listener.Options {
 pub data Times { ring: Duration, talk: Duration }
 
 pub fn serve(edit connection: Connection, times: Times) fails EndReason {
-  // A call is placed only as the request that was just read asks, once, and never after a hang-up.
+  // A call is placed only as the request that was just read asks, once. After a hang-up, that
+  // can only be a DIAL from a terminal that closed while it waited.
   claim before Exchange.place(setup, is_dialed) {
     if is_dialed {
       last wire.receive returned some(:dial(setup))
@@ -41,7 +42,9 @@ pub fn serve(edit connection: Connection, times: Times) fails EndReason {
     after serve_dial returned _ { wire.receive called }
   }
 
-  claim before Exchange.place(_) { not has_seen_hang_up() }
+  claim before Exchange.place(_, is_dialed) {
+    not has_seen_hang_up() or (is_dialed and serve_wait returned :closed)
+  }
 
   // A connection registers once, where it asked to, and acts only as that terminal until it ends.
   claim Exchange.register.calls.size <= 1
@@ -139,6 +142,7 @@ fn serve_terminal(edit connection: Connection, extension: Extension, times: Time
       :wait => {
         peer = match serve_wait(edit connection, terminal, times) {
           :dialed(setup) => serve_dial(edit connection, setup, times)
+          :closed => return serve_last_dials(edit connection, times)
           :served(peer) => peer
         }
 
@@ -160,8 +164,9 @@ fn register(edit connection: Connection, extension: Extension) -> Terminal fails
   terminal
 }
 
-// After `dialed`, the terminal has left the line, and its DIAL has yet to be served.
-type WaitEnd = dialed(Setup) | served(Peer)
+// After `dialed`, the terminal has left the line, and its DIAL has yet to be served. After
+// `closed`, it has left too, and a DIAL may still be unread.
+type WaitEnd = dialed(Setup) | closed | served(Peer)
 
 fn serve_wait(edit connection: Connection, terminal: Terminal, times: Times) -> WaitEnd
     fails EndReason {
@@ -187,7 +192,9 @@ fn serve_wait(edit connection: Connection, terminal: Terminal, times: Times) -> 
 
   // A DIAL that's read during the wait is handed on to be served, unless a call rings here first.
   claim if succeeds {
-    after wait_in_line returned (some(setup), _) { result == :dialed(setup) or has_sent_offer() }
+    after wait_in_line returned some(Heard { dialed: some(setup), .. }) {
+      result == :dialed(setup) or has_sent_offer()
+    }
   }
 
   claim before turn_down(_, request) { request is not :dial(_) or has_sent_offer() }
@@ -195,9 +202,11 @@ fn serve_wait(edit connection: Connection, terminal: Terminal, times: Times) -> 
     last wire.receive returned some(:dial(setup)) and not has_sent_offer()
   }
 
-  // It always leaves the line, but without an offer only if none was due to it.
+  // It always leaves the line, but without an offer only if none was due to it or it has gone.
   claim if succeeds { is_out_of_line() }
-  claim before Exchange.stop_waiting(_, _) { last Exchange.take_offer returned none }
+  claim before Exchange.stop_waiting(_, _) {
+    last Exchange.take_offer returned none or listen returned :hung_up
+  }
 
   // No reply is held back during the wait, which may last for hours.
   claim before listen(_, _) {
@@ -236,19 +245,23 @@ fn serve_wait(edit connection: Connection, terminal: Terminal, times: Times) -> 
       and after Exchange.open returned _ { wire.receive called }
   }
 
-  claim if succeeds and result != :served(:hung_up) { not has_seen_hang_up() }
+  claim if succeeds and result is not :served(:hung_up) | :closed { not has_seen_hang_up() }
 
   // The session isn't marked idle here, or a shutdown would cut it off while it rings.
   terminal.start_waiting()
-  (dialed, taken) = wait_in_line(edit connection, terminal)
-  offer = taken else terminal.take_offer() else {
+  heard = wait_in_line(edit connection, terminal) else {
     terminal.stop_waiting()
-    return if dialed is some(setup) { :dialed(setup) } else { :served(:present) }
+    return :closed
+  }
+
+  offer = heard.offer else terminal.take_offer() else {
+    terminal.stop_waiting()
+    return if heard.dialed is some(setup) { :dialed(setup) } else { :served(:present) }
   }
 
   // An offer wins over a DIAL that crosses it, since its caller wasn't told busy.
   wire.send(edit connection, :offer(offer))
-  if dialed is some(setup) { turn_down(edit connection, :dial(setup)) }
+  if heard.dialed is some(setup) { turn_down(edit connection, :dial(setup)) }
   prove has_sent_offer() and not has_sent_end()
   prove Exchange.respond never called and Exchange.hang_up never called
   response = ring(edit connection, terminal, offer, times.ring)

@@ -1,50 +1,59 @@
 // Listens to a terminal while it waits in line, so that it can dial. Anything else that it sends is
-// left unread until a DIAL follows, since an old intercom expects the reply to that once it rings.
+// left unread until a DIAL follows or there's too much of it, since an old intercom expects the
+// reply to that once it rings.
 part of session
 
 // SIGTERM doesn't interrupt a terminal's wait either, but no call depends on this one.
 const waiting_check_interval = 1s
 
-// The most unread input that's kept for a waiting terminal. The listener's own waits keep as much.
-const max_read_ahead = 64 << 10
+// Once this many bytes from a waiting terminal have no reply, the messages among them are refused.
+const max_unanswered = 64 << 10
+
+// What a waiting terminal has dialed, and its offer if that has been taken already.
+data Heard { dialed: Setup? = none, offer: Offer? = none }
 
 // Sends WAITING, and waits until the terminal dials, it's due to ring or the switch is stopping.
-// Returns what was dialed, and the offer if that has been taken already.
-fn wait_in_line(edit connection: Connection, terminal: Terminal) -> (Setup?, Offer?)
-    fails EndReason {
+// Returns none if it closes first, with input that may still be unread.
+fn wait_in_line(edit connection: Connection, terminal: Terminal) -> Heard? fails EndReason {
   // It returns any DIAL that it reads, and sends only WAITING and refusals of other messages.
   claim every wire.receive returned request {
-    if request is some(:dial(setup)) { succeeds and result.0 == setup }
+    if request is some(:dial(setup)) { succeeds and result?.dialed == setup }
   }
 
-  claim if succeeds and result.0 is some(setup) { last wire.receive returned some(:dial(setup)) }
+  claim if succeeds and result?.dialed is some(setup) {
+    last wire.receive returned some(:dial(setup))
+  }
+
   claim before turn_down(_, request) { request is not :dial(_) }
   claim has_sent_only_replies()
-  claim if succeeds { not has_seen_hang_up() and is_taken(result.1) }
+  claim if succeeds { is_taken(result?.offer) }
+  claim if succeeds {
+    if result is none { listen returned :hung_up } else { not has_seen_hang_up() }
+  }
 
   // It never goes back to waiting with a whole DIAL unread.
-  claim before listen(_, _) { last wire.can_receive_dial returned false }
+  claim before listen(_, _) { last is_owed_reply returned false }
 
   var heard = reply_in_line(terminal, () => {
     wire.send(edit connection, :waiting)
     receive_dial(edit connection)
   })
 
-  while heard is (none, none) and not terminal.is_due_to_ring() and not listener.is_draining() {
-    invariant has_sent_only_replies() and not has_seen_hang_up() and is_taken(heard.1)
+  while heard == Heard {} and not terminal.is_due_to_ring() and not listener.is_draining() {
+    invariant has_sent_only_replies() and not has_seen_hang_up() and is_taken(heard.offer)
     invariant every wire.receive returned request {
-      if request is some(:dial(setup)) { heard.0 == setup }
+      if request is some(:dial(setup)) { heard.dialed == setup }
     }
 
-    invariant match heard.0 {
+    invariant match heard.dialed {
       some(setup) => last wire.receive returned some(:dial(setup))
       none => after wire.send returned _ { Connection.flush returned _ }
     }
 
-    if wire.can_receive_dial(connection) {
+    if is_owed_reply(connection) {
       heard = reply_in_line(terminal, () => receive_dial(edit connection))
-    } else {
-      listen(edit connection, terminal)
+    } else if listen(edit connection, terminal) is :hung_up {
+      return none
     }
   }
 
@@ -63,18 +72,19 @@ spec fn is_taken(offer: Offer?) -> Bool {
 
 // Runs `reply`, which is stuck for as long as the terminal doesn't read. A call that falls to it
 // meanwhile is taken and returned, so that it leaves the line as a silent terminal would.
-fn reply_in_line(terminal: Terminal, reply: fn() -> Setup? fails EndReason) -> (Setup?, Offer?)
+fn reply_in_line(terminal: Terminal, reply: fn() -> Setup? fails EndReason) -> Heard
     fails EndReason {
-  claim if succeeds { is_taken(result.1) }
+  claim if succeeds { is_taken(result.offer) }
 
-  tasks.all(
+  (dialed, offer) = tasks.all(
     () => {
-      dialed = reply()
+      setup = reply()
       tasks.cancel_siblings()
-      dialed
+      setup
     },
     () => take_offer_when_due(terminal),
   )
+  Heard { dialed, offer }
 }
 
 // Returns none if it's canceled first.
@@ -89,8 +99,9 @@ spec fn has_read_dial() -> Bool {
   any wire.receive returned request { request is some(:dial(_)) }
 }
 
-// Returns the first well-formed DIAL that has arrived, and refuses whatever comes before it. If
-// there's none, it only refuses as far as the last malformed one.
+fn is_owed_reply(connection: Connection) -> Bool { wire.frames_due(connection, max_unanswered) > 0 }
+
+// Refuses each message that's due a reply, as far as the first well-formed DIAL, and returns that.
 fn receive_dial(edit connection: Connection) -> Setup? fails EndReason {
   claim every wire.receive returned request {
     if request is some(:dial(setup)) { succeeds and result == setup }
@@ -99,21 +110,17 @@ fn receive_dial(edit connection: Connection) -> Setup? fails EndReason {
   claim if succeeds and result is some(setup) { last wire.receive returned some(:dial(setup)) }
   claim every wire.send(_, sent) returned _ { sent is :refused(_) }
 
-  while wire.can_receive_dial(connection) {
+  var due_count = 0
+  loop {
     invariant every wire.send(_, sent) returned _ { sent is :refused(_) }
     invariant not has_read_dial()
 
-    loop {
-      invariant every wire.send(_, sent) returned _ { sent is :refused(_) }
-      invariant not has_read_dial()
-
-      is_dial = wire.is_dial_next(connection)
-      match wire.receive(edit connection) {
-        some(:dial(setup)) => return setup
-        some(request) => turn_down(edit connection, request)
-        none => if is_dial { break }
-      }
-    }
+    if due_count == 0 { due_count = wire.frames_due(connection, max_unanswered) }
+    if due_count == 0 { break }
+    due_count -= 1
+    request = wire.receive(edit connection) else continue
+    if request is :dial(setup) { return setup }
+    turn_down(edit connection, request)
   }
 
   connection.flush()
@@ -121,21 +128,30 @@ fn receive_dial(edit connection: Connection) -> Setup? fails EndReason {
 }
 
 // Waits until more input arrives, the terminal is due to ring or it's time to check for a shutdown.
-fn listen(edit connection: Connection, terminal: Terminal) fails EndReason {
+fn listen(edit connection: Connection, terminal: Terminal) -> Peer fails EndReason {
   (turn, interval) = (terminal.turn(), waiting_check_interval)
   if connection.buffered_size() == 0 or wire.is_dial_next(connection) {
     event = connection.wait_for_more_input_or(turn, interval, () => terminal.is_due_to_ring())
-    if event is not :condition_met { return }
-  } else if connection.buffered_size() < max_read_ahead {
+    if event is not :condition_met { return :present }
+  } else {
     // Any read that waits would take what's left unread for a stalled frame, and time it.
     tasks.cancel_when(
       () => _ = Net.wait_for_any([connection.socket], []),
       () => _ = turn.wait_until(interval, () => terminal.is_due_to_ring()),
     )
-  } else if connection.wait_for(turn, interval, () => terminal.is_due_to_ring()) is :peer_closed {
-    fail EndReason.closed
   }
 
   // This buffers what has arrived. A terminal that has just gone leaves its offer to the next.
-  if connection.wait_for(turn, 0s, () => false) is :peer_closed { fail EndReason.closed }
+  if connection.wait_for(turn, 0s, () => false) is :peer_closed { :hung_up } else { :present }
+}
+
+// Serves the DIALs that a waiting terminal sent ahead of its close. Each has hung up already.
+fn serve_last_dials(edit connection: Connection, times: Times) fails EndReason {
+  loop {
+    if receive_dial(edit connection) is some(setup) {
+      if serve_dial(edit connection, setup, times) is :hung_up { return }
+    } else {
+      connection.fill_buffer()  // This fails at the close.
+    }
+  }
 }

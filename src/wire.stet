@@ -16,16 +16,23 @@ pub fn is_dial_next(connection: Connection) -> Bool {
   connection.buffered().first() == Kind.dial.code
 }
 
-// Returns whether `receive` can read on through a DIAL, well formed or not, without waiting.
-pub fn can_receive_dial(connection: Connection) -> Bool {
-  var rest = connection.buffered()
+// Returns how many frames `receive` has to read to get through a DIAL, well formed or not. If
+// there's none within `limit` bytes, it's the number of whole frames there, or 0 until they've all
+// arrived.
+pub fn frames_due(connection: Connection, limit: Size) -> Int {
+  var rest = connection.buffered().first_items(limit), count = 0
   while message.body_size(rest) is some(body_size) {
     frame_size = message.header_size + body_size
-    if rest[0] == Kind.dial.code { return body_size > max_body_size or rest.size >= frame_size }
-    rest = rest.slice(frame_size, rest.size) else return false
+    if rest[0] == Kind.dial.code and (body_size > max_body_size or rest.size >= frame_size) {
+      return count + 1
+    }
+
+    rest = rest.slice(frame_size, rest.size) else break
+    count += 1
   }
 
-  false
+  // A frame that's larger than the limit is refused by its header.
+  if connection.buffered_size() >= limit { max(count, 1) } else { 0 }
 }
 
 // Reads the next frame. If it's malformed, this tells the peer why and returns none.
