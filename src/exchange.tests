@@ -768,6 +768,22 @@ test "a waiting terminal's session ends when it's canceled, whatever it has sent
   expect Exchange.lines.is_empty()
 }
 
+test "a visitor who dials just as the only handset disconnects is told so within a second" {
+  (parting, is_dialed) =
+    (each(Parting.disconnects, :closes_sending_side, :resets), each(true, false))
+  request = if is_dialed { Message.dial(visitor_setup(0)) } else { :setup(visitor_setup(0)) }
+  gone = handset([say(:wait), Step { action: :wake, after_ms: 480 }][..] + part(parting, 0))
+  steps = [
+    Step { action: :dial(switch_port), after_ms: 100 },
+    say(request, 400),
+    Step { action: :close, after_ms: 1000 },
+  ]
+  sim.set_max_delay(20ms)
+  simulate(only: [], () => run_scripts([], [Client { name: "visitor 0", steps }, gone]))
+  expect Peers.told("visitor 0") is [:outcome(2000, :rejected)]
+    | [:refused(Refusal { cause: :not_registered, culprit: 0x84 })]
+}
+
 test "an offer that a terminal was due to take goes at once to the next, if that one leaves" {
   terminals = List.filled_by(2, _ => Exchange.register("101"))
   for terminal in terminals { Exchange.start_waiting("101", terminal) }
