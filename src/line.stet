@@ -17,6 +17,8 @@ pub type Line {
   claim every terminal in @terminals { terminal < @next_id }
   // No terminal is in the line twice, or two callers would count on it.
   claim every terminal in @waiting { @waiting.count(each => each == terminal) == 1 }
+  // No caller waits for nobody: there's a waiting terminal for each offer that has yet to ring.
+  claim @offers.values().count(offer => offer.stage == :queued) <= @waiting.size
   // No offer goes back a stage or moves to another terminal, and no id is used again.
   claim every method {
     @next_id >= old @next_id and every id, offer in @offers {
