@@ -31,6 +31,7 @@ reply. That keeps a web page from sending frames from its visitor's browser.
 Rule 9 has these exceptions, which the owner has accepted:
 - A handset that has stopped reading leaves the line with the first call that falls to it.
 - A waiting terminal's messages are refused before it rings, once 65,536 bytes have no reply.
+- A call whose terminal disconnects before it rings, with no other free, is rejected at once.
 
 ## Other rules
 - The top bit is part of a tag's identity. `04` isn't the element `84` with its bit cleared, but an
@@ -73,7 +74,7 @@ Rule 9 has these exceptions, which the owner has accepted:
   the close is still served, whatever came before it. If that DIAL gets busy or cause 10, anything
   after it but another DIAL may be refused or have no reply.
 - If a waiting terminal disconnects just before it takes an offer, the offer goes to the extension's
-  next waiting terminal, or times out.
+  next waiting terminal. If none is free to take it, it ends at once as rejected.
 - A RESPOND that crosses its offer's timeout changes nothing. The terminal gets ENDED with the
   timeout, and may then get REFUSED with cause 11.
 - While a terminal rings, anything but a RESPOND to that offer is refused.

@@ -44,7 +44,7 @@ pub type Lines {
     }
   }
 
-  claim every method except [place, take_offer, respond, time_out, leave, collect] {
+  claim every method except [place, stop_waiting, take_offer, respond, time_out, leave, collect] {
     has_same_offers(self, old self)
   }
 
@@ -148,11 +148,14 @@ fn Lines.start_waiting(edit self, extension: Str, terminal: TerminalId) {
 fn Lines.stop_waiting(edit self, extension: Str, terminal: TerminalId) {
   claim not @is_waiting(extension, terminal)
   claim has_same_waiting_but(self, old self, extension, terminal)
+  claim every id: OfferId {
+    @stage(extension, id) == (old self).stage(extension, id)
+      or ((old self).stage(extension, id) == :queued and @stage(extension, id) == :ended(:rejected))
+  }
+
   claim has_same_lines_but(self, old self, extension)
 
-  edit found = @lines.get(extension) else return
-  found.stop_waiting(terminal)
-  wake_last_due(extension, found)
+  if edit @lines.get(extension) is some(found) { end_wait(extension, edit found, terminal) }
 }
 
 fn Lines.is_due_to_ring(self, extension: Str, terminal: TerminalId) -> Bool {
@@ -229,15 +232,16 @@ fn Lines.leave(edit self, extension: Str, terminal: TerminalId) {
   claim has_same_waiting_but(self, old self, extension, terminal)
   claim every id: OfferId {
     @stage(extension, id) == (old self).stage(extension, id)
-      or ((old self).stage(extension, id) == :ringing(terminal)
+      or (((old self).stage(extension, id) == :ringing(terminal)
+          or (old self).stage(extension, id) == :queued)
         and @stage(extension, id) == :ended(:rejected))
   }
 
   claim has_same_lines_but(self, old self, extension)
 
   edit found = @lines.get(extension) else return
+  end_wait(extension, edit found, terminal)
   if found.leave(terminal) is some(id) { news_of(extension, id).wake_all() }
-  wake_last_due(extension, found)
   @remove_if_unused(extension)
 }
 
@@ -329,6 +333,13 @@ fn turn_of(extension: Str, terminal: TerminalId) -> tasks.Notify {
   turn_came.derive_from_text("{extension}/{terminal}")
 }
 
+// Takes a terminal out of the line. If an offer had fallen to it, this wakes the terminal that now
+// has to take it, or else its caller.
+fn end_wait(extension: Str, edit changed: Line, terminal: TerminalId) {
+  if changed.stop_waiting(terminal) is some(id) { news_of(extension, id).wake_all() }
+  wake_last_due(extension, changed)
+}
+
 // A new offer, or a terminal that leaves, makes at most one more terminal due to ring.
 fn wake_last_due(extension: Str, changed: Line) {
   if changed.due_to_ring().last() is some(terminal) { turn_of(extension, terminal).wake_all() }
@@ -352,7 +363,7 @@ pub fn register(extension: Extension) -> Terminal {
 // From now until it takes an offer or stops waiting, callers can count on this terminal.
 pub fn Terminal.start_waiting(self) { Exchange.start_waiting(@extension, @id) }
 
-// An offer that this terminal was due to take goes to the next.
+// An offer that this terminal was due to take goes to the next, or is rejected if none is free.
 pub fn Terminal.stop_waiting(self) { Exchange.stop_waiting(@extension, @id) }
 
 pub fn Terminal.turn(self) -> tasks.Notify { turn_of(@extension, @id) }

@@ -780,8 +780,9 @@ test "a visitor who dials just as the only handset disconnects is told so within
   ]
   sim.set_max_delay(20ms)
   simulate(only: [], () => run_scripts([], [Client { name: "visitor 0", steps }, gone]))
-  expect Peers.told("visitor 0") is [:outcome(2000, :rejected)]
-    | [:refused(Refusal { cause: :not_registered, culprit: 0x84 })]
+  not_registered = Message.refused(Refusal { cause: :not_registered, culprit: 0x84 })
+  told = Peers.told("visitor 0")
+  expect told == [:outcome(2000, :rejected)] or told == [not_registered]
 }
 
 test "an offer that a terminal was due to take goes at once to the next, if that one leaves" {
@@ -818,7 +819,7 @@ test "an extension whose last terminal has left isn't registered, even while it 
 
   lines.leave("101", terminal)
   expect lines.place(setup, false) fails :not_registered
-  expect lines.collect("101", id) == if has_rung { :rejected } else { :timed_out }
+  expect lines.collect("101", id) == :rejected
   expect lines.lines.is_empty()
 }
 

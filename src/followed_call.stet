@@ -66,10 +66,13 @@ pub type FollowedCall {
       @rang_at == [terminal] and @caller_told == [] and @terminal_told is none
     some(:ended(outcome)) => @caller_told == []
       and (@terminal_told == outcome
-        or (@terminal_told is none and (@has_left or outcome == :timed_out)))
+        or (@terminal_told is none and (@has_left or @rang_at == [] or outcome == :timed_out)))
       and (outcome != :answered or @has_answered)
     none => @caller_told.size == 1
-      and (@terminal_told is not none or @has_left or @caller_told[0] == :timed_out)
+      and (@terminal_told is not none
+        or @has_left
+        or @rang_at == []
+        or @caller_told[0] == :timed_out)
   }
 
   // And what each has been told since the answer is fixed by the talk, which outlasts them both.

@@ -36,13 +36,13 @@ pub type Line {
   }
 
   claim every method except [register, leave] { identical(@terminals, old @terminals) }
-  claim every method except [start_waiting, stop_waiting, take_offer, leave] {
+  claim every method except [start_waiting, stop_waiting, take_offer] {
     identical(@waiting, old @waiting)
   }
 
 spec fn may_follow(earlier: Stage, later: Stage) -> Bool {
   later == earlier or match earlier {
-    :queued => later is :ringing(_)
+    :queued => later is :ringing(_) | :ended(:rejected)
     :ringing(_) => later is :ended(_)
     :ended(_) => false
   }
@@ -102,11 +102,25 @@ pub fn Line.start_waiting(edit self, terminal: TerminalId) {
   @waiting.push_unique(terminal)
 }
 
-pub fn Line.stop_waiting(edit self, terminal: TerminalId) {
-  claim identical(@offers, old @offers)
+// If that leaves an offer with no terminal to take it, this rejects it and returns its id.
+pub fn Line.stop_waiting(edit self, terminal: TerminalId) -> OfferId? {
+  claim (result is not none) == ((old self).queued_count() > @waiting.size)
+  claim if result is some(id) {
+    (old self).stage(id) == :queued and @stage(id) == :ended(:rejected)
+  }
+
+  claim every other: OfferId { result == other or @stage(other) == (old self).stage(other) }
   claim closes_up(@waiting, old @waiting, terminal)
 
+  is_needed = @waiting.has(terminal) and @queued_count() == @waiting.size
+  stranded = if is_needed { @oldest_at(:queued) } else { none }
+  if stranded is some(id) { @offers[id].stage = :ended(:rejected) }
   @waiting.retain(other => other != terminal)
+  prove @waiting.size == (old @waiting).size - (old @waiting).count(each => each == terminal)
+  prove @waiting.size == (old @waiting).size - (if (old @waiting).has(terminal) { 1 } else { 0 })
+  prove @offers.values().count(offer => offer.stage == :queued)
+    == (old self).queued_count() - (if stranded is none { 0 } else { 1 })
+  stranded
 }
 
 // Queues an offer. Returns none if the line is busy, which is when each waiting terminal already
@@ -146,7 +160,10 @@ pub fn Line.take_offer(edit self, terminal: TerminalId) -> OfferId? {
   if not @due_to_ring().has(terminal) { return none }
   id = try @oldest_at(:queued)
   @offers[id].stage = :ringing(terminal)
-  @stop_waiting(terminal)
+  @waiting.retain(other => other != terminal)
+  prove @waiting.size == (old @waiting).size - (old @waiting).count(each => each == terminal)
+  prove @waiting.size == (old @waiting).size - (if (old @waiting).has(terminal) { 1 } else { 0 })
+  prove @offers.values().count(offer => offer.stage == :queued) == (old self).queued_count() - 1
   id
 }
 
@@ -177,6 +194,7 @@ pub fn Line.time_out(edit self, terminal: TerminalId, id: OfferId) {
 
 // Removes a terminal. If an offer was ringing there, this rejects it and returns its id.
 pub fn Line.leave(edit self, terminal: TerminalId) -> OfferId? {
+  proved require not @waiting.has(terminal)
   claim if result is some(id) {
     (old self).stage(id) == :ringing(terminal) and @stage(id) == :ended(:rejected)
   } else {
@@ -185,9 +203,7 @@ pub fn Line.leave(edit self, terminal: TerminalId) -> OfferId? {
 
   claim every other: OfferId { result == other or @stage(other) == (old self).stage(other) }
   claim lacks_only(@terminals, old @terminals, terminal)
-  claim closes_up(@waiting, old @waiting, terminal)
 
-  @stop_waiting(terminal)
   @terminals.swap_remove(terminal)
   id = try @oldest_at(:ringing(terminal))
   @offers[id].stage = :ended(:rejected)

@@ -40,7 +40,8 @@ test "a line is busy unless a waiting terminal is free for the call" {
 test "a terminal that leaves while it waits is no longer counted on" {
   var line = Line(1)
   _ = line.register()
-  expect line.leave(line.add_waiting_terminal()) is none
+  terminal = line.add_waiting_terminal()
+  expect line.stop_waiting(terminal) is none and line.leave(terminal) is none
   expect line.place("200") is none
 }
 
@@ -56,7 +57,7 @@ test "offers go out oldest first, each to one terminal" {
 test "a terminal can't take an offer ahead of its turn, or once it has stopped waiting" {
   var line = Line(1)
   [first, second, third] = List.filled_by(3, _ => line.add_waiting_terminal()) else panic("three")
-  line.stop_waiting(first)
+  expect line.stop_waiting(first) is none
   id = line.must_place()
   expect line.take_offer(first) is none and line.take_offer(third) is none
 
@@ -93,7 +94,17 @@ test "a terminal that leaves rejects the offer that rings there, but not a queue
   (ringing, queued) = (line.must_place(), line.must_place())
   expect line.take_offer(first) == ringing
   expect line.leave(first) == ringing
-  expect line.leave(second) is none
+  expect line.stop_waiting(second) is none and line.leave(second) is none
   expect line.take_offer(third) == queued
   expect line.collect(ringing) == :rejected
+}
+
+test "a queued offer is rejected if its terminal goes and each of the others has one on its way" {
+  var line = Line(1)
+  [first, second] = List.filled_by(2, _ => line.add_waiting_terminal()) else panic("two")
+  ids = List.filled_by(2, _ => line.must_place())
+  expect line.stop_waiting(line.register()) is none
+  expect line.stop_waiting(first) == ids[0]
+  expect line.take_offer(second) == ids[1]
+  expect line.collect(ids[0]) == :rejected
 }
