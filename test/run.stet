@@ -117,7 +117,7 @@ fn send_largest_setup(port: net.Port) {
 }
 
 // Each handset dials the concierge as it waits. The last sends the largest DIAL, behind as many
-// other messages as the switch reads past.
+// other messages as fit with it in 64 KB.
 fn dial_from_every_terminal(port: net.Port) {
   var handsets = List.filled_by(terminal_count, _ => waiting_terminal(port, "102"))
   var desks = List.filled_by(terminal_count, _ => waiting_terminal(port, "100"))
@@ -153,6 +153,39 @@ fn dial_from_every_terminal(port: net.Port) {
   door.must_receive(:outcome(1, :busy))
 }
 
+fn copies_of(outgoing: Message, count: Size) -> List<u8> {
+  List.filled(count, message.encode(outgoing)).join([])
+}
+
+fn call_to(called: Extension) -> Setup { Setup { reference: 7, calling: "200", called } }
+
+// The handset sends far more than 64 KB while it waits, and then a DIAL along with its close.
+fn dial_behind_a_flood(port: net.Port) {
+  var handset = waiting_terminal(port, "103")
+  handset.socket.add(copies_of(:wait, 30_000) + message.encode(:dial(call_to("103"))))
+  Net.shutdown(handset.socket)
+  for _ in 0..30_000 {
+    handset.must_receive(:refused(Refusal { cause: :out_of_turn, culprit: 0x02 }))
+  }
+
+  handset.must_receive(:outcome(7, :busy))
+}
+
+// The first handset reads nothing, and sends until the switch is stuck in refusing it.
+fn call_past_a_stuck_handset(port: net.Port) {
+  stuck = waiting_terminal(port, "104")
+  var second = waiting_terminal(port, "104"), door = connect(port)
+  flood = copies_of(:wait, 10_000)
+  while tasks.limit_waits(1s, () => Net.write(stuck.socket, flood)) is :sent {}
+
+  door.send(:dial(call_to("104")))
+  door.must_receive(:outcome(7, :timed_out))
+  door.send(:dial(call_to("104")))
+  offer = second.receive_offer()
+  second.send(:respond(offer.id, :reject))
+  door.must_receive(:outcome(7, :rejected))
+}
+
 fn main() {
   program = Env.get("PROGRAM") else panic("PROGRAM isn't set")
   port = settings.port("PORT") else panic("PORT isn't set")
@@ -165,6 +198,8 @@ fn main() {
     call_every_terminal(port)
     send_largest_setup(port)
     dial_from_every_terminal(port)
+    dial_behind_a_flood(port)
+    call_past_a_stuck_handset(port)
     connect_every_terminal(port)
   })
 
