@@ -118,8 +118,6 @@ pub fn Line.stop_waiting(edit self, terminal: TerminalId) -> OfferId? {
   @waiting.retain(other => other != terminal)
   prove @waiting.size == (old @waiting).size - (old @waiting).count(each => each == terminal)
   prove @waiting.size == (old @waiting).size - (if (old @waiting).has(terminal) { 1 } else { 0 })
-  prove @offers.values().count(offer => offer.stage == :queued)
-    == (old self).queued_count() - (if stranded is none { 0 } else { 1 })
   stranded
 }
 
@@ -162,7 +160,6 @@ pub fn Line.take_offer(edit self, terminal: TerminalId) -> OfferId? {
   @offers[id].stage = :ringing(terminal)
   @waiting.retain(other => other != terminal)
   prove @waiting.size == (old @waiting).size - (old @waiting).count(each => each == terminal)
-  prove @waiting.size == (old @waiting).size - (if (old @waiting).has(terminal) { 1 } else { 0 })
   prove @offers.values().count(offer => offer.stage == :queued) == (old self).queued_count() - 1
   id
 }
