@@ -37,8 +37,8 @@ Rule 9 has these exceptions, which the owner has accepted:
 - The top bit is part of a tag's identity. `04` isn't the element `84` with its bit cleared, but an
   unknown one, so it can't stand in for a mandatory element.
 - Several terminals may register one extension, and an offer goes to the one that has waited
-  longest. If that one declines or disappears, the offer isn't passed on. So a terminal that loses
-  power while it waits can cost one call, until TCP keepalive drops it some minutes later.
+  longest. Once it has rung there, it isn't passed on. So a terminal that loses power while it
+  waits can cost one call, until TCP keepalive drops it some minutes later.
 - A terminal that isn't reading takes the call that falls to it, and so leaves the line. It's sent
   the OFFER once it has caught up, and may still answer within the ring time. A connection that
   holds up the switch's replies for a minute is cut off.
@@ -54,7 +54,7 @@ Rule 9 has these exceptions, which the owner has accepted:
 - A DIAL ends the wait however the call turns out, even with busy or cause 10. A malformed one
   doesn't, and the terminal keeps its place.
 - If a call has fallen to a waiting terminal by the time that its DIAL is read, the call wins. The
-  terminal rings, and the DIAL gets cause 9.
+  terminal rings, and the DIAL gets cause 9. If it's seen to have closed first, its DIAL is served.
 - Anyone who can reach the switch may use any extension. A caller needn't register, and its calling
   extension is taken on trust.
 - A caller that hangs up ends its offer as a timeout. A terminal that disconnects while it rings

@@ -1193,6 +1193,28 @@ test "whatever a waiting handset has sent, its disconnection and a shutdown are 
   })
 }
 
+test "a frame that was sent ahead has 10 seconds from its turn, however long that took to come" {
+  (ahead, is_called) = each(
+    (message.encode(setup("100")), false),
+    (waits(1), true),
+    (waits(1 + 21_845), true),
+    (waits(1) + dial_with_no_number, true),
+  )
+  cut = each(1, 2, ahead.size)
+  with_switch(() => {
+    wait_at("concierge", "100")
+    expect send("desk", :register("101")) == [:registered("101")]
+    _ = send_bytes("desk", ahead[..cut])
+    _ = send_bytes("desk", ahead[cut..] + [0x07])
+    wait(30s)
+    if is_called { expect send("door", dial(7)) == [] }
+
+    expect receive("desk") is [:offer(_)] | [:outcome(_, :timed_out)]
+    wait(9s)
+    expect send_bytes("desk", [0, 0]) == [refused(:out_of_turn, 0x07)]
+  })
+}
+
 type Request = register | wait | setup | dial | misdial | stay | reject | open | release
 
 // `offer` is the last one that rang at the sender.
