@@ -808,6 +808,29 @@ test "an offer that a terminal was due to take goes at once to the next, if that
   expect was_woken and Clock.monotonic() - started == 20ms
 }
 
+// Its session also looks every half second, which would hide a wake that was missed.
+test "a caller is woken at once if the only terminal goes before its offer rings" {
+  terminal = Exchange.register("101")
+  Exchange.start_waiting("101", terminal)
+  id = Exchange.place(Setup { reference: 7, calling: "200", called: "101" }, false)
+
+  stays_registered = each(false, true)
+  started = Clock.monotonic()
+  (was_woken, _) = tasks.all(
+    () => news_of("101", id).wait_until(1s, () => has_ended("101", id)),
+    () => {
+      _ = tasks.sleep(10ms)
+      if stays_registered {
+        Exchange.stop_waiting("101", terminal)
+      } else {
+        Exchange.leave("101", terminal)
+      }
+    },
+  )
+  expect was_woken and Clock.monotonic() - started == 10ms
+  expect Exchange.collect("101", id) == :rejected
+}
+
 test "an extension whose last terminal has left isn't registered, even while it holds an offer" {
   var lines = new()
   setup = Setup { reference: 7, calling: "200", called: "101" }
