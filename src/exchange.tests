@@ -6,6 +6,7 @@ import server/listener
 import ./message { Message }
 import ./refusal { Refusal }
 import ./session
+import /test/frames
 
 const switch_port = 7100
 const times = session.Times { ring: 2s, talk: 2s }
@@ -56,10 +57,6 @@ fn extension_of(is_102: Bool) -> Extension {
 
 fn say(outgoing: Message, after_ms: Int = 0) -> Step {
   Step { after_ms, action: :send(message.encode(outgoing)) }
-}
-
-fn copies_of(outgoing: Message, count: Size) -> List<u8> {
-  List.filled(count, message.encode(outgoing)).join([])
 }
 
 // Each caller has a number of its own, by which its offer is known.
@@ -116,12 +113,7 @@ fn is_free_after(callees: [Callee], peer: Str, incoming: Message) -> Bool {
 
 fn react(callees: [Callee], event: PeerEvent, edit received: List<u8>) -> List<Step> {
   var steps = List<Step>()
-  while message.body_size(received) is some(size) and received.size >= message.header_size + size {
-    incoming = message.decode(received[..message.header_size + size]) catch _ {
-      panic("the switch sent a malformed frame")
-    }
-
-    received.remove_range(0, message.header_size + size)
+  for incoming in frames.take_messages(edit received) {
     Peers.record(event.peer, incoming)
     if is_free_after(callees, event.peer, incoming) { steps.push(say(:wait)) }
     :offer(offer) = incoming else continue
@@ -400,7 +392,7 @@ test "a dialing caller that closes its sending side is served what it sent, and 
 
 // Its session is soon stuck in sending the refusals.
 fn flood_without_reading() -> List<Step> {
-  junk = copies_of(:wait, 20_000)
+  junk = frames.blank(0x02, 20_000)
   [Step { action: :limit_reads(0, 1000) }, Step { action: :send(junk), after_ms: 100 }]
 }
 
@@ -453,8 +445,8 @@ test "a door that's behind with its UNLOCKs is still heard, and is then sent the
     Step { action: :dial(switch_port), after_ms: 500 },
     say(:dial(Setup { reference: 7, calling: "200", called: "101" })),
     Step { action: :limit_reads(140, 100), after_ms: 50 },
-    Step { action: :send(copies_of(:wait, 7200)) },  // Their refusals nearly fill the network.
-    Step { action: :send(copies_of(:open(2), 30_000)), after_ms: 100, peer: "callee 0" },
+    Step { action: :send(frames.blank(0x02, 7200)) },  // Their refusals nearly fill the network.
+    Step { action: :send(frames.of([:open(2)]).repeat(30_000)), after_ms: 100, peer: "callee 0" },
     say(:release, 500),
     Step { action: :limit_reads(14_000, 100), after_ms: 2000 },
   ]
@@ -565,7 +557,7 @@ test "a waiting terminal that dials and closes its sending side gets its outcome
 
 test "a waiting terminal that doesn't read its refusals doesn't keep the next from ringing" {
   callees = List.filled(2, rejecting(:at_once))
-  malformed_dials = empty_frames(0x05, 20_000)
+  malformed_dials = frames.blank(0x05, 20_000)
   var clients =
     scripts(callees, List.filled(2, Caller { calls_102: false, delay: :soon, gives_up: none }))
   clients[0].steps += [
@@ -585,12 +577,8 @@ fn handset(steps: [Step]) -> Client {
 
 const stop_reading = Step { action: :limit_reads(0, 1000) }
 
-fn empty_frames(code: u8, count: Size) -> List<u8> {
-  List.filled(count, List.filled_by(3, at => if at == 0 { code } else { u8(0) })).join([])
-}
-
 test "a handset that floods and reads nothing costs one call, and the next rings the second" {
-  flood = empty_frames(each(0x05, 0x02), 100_000)
+  flood = frames.blank(each(0x05, 0x02), 100_000)
   callees = [rejecting(:at_once)]
   visitors = [Delay.at_once, Delay.late].map(delay => Visitor {
     delay,
@@ -610,7 +598,7 @@ test "a handset that reads again is sent the call that fell to it, and may still
   var clients = scripts(callees, crowd(1))
   clients[0].steps += [
     stop_reading,
-    Step { action: :send(empty_frames(0x05, 8000)), after_ms: 100 },
+    Step { action: :send(frames.blank(0x05, 8000)), after_ms: 100 },
     Step { action: :limit_reads(100_000, 10), after_ms: stuck_for },
   ]
   run_unwatched(callees, clients)
@@ -639,7 +627,7 @@ table Amount | count: Size {
 }
 
 fn stray_frames(bursts: [(Stray, Amount)]) -> List<u8> {
-  bursts.flat_map(((stray, amount)) => empty_frames(stray.code, amount.count))
+  bursts.flat_map(((stray, amount)) => frames.blank(stray.code, amount.count))
 }
 
 test "whatever a handset sent before it stopped reading or went, it costs one call at most" (
@@ -673,7 +661,7 @@ test "whatever a handset sent before it stopped reading or went, it costs one ca
 }
 
 test "a handset that sends 100,000 WAITs and disconnects is noticed before the next call" {
-  flood = Step { action: :send(copies_of(:wait, 100_000)), after_ms: 200 }
+  flood = Step { action: :send(frames.blank(0x02, 100_000)), after_ms: 200 }
   gone = handset([say(:wait), flood, Step { action: :close }])
   callees = [rejecting(:at_once)]
   caller = Caller { calls_102: false, delay: :at_limit, gives_up: none }
@@ -700,17 +688,12 @@ test "of what came with a waiting handset's close, each DIAL is served, but no S
   leaving = handset([
     say(:wait),
     say(:release, 200),
-    Step { action: :send(last_words.flat_map(each => message.encode(each))), after_ms: 1000 },
+    Step { action: :send(frames.of(last_words)), after_ms: 1000 },
     Step { action: :shutdown },
   ])
   run_scripts(callees, [leaving] + scripts(callees, []))
   expect Peers.told("handset")[2..] is [:refused(_), :outcome(8, :busy), :outcome(8, :busy)]
   expect Peers.offers().is_empty()
-}
-
-// A frame of an unknown type, of `size` bytes in all.
-fn unknown_frame(size: Int) -> List<u8> {
-  concat([[u8(0x70)], u16(size - 3).be_bytes(), List.filled(size - 3, u8(0))])
 }
 
 type Sequel = stays | dials | dials_and_closes | closes
@@ -730,7 +713,8 @@ test "however much a waiting handset has sent, its DIAL or its close is noticed 
   while sizes[refused_count..].sum() >= 65_536 { refused_count += 16 }
 
   pause = if is_slow { 12_000 } else { 0 }
-  strays = Step { action: :send(sizes.flat_map(size => unknown_frame(size))), after_ms: 200 }
+  unknown = sizes.flat_map(size => frames.blank(0x70, body_size: u16(size - 3)))
+  strays = Step { action: :send(unknown), after_ms: 200 }
   var steps = [say(:wait), strays][..] + [Step { action: :wake, after_ms: pause }]
   if sequel is :dials | :dials_and_closes { steps.push(say(dial_102)) }
   if sequel is :dials_and_closes | :closes { steps.push(Step { action: :shutdown }) }

@@ -5,6 +5,7 @@ import ./call { Extension, Offer, OfferId, Releaser, Response, Setup }
 import ./element { Element }
 import ./message { Message }
 import ./refusal { Cause, Refusal }
+import /test/frames
 
 with scenarios
 
@@ -13,12 +14,8 @@ fn with_switch(scenario: fn()) {
 }
 
 fn messages_in(bytes: [u8]) -> List<Message> {
-  var messages = List<Message>(), rest = bytes
-  while message.body_size(rest) is some(size) {
-    messages.push(message.decode(rest[..message.header_size + size]))
-    rest = rest[message.header_size + size..]
-  }
-
+  var rest = copy bytes
+  messages = frames.take_messages(edit rest)
   expect rest.is_empty()
   messages
 }
@@ -309,7 +306,7 @@ test "a caller's hang-up is noticed at once behind just under 64 KB of setups" {
     for name in ["first", "second"] { wait_at(name, "101") }
 
     id = ring("door", "first")
-    expect send_bytes("door", frames(List.filled(65_535 / 17, setup("101")))) == []
+    expect send_bytes("door", frames.of(List.filled(65_535 / 17, setup("101")))) == []
     close("door")
     expect receive("first") == [:ended(id, :timed_out)]
     expect receive("second") == []
@@ -489,8 +486,6 @@ fn dial(number: u16) -> Message {
   :dial(Setup { reference: number, calling: "200", called: "101" })
 }
 
-fn frames(messages: [Message]) -> List<u8> { messages.flat_map(each => message.encode(each)) }
-
 // Has the door dial the desk, which is waiting, and returns the offer's id.
 fn dial_desk(number: u16 = 7) -> OfferId {
   expect send("door", dial(number)) == []
@@ -559,7 +554,7 @@ test "a caller is heard while it dials, and may give up" {
 test "a DIAL that's given up in the same write ends for both sides" {
   with_short_times(() => {
     wait_at("desk", "101")
-    expect send_bytes("door", frames([dial(6), :release])) == [:outcome(6, :timed_out)]
+    expect send_bytes("door", frames.of([dial(6), :release])) == [:outcome(6, :timed_out)]
     expect receive("desk") is [:offer(offer), :ended(id, :timed_out)] and id == offer.id
   })
 }
@@ -800,7 +795,7 @@ test "a visit" {
   with_short_times(() => {
     id = connect_visit()
     expect send("gate", setup("101")) == [:outcome(reference, :busy)]
-    expect send_bytes("desk", frames([:open(id), :open(id)])) == [:opening(id), :opening(id)]
+    expect send_bytes("desk", frames.of([:open(id), :open(id)])) == [:opening(id), :opening(id)]
     expect receive("door") == [:unlock(7), :unlock(7)]
     expect send("door", :release) == [:released(:caller)]
     expect receive("desk") == [:released(:caller)]
@@ -812,7 +807,7 @@ test "a visit" {
 test "one button answers, opens, releases and waits again" {
   with_short_times(() => {
     id = start_visit()
-    expect send_bytes("desk", frames([:respond(id, :stay), :open(id), :release, :wait]))
+    expect send_bytes("desk", frames.of([:respond(id, :stay), :open(id), :release, :wait]))
       == [:ended(id, :answered), :opening(id), :released(:terminal), :waiting]
     expect receive("door") == [:outcome(7, :answered), :unlock(7), :released(:terminal)]
   })
@@ -831,7 +826,7 @@ test "the wrong button unlocks nothing" {
     expect send("desk", :respond(id, :stay)) == [:ended(id, :answered)]
     expect receive("door") == [:outcome(7, :answered)]
     expect send("door", :open(id)) == not_connected
-    expect send_bytes("hall", frames([:register("101"), :open(id)]))
+    expect send_bytes("hall", frames.of([:register("101"), :open(id)]))
       == [Message.registered("101")] + not_connected
     expect send("desk", :open(id + 1)) == not_connected
     expect send("desk", :wait) == [refused(:out_of_turn, 0x02)]
@@ -844,7 +839,7 @@ test "the wrong button unlocks nothing" {
 test "a terminal that's unplugged has still opened the door" {
   with_short_times(() => {
     id = start_visit()
-    expect send_bytes("desk", frames([:respond(id, :stay), :open(id)]))
+    expect send_bytes("desk", frames.of([:respond(id, :stay), :open(id)]))
       == [:ended(id, :answered), :opening(id)]
     close("desk")
     wait(100ms)
@@ -857,19 +852,19 @@ test "a stuck button unlocks the door 1,000 times in a call, and works again in 
   too_many: List<u8> = [0x26, 0, 6, 0x88, 1, 9, 0x89, 1, 6]
   with_switch(() => {
     id = connect_visit()
-    told = send_bytes("desk", frames(List.filled(1002, Message.open(id))))
+    told = send_bytes("desk", frames.of(List.filled(1002, Message.open(id))))
     expect told.count(each => each == :opening(id)) == 1000
-    expect frames(told[1000..]) == too_many + too_many
+    expect frames.of(told[1000..]) == too_many + too_many
     expect receive("door") == List.filled(1000, Message.unlock(7))
 
     expect send("desk", :open(id + 1)) == [refused(:not_connected, 0x85)]
     expect send("door", :open(id)) == [refused(:not_connected, 0x85)]
-    expect send_bytes("desk", frames([:release, :open(id), :wait]))
+    expect send_bytes("desk", frames.of([:release, :open(id), :wait]))
       == [:released(:terminal), refused(:not_connected, 0x85), :waiting]
     expect receive("door") == [:released(:terminal)]
 
     next = dial_desk()
-    expect send_bytes("desk", frames([:respond(next, :stay), :open(next)]))
+    expect send_bytes("desk", frames.of([:respond(next, :stay), :open(next)]))
       == [:ended(next, :answered), :opening(next)]
     expect receive("door") == [:outcome(7, :answered), :unlock(7)]
   })
@@ -890,14 +885,14 @@ test "an OPEN for an earlier call, or from a call at another extension, unlocks 
     earlier = connect_visit()
     expect send("gate", :dial(Setup { reference: 9, calling: "201", called: "102" })) == []
     expect receive("neighbor") is [:offer(offer)] and offer.id == earlier
-    expect send_bytes("neighbor", frames([:respond(earlier, :stay), :open(earlier)]))
+    expect send_bytes("neighbor", frames.of([:respond(earlier, :stay), :open(earlier)]))
       == [:ended(earlier, :answered), :opening(earlier)]
     expect receive("gate") == [:outcome(9, :answered), :unlock(9)]
 
-    expect send_bytes("desk", frames([:release, :wait])) == [:released(:terminal), :waiting]
+    expect send_bytes("desk", frames.of([:release, :wait])) == [:released(:terminal), :waiting]
     expect receive("door") == [:released(:terminal)]
     id = dial_desk(8)
-    expect send_bytes("desk", frames([:respond(id, :stay), :open(earlier), :open(id)]))
+    expect send_bytes("desk", frames.of([:respond(id, :stay), :open(earlier), :open(id)]))
       == [:ended(id, :answered), refused(:not_connected, 0x85), :opening(id)]
     expect receive("door") == [:outcome(8, :answered), :unlock(8)]
   })
@@ -1055,7 +1050,8 @@ test "anything else from a waiting handset is left until it rings, however long 
 
 test "what a waiting handset sent before a DIAL is refused first, and doesn't touch its call" {
   (pause, is_malformed) = (each(none, 0s, 2m), each(false, true))
-  earlier = frames([:release, :wait, setup("100"), :respond(2, :answer), :open(2)]) + [0x70, 0, 0]
+  earlier =
+    frames.of([:release, :wait, setup("100"), :respond(2, :answer), :open(2)]) + [0x70, 0, 0]
   refusals = [
     refused(:out_of_turn, 0x07),
     refused(:out_of_turn, 0x02),
@@ -1097,26 +1093,19 @@ test "a waiting handset's oversized frame is left until it rings, unless it's a 
   })
 }
 
-// Returns `count` WAITs of the largest size.
-fn large_waits(count: Size) -> List<u8> {
-  List.filled(count, [0x02, 0x10, 0] + List.filled(4096, u8(0))).join([])
-}
-
 test "a DIAL is seen behind the largest frames, and a handset that has sent over 64 KB still rings" {
   with_concierge(() => {
-    expect send_bytes("handset", large_waits(15) + dial_9)
+    expect send_bytes("handset", frames.blank(0x02, 15, body_size: 4096) + dial_9)
       == List.filled(15, refused(:out_of_turn, 0x02))
     _ = offer_at("concierge", "101", "100")
 
     wait_at("second", "101")
-    expect send_bytes("second", large_waits(20)) == wait_refusals(15)
+    expect send_bytes("second", frames.blank(0x02, 20, body_size: 4096)) == wait_refusals(15)
     expect send("door", dial(7)) == []
     told = receive("second")
     expect told[0] is :offer(_) and told[1..] == wait_refusals(5)
   })
 }
-
-fn waits(count: Size) -> List<u8> { frames(List.filled(count, Message.wait)) }
 
 fn wait_refusals(count: Size) -> List<Message> { List.filled(count, refused(:out_of_turn, 0x02)) }
 
@@ -1124,7 +1113,7 @@ test "a handset that has sent WAIT for eight days can still dial" {
   count = each(21_839, 21_840, 21_845)
   with_concierge(() => {
     wait_at("second", "101")
-    expect send_bytes("handset", waits(count)) == []
+    expect send_bytes("handset", frames.blank(0x02, count)) == []
     expect send_bytes("handset", dial_9) == wait_refusals(count)
     _ = offer_at("concierge", "101", "100")
   })
@@ -1133,7 +1122,7 @@ test "a handset that has sent WAIT for eight days can still dial" {
 test "a handset whose WAITs reach 64 KB is refused the whole ones, and keeps its place" {
   with_concierge(() => {
     wait_at("second", "101")
-    expect send_bytes("handset", waits(21_846)) == wait_refusals(21_845)
+    expect send_bytes("handset", frames.blank(0x02, 21_846)) == wait_refusals(21_845)
     expect send("door", dial(7)) == []
     told = receive("handset")
     expect told[0] is :offer(_) and told[1..] == wait_refusals(1)
@@ -1143,7 +1132,7 @@ test "a handset whose WAITs reach 64 KB is refused the whole ones, and keeps its
 test "what's left of a waiting handset's messages isn't timed, however slowly they came" {
   is_called = each(false, true)
   with_concierge(() => {
-    for byte in waits(3) + [0x02] {
+    for byte in frames.blank(0x02, 3) + [0x02] {
       expect send_bytes("handset", [byte]) == []
       wait(11s)
     }
@@ -1156,7 +1145,7 @@ test "what's left of a waiting handset's messages isn't timed, however slowly th
       expect send_bytes("handset", [0]) == wait_refusals(1)
     } else {
       // The DIAL has its turn once the messages ahead of it reach 64 KB.
-      expect send_bytes("handset", [u8(0), 0][..] + waits(21_838) + dial_9[..2]) == []
+      expect send_bytes("handset", [u8(0), 0][..] + frames.blank(0x02, 21_838) + dial_9[..2]) == []
       wait(1m)
       expect send_bytes("handset", dial_9[2..10]) == wait_refusals(21_842)
       wait(9500ms)
@@ -1176,7 +1165,12 @@ test "a waiting handset is cut off once 64 KB of an oversized frame has no reply
 }
 
 test "whatever a waiting handset has sent, its disconnection and a shutdown are both noticed" {
-  sent = each(List<u8>(), copy dial_9[..5], message.encode(:release), large_waits(16))
+  sent = each(
+    List<u8>(),
+    copy dial_9[..5],
+    message.encode(:release),
+    frames.blank(0x02, 16, body_size: 4096),
+  )
   is_shutdown = each(false, true)
   with_switch(() => {
     wait_at("handset", "101")
@@ -1196,9 +1190,9 @@ test "whatever a waiting handset has sent, its disconnection and a shutdown are 
 test "a frame that was sent ahead has 10 seconds from its turn, however long that took to come" {
   (ahead, is_called) = each(
     (message.encode(setup("100")), false),
-    (waits(1), true),
-    (waits(1 + 21_845), true),
-    (waits(1) + dial_with_no_number, true),
+    (frames.blank(0x02, 1), true),
+    (frames.blank(0x02, 1 + 21_845), true),
+    (frames.blank(0x02, 1) + dial_with_no_number, true),
   )
   cut = each(1, 2, ahead.size)
   with_switch(() => {

@@ -8,22 +8,19 @@ import /src/call { Extension, Offer, Response, Setup }
 import /src/message { Message }
 import /src/refusal { Refusal }
 import /src/wire
+import ./frames
 
 const terminal_count = 300
 
-type Peer { socket: net.Conn, input: List<u8> = [] }
+type Peer { socket: net.Conn, input: List<u8> = [], unread: Deque<Message> = Deque() }
 
 fn Peer.send(self, outgoing: Message) { @socket.add(message.encode(outgoing)) }
 
 fn Peer.receive(edit self) -> Message {
   loop {
-    if message.body_size(@input) is some(size) and @input.size >= message.header_size + size {
-      incoming = message.decode(@input[..message.header_size + size])
-      @input.remove_range(0, message.header_size + size)
-      return incoming
-    }
-
+    if @unread.pop_front() is some(incoming) { return incoming }
     @input.extend(@socket.next() else panic("the switch closed a connection"))
+    for incoming in frames.take_messages(edit @input) { @unread.push_back(incoming) }
   }
 }
 
@@ -127,7 +124,7 @@ fn dial_from_every_terminal(port: net.Port) {
     if index < terminal_count - 1 {
       handset.send(dial)
     } else {
-      handset.socket.add(List.filled(stray_count, message.encode(:release)).join([]))
+      handset.socket.add(frames.blank(0x07, stray_count))
       handset.socket.add(padded_to_largest(dial))
     }
   }
@@ -153,16 +150,12 @@ fn dial_from_every_terminal(port: net.Port) {
   door.must_receive(:outcome(1, :busy))
 }
 
-fn copies_of(outgoing: Message, count: Size) -> List<u8> {
-  List.filled(count, message.encode(outgoing)).join([])
-}
-
 fn call_to(called: Extension) -> Setup { Setup { reference: 7, calling: "200", called } }
 
 // The handset sends far more than 64 KB while it waits, and then a DIAL along with its close.
 fn dial_behind_a_flood(port: net.Port) {
   var handset = waiting_terminal(port, "103")
-  handset.socket.add(copies_of(:wait, 30_000) + message.encode(:dial(call_to("103"))))
+  handset.socket.add(frames.blank(0x02, 30_000) + message.encode(:dial(call_to("103"))))
   Net.shutdown(handset.socket)
   for _ in 0..30_000 {
     handset.must_receive(:refused(Refusal { cause: :out_of_turn, culprit: 0x02 }))
@@ -175,7 +168,7 @@ fn dial_behind_a_flood(port: net.Port) {
 fn call_past_a_stuck_handset(port: net.Port) {
   stuck = waiting_terminal(port, "104")
   var second = waiting_terminal(port, "104"), door = connect(port)
-  flood = copies_of(:wait, 10_000)
+  flood = frames.blank(0x02, 10_000)
   while tasks.limit_waits(1s, () => Net.write(stuck.socket, flood)) is :sent {}
 
   door.send(:dial(call_to("104")))
