@@ -9,8 +9,12 @@ import /test/frames
 
 with scenarios
 
-fn with_switch(scenario: fn()) {
-  scenarios.run(main, settings: ["--listen", "127.0.0.1:8090"], scenario)
+// A time that's left out is the switch's own default.
+fn with_switch(ring_time: Str? = none, talk_time: Str? = none, scene: fn()) {
+  var settings: List<Str> = ["--listen", "127.0.0.1:8090"]
+  if ring_time is some(time) { settings += ["--ring-time", time] }
+  if talk_time is some(time) { settings += ["--talk-time", time] }
+  scenarios.run(main, settings: settings, scene)
 }
 
 fn messages_in(bytes: [u8]) -> List<Message> {
@@ -39,12 +43,18 @@ fn wait_at(name: Str, extension: Extension) {
   expect send(name, :wait) == [:waiting]
 }
 
-// Calls 101, expects the named terminal to ring, and returns the offer's id.
-fn ring(caller: Str, terminal: Str) -> OfferId {
-  expect send(caller, setup("101")) == []
-  [:offer(offer)] = receive(terminal) else panic("{terminal} didn't ring")
-  expect offer.calling == "200" and offer.called == "101"
+// Expects the named terminal to have been sent just this offer, and returns its id.
+fn offer_at(name: Str, calling: Extension, called: Extension) -> OfferId {
+  [:offer(offer)] = receive(name) else panic("{name} didn't ring")
+  expect offer.calling == calling and offer.called == called
   offer.id
+}
+
+// Has `caller` send a SETUP or a DIAL, expects `terminal` to ring, and returns the offer's id.
+fn ring(caller: Str, terminal: Str, request: Message) -> OfferId {
+  :setup(call) | :dial(call) = request else panic("that message places no call")
+  expect send(caller, request) == []
+  offer_at(terminal, call.calling, call.called)
 }
 
 fn refused(cause: Cause, culprit: u8) -> Message { :refused(Refusal { cause, culprit }) }
@@ -104,7 +114,7 @@ test "the caller and the terminal both hear the terminal's response" {
   response = each(Response.all)
   with_switch(() => {
     wait_at("desk", "101")
-    id = ring("door", "desk")
+    id = ring("door", "desk", setup("101"))
     expect send("desk", :respond(id, response)) == end_of_setup(id, response)
     expect receive("door") == [:outcome(reference, response.outcome)]
 
@@ -117,7 +127,7 @@ test "the caller and the terminal both hear the terminal's response" {
 test "an offer times out after 30 seconds, and a later answer is refused" {
   with_switch(() => {
     wait_at("desk", "101")
-    id = ring("door", "desk")
+    id = ring("door", "desk", setup("101"))
     wait(29s)
     expect receive("door") == []
     wait(1s)
@@ -178,7 +188,7 @@ test "an extension is busy unless a terminal waits there, and refused unless one
     expect send("desk", setup("101")) == [:outcome(reference, :busy)]
 
     expect send("desk", :wait) == [:waiting]
-    _ = ring("door", "desk")
+    _ = ring("door", "desk", setup("101"))
     expect send("gate", setup("101")) == [:outcome(reference, :busy)]
     expect receive("neighbor") == []
   })
@@ -188,11 +198,11 @@ test "after an offer, an extension is busy until its terminal waits again" {
   response = each(Response.all)
   with_switch(() => {
     wait_at("desk", "101")
-    id = ring("door", "desk")
+    id = ring("door", "desk", setup("101"))
     expect send("desk", :respond(id, response)) == end_of_setup(id, response)
     expect send("gate", setup("101")) == [:outcome(reference, :busy)]
     expect send("desk", :wait) == [:waiting]
-    _ = ring("gate", "desk")
+    _ = ring("gate", "desk", setup("101"))
   })
 }
 
@@ -201,13 +211,13 @@ test "the terminal that has waited longest gets the offer, and no other can answ
     for name in ["first", "second"] { wait_at(name, "101") }
 
     wait(5m)
-    id = ring("door", "first")
+    id = ring("door", "first", setup("101"))
     expect send("first", :respond(id, :reject)) == [:ended(id, :rejected)]
     expect receive("door") == [:outcome(reference, :rejected)]
     expect send("first", :wait) == [:waiting]
 
-    second_id = ring("door", "second")
-    third_id = ring("gate", "first")
+    second_id = ring("door", "second", setup("101"))
+    third_id = ring("gate", "first", setup("101"))
     expect send("first", :respond(second_id, :answer)) == [refused(:no_such_offer, 0x85)]
     expect send("first", :respond(third_id, :answer)) == [:ended(third_id, :answered)]
     expect receive("door") == []
@@ -218,7 +228,7 @@ test "requests that are out of turn are refused, and leave a ringing offer as it
   with_switch(() => {
     expect send("desk", :wait) == [refused(:out_of_turn, 0x02)]
     wait_at("desk", "101")
-    id = ring("door", "desk")
+    id = ring("door", "desk", setup("101"))
     expect send("desk", :wait) == [refused(:out_of_turn, 0x02)]
     expect send("desk", setup("101")) == [refused(:out_of_turn, 0x03)]
     expect send_bytes("desk", [0x04, 0, 0]) == [refused(:missing_element, 0x85)]
@@ -233,7 +243,7 @@ test "OPEN and RELEASE are refused outside a call, and while a terminal rings" {
     expect send("door", :release) == [refused(:out_of_turn, 0x07)]
     expect send("door", :unlock(7)) == [refused(:out_of_turn, 0x27)]
     wait_at("desk", "101")
-    id = ring("door", "desk")
+    id = ring("door", "desk", setup("101"))
     expect send("desk", :open(id)) == [refused(:not_connected, 0x85)]
     expect send("desk", :release) == [refused(:out_of_turn, 0x07)]
     expect send("desk", :respond(id, :answer)) == [:ended(id, :answered)]
@@ -245,7 +255,7 @@ test "a terminal that disconnects rejects its offer, and gives up its extension"
   with_switch(() => {
     for name in ["first", "second"] { wait_at(name, "101") }
 
-    id = ring("door", "first")
+    id = ring("door", "first", setup("101"))
     close("first")
     expect receive("door") == [:outcome(reference, :rejected)]
     expect receive("second") == []
@@ -254,7 +264,7 @@ test "a terminal that disconnects rejects its offer, and gives up its extension"
     expect send("door", setup("101")) == [refused(:not_registered, 0x84)]
 
     wait_at("third", "101")
-    expect ring("door", "third") > id
+    expect ring("door", "third", setup("101")) > id
   })
 }
 
@@ -271,7 +281,7 @@ test "once its only waiting terminal has disconnected, an extension is busy" {
 test "a caller that hangs up stops the ringing" {
   with_switch(() => {
     wait_at("desk", "101")
-    id = ring("door", "desk")
+    id = ring("door", "desk", setup("101"))
     close("door")
     expect receive("desk") == [:ended(id, :timed_out)]
   })
@@ -305,7 +315,7 @@ test "a caller's hang-up is noticed at once behind just under 64 KB of setups" {
   with_switch(() => {
     for name in ["first", "second"] { wait_at(name, "101") }
 
-    id = ring("door", "first")
+    id = ring("door", "first", setup("101"))
     expect send_bytes("door", frames.of(List.filled(65_535 / 17, setup("101")))) == []
     close("door")
     expect receive("first") == [:ended(id, :timed_out)]
@@ -336,7 +346,7 @@ test "a shutdown times out a ringing offer, and doesn't wait for anyone else" {
     for name in ["first", "second"] { wait_at(name, "101") }
 
     expect send("idle", :register("102")) == [:registered("102")]
-    id = ring("door", "first")
+    id = ring("door", "first", setup("101"))
     since = checkpoint()
     send_sigterm()
     expect since.exit_codes() == [0]
@@ -350,7 +360,7 @@ test "a shutdown times out a ringing offer, and doesn't wait for anyone else" {
 test "a shutdown stops the ringing at a terminal that is partway through its response" {
   with_switch(() => {
     wait_at("desk", "101")
-    id = ring("door", "desk")
+    id = ring("door", "desk", setup("101"))
     expect send_bytes("desk", message.encode(:respond(id, :answer))[..4]) == []
     send_sigterm()
     expect receive("door") == [:outcome(reference, :timed_out)]
@@ -363,7 +373,7 @@ test "a response may arrive in pieces, and each frame has its own 10 seconds" {
   with_switch(() => {
     wait_at("desk", "101")
     for _ in 0..2 {
-      id = ring("door", "desk")
+      id = ring("door", "desk", setup("101"))
       wait(11s)
       answer = message.encode(:respond(id, :answer))
       expect send_bytes("desk", answer[..cut]) == []
@@ -378,16 +388,16 @@ test "a response may arrive in pieces, and each frame has its own 10 seconds" {
 test "a frame that is too large is refused at once while its terminal rings" {
   with_switch(() => {
     wait_at("desk", "101")
-    _ = ring("door", "desk")
+    _ = ring("door", "desk", setup("101"))
     expect send_bytes("desk", [0x04, 0x10, 0x01]) == [refused(:bad_length, 0x04)]
     expect receive("door") == [:outcome(reference, :rejected)]
   })
 }
 
 test "a terminal that stalls in its response holds up neither side's timeout" {
-  scenarios.run(main, settings: ["--listen", "127.0.0.1:8090", "--ring-time", "2500ms"], () => {
+  with_switch(ring_time: "2500ms", () => {
     wait_at("desk", "101")
-    id = ring("door", "desk")
+    id = ring("door", "desk", setup("101"))
     answer = message.encode(:respond(id, :answer))
     expect send_bytes("desk", answer[..4]) == []
     wait(2s)
@@ -411,7 +421,7 @@ test "whatever a ringing terminal has sent, it's told as soon as its offer times
   if finished is some(request) { sent += message.encode(request) }
   sent.extend(frame[..cut % frame.size])
 
-  scenarios.run(main, settings: ["--listen", "127.0.0.1:8090", "--ring-time", "3s"], () => {
+  with_switch(ring_time: "3s", () => {
     wait_at("desk", "101")
 
     // A DIAL ends the wait, so the desk is then no longer there to ring.
@@ -467,36 +477,21 @@ test "a terminal may be silent for hours between frames, but not within one" {
     wait(2h)
     expect send("desk", :wait) == [:waiting]
     wait(2h)
-    _ = ring("door", "desk")
+    _ = ring("door", "desk", setup("101"))
     expect write_bytes("desk", [0x04, 0], 11s).is_closed()
     expect receive("door") == [:outcome(reference, :rejected)]
   })
 }
 
-// The ticket's cases have a door panel that dials with reference 7, from 200 to 101.
-fn with_short_times(scenario: fn()) {
-  scenarios.run(
-    main,
-    settings: ["--listen", "127.0.0.1:8090", "--ring-time", "5s", "--talk-time", "2s"],
-    scenario,
-  )
-}
+fn with_short_times(scene: fn()) { with_switch(ring_time: "5s", talk_time: "2s", scene) }
 
 fn dial(number: u16) -> Message {
   :dial(Setup { reference: number, calling: "200", called: "101" })
 }
 
-// Has the door dial the desk, which is waiting, and returns the offer's id.
-fn dial_desk(number: u16 = 7) -> OfferId {
-  expect send("door", dial(number)) == []
-  [:offer(offer)] = receive("desk") else panic("desk didn't ring")
-  expect offer.calling == "200" and offer.called == "101"
-  offer.id
-}
-
 fn start_visit() -> OfferId {
   wait_at("desk", "101")
-  dial_desk()
+  ring("door", "desk", dial(7))
 }
 
 test "a DIAL has a setup's refusals and outcomes, and no RELEASED unless it's answered" {
@@ -508,7 +503,7 @@ test "a DIAL has a setup's refusals and outcomes, and no RELEASED unless it's an
     expect send("desk", dial(7)) == [:outcome(7, :busy)]
     expect send("desk", :wait) == [:waiting]
 
-    id = dial_desk()
+    id = ring("door", "desk", dial(7))
     expect send("desk", dial(7)) == [refused(:out_of_turn, 0x05)]
     if response is some(given) {
       expect send("desk", :respond(id, given)) == [:ended(id, given.outcome)]
@@ -654,7 +649,7 @@ fn connect_visit() -> OfferId {
 test "a terminal that stays for an old door panel is released by it" {
   with_short_times(() => {
     wait_at("desk", "101")
-    id = ring("door", "desk")
+    id = ring("door", "desk", setup("101"))
     expect send("desk", :respond(id, :stay)) == [:ended(id, :answered), :released(:caller)]
     expect receive("door") == [:outcome(reference, :answered)]
     expect send("desk", :open(id)) == [refused(:not_connected, 0x85)]
@@ -670,7 +665,7 @@ test "either side releases a connected call, and both are then free" {
     expect send(first, :release) == [:released(releaser)]
     expect send(second, :release) == [:released(releaser), refused(:out_of_turn, 0x07)]
     expect send("desk", :wait) == [:waiting]
-    expect dial_desk(8) > id
+    expect ring("door", "desk", dial(8)) > id
   })
 }
 
@@ -800,7 +795,7 @@ test "a visit" {
     expect send("door", :release) == [:released(:caller)]
     expect receive("desk") == [:released(:caller)]
     expect send("desk", :wait) == [:waiting]
-    expect dial_desk(8) != id
+    expect ring("door", "desk", dial(8)) != id
   })
 }
 
@@ -863,7 +858,7 @@ test "a stuck button unlocks the door 1,000 times in a call, and works again in 
       == [:released(:terminal), refused(:not_connected, 0x85), :waiting]
     expect receive("door") == [:released(:terminal)]
 
-    next = dial_desk()
+    next = ring("door", "desk", dial(7))
     expect send_bytes("desk", frames.of([:respond(next, :stay), :open(next)]))
       == [:ended(next, :answered), :opening(next)]
     expect receive("door") == [:outcome(7, :answered), :unlock(7)]
@@ -891,7 +886,7 @@ test "an OPEN for an earlier call, or from a call at another extension, unlocks 
 
     expect send_bytes("desk", frames.of([:release, :wait])) == [:released(:terminal), :waiting]
     expect receive("door") == [:released(:terminal)]
-    id = dial_desk(8)
+    id = ring("door", "desk", dial(8))
     expect send_bytes("desk", frames.of([:respond(id, :stay), :open(earlier), :open(id)]))
       == [:ended(id, :answered), refused(:not_connected, 0x85), :opening(id)]
     expect receive("door") == [:outcome(8, :answered), :unlock(8)]
@@ -899,11 +894,11 @@ test "an OPEN for an earlier call, or from a call at another extension, unlocks 
 }
 
 // In these, a handset at 101 and the concierge at 100 are both waiting.
-fn with_concierge(scenario: fn()) {
-  scenarios.run(main, settings: ["--listen", "127.0.0.1:8090", "--ring-time", "5s"], () => {
+fn with_concierge(scene: fn()) {
+  with_switch(ring_time: "5s", () => {
     wait_at("handset", "101")
     wait_at("concierge", "100")
-    scenario()
+    scene()
     for name in ["handset", "concierge", "second", "door"] { expect receive(name) == [] }
   })
 }
@@ -916,18 +911,6 @@ const dial_9: List<u8> = [
 
 const dial_with_no_number: List<u8> = [0x05, 0, 9, 0x82, 2, 0, 9, 0x83, 3, '1', '0', '1']
 
-// Expects the named terminal to have been sent just this offer, and returns its id.
-fn offer_at(name: Str, calling: Extension, called: Extension) -> OfferId {
-  [:offer(offer)] = receive(name) else panic("{name} didn't ring")
-  expect offer.calling == calling and offer.called == called
-  offer.id
-}
-
-fn door_rings(name: Str) -> OfferId {
-  expect send("door", dial(7)) == []
-  offer_at(name, "200", "101")
-}
-
 test "a waiting handset calls the concierge" {
   with_concierge(() => {
     expect send_bytes("handset", dial_9) == []
@@ -939,7 +922,7 @@ test "a waiting handset calls the concierge" {
     expect receive("concierge") == [:released(:caller)]
     expect send("door", dial(7)) == [:outcome(7, :busy)]
     expect send("handset", :wait) == [:waiting]
-    _ = door_rings("handset")
+    _ = ring("door", "handset", dial(7))
   })
 }
 
@@ -951,7 +934,7 @@ test "a handset that has dialed joins the back of the line" {
     expect send("concierge", :respond(id, :reject)) == [:ended(id, :rejected)]
     expect receive("handset") == [:outcome(9, :rejected)]
     expect send("handset", :wait) == [:waiting]
-    _ = door_rings("second")
+    _ = ring("door", "second", dial(7))
   })
 }
 
@@ -979,7 +962,7 @@ test "a DIAL with no number is refused at once, and its handset keeps its place"
     wait_at("second", "101")
     expect write_bytes("handset", dial_with_no_number, 200ms).bytes()
       == [0x26, 0, 6, 0x88, 1, 5, 0x89, 1, 0x84]
-    _ = door_rings("handset")
+    _ = ring("door", "handset", dial(7))
   })
 }
 
@@ -987,7 +970,7 @@ test "a visitor gets in ahead of a DIAL that's partly sent" {
   cut = each(1, 5, 16)
   with_concierge(() => {
     expect send_bytes("handset", dial_9[..cut]) == []
-    id = door_rings("handset")
+    id = ring("door", "handset", dial(7))
     expect send_bytes("handset", dial_9[cut..]) == [refused(:out_of_turn, 0x05)]
     expect send("handset", :respond(id, :answer)) == [:ended(id, :answered)]
     expect receive("door") == [:outcome(7, :answered), :released(:terminal)]
@@ -1079,7 +1062,7 @@ test "what a waiting handset sent before a DIAL is refused first, and doesn't to
     } else {
       expect send_bytes("handset", unsent) == refusals
       _ = offer_at("concierge", "101", "100")
-      _ = door_rings("second")
+      _ = ring("door", "second", dial(7))
     }
   })
 }
@@ -1358,16 +1341,9 @@ fn Model.call(edit self, caller: Peer, request: Setup, is_dialed: Bool) {
   } else if @waiting.find_where(peer => @registered[peer] == request.called) is some(at) {
     terminal = @waiting.remove(at)
     expect reply == []
-    [:offer(offer)] = receive(terminal.name) else panic("{terminal} didn't ring")
-    expect offer.calling == request.calling and offer.called == request.called
-    expect @used_ids.add((offer.called, offer.id))
-    @calls.push(ModelCall {
-      caller,
-      reference: request.reference,
-      terminal,
-      id: offer.id,
-      is_dialed,
-    })
+    id = offer_at(terminal.name, request.calling, request.called)
+    expect @used_ids.add((request.called, id))
+    @calls.push(ModelCall { caller, reference: request.reference, terminal, id, is_dialed })
   } else {
     expect reply == [:outcome(request.reference, :busy)]
   }
@@ -1502,7 +1478,7 @@ fn expect_silence() {
 // The actions together take less than the ring time and the talk time, so no call times out
 // unasked.
 test "every peer hears exactly what a plain model says" (actions: [Action; 45]) {
-  scenarios.run(main, settings: ["--listen", "127.0.0.1:8090", "--talk-time", "30s"], () => {
+  with_switch(talk_time: "30s", () => {
     var model = Model {}
     expect_silence()
     for action in actions {
