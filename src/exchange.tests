@@ -12,18 +12,19 @@ const switch_port = 7100
 const times = session.Times { ring: 2s, talk: 2s }
 
 // What the peers have been sent, in the order that they read it.
-shared type Transcript { heard: List<(Text, Message)> = [] }
+shared type Transcript {
+  heard: List<(Text, Message)> = [],
+  rang: List<(Text, Offer)> = [],  // kept apart, since they're checked at every step of a flood
+}
+
 shared port Peers = Transcript { record, offers, told }
 
-fn Transcript.record(edit self, peer: Str, incoming: Message) { @heard.push((peer, incoming)) }
-
-fn Transcript.offers(self) -> List<(Text, Offer)> {
-  @heard.filter_map(((peer, incoming)) => if incoming is :offer(offer) {
-    (peer, offer)
-  } else {
-    none
-  })
+fn Transcript.record(edit self, peer: Str, incoming: Message) {
+  @heard.push((peer, incoming))
+  if incoming is :offer(offer) { @rang.push((peer, offer)) }
 }
+
+fn Transcript.offers(self) -> List<(Text, Offer)> { @rang }
 
 fn Transcript.told(self, name: Str) -> List<Message> {
   @heard.filter(((peer, _)) => peer == name).map(((_, incoming)) => incoming)
@@ -51,9 +52,15 @@ type Habit =
 data Callee { is_at_102: Bool, habit: Habit }
 data Caller { calls_102: Bool, delay: Delay, gives_up: Delay? }
 
+fn at_101(habit: Habit) -> Callee { Callee { is_at_102: false, habit } }
+
 fn extension_of(is_102: Bool) -> Extension {
   if is_102 { "102" } else { "101" }
 }
+
+const call_7 = Setup { reference: 7, calling: "200", called: "101" }
+
+fn connect(after_ms: Int) -> Step { Step { after_ms, action: :dial(switch_port) } }
 
 fn say(outgoing: Message, after_ms: Int = 0) -> Step {
   Step { after_ms, action: :send(message.encode(outgoing)) }
@@ -69,10 +76,9 @@ fn setup_of(index: Int, caller: Caller) -> Setup {
 }
 
 fn scripts(callees: [Callee], callers: [Caller]) -> List<Client> {
-  dial = Step { action: :dial(switch_port), after_ms: 100 }
   var clients = List<Client>()
   for index, callee in callees {
-    steps: List<Step> = [dial, say(:register(extension_of(callee.is_at_102))), say(:wait)]
+    steps: List<Step> = [connect(100), say(:register(extension_of(callee.is_at_102))), say(:wait)]
     clients.push(Client { name: "callee {index}", steps })
     clients.push(Client {
       name: "callee {index}",
@@ -81,7 +87,10 @@ fn scripts(callees: [Callee], callers: [Caller]) -> List<Client> {
   }
 
   for index, caller in callers {
-    var steps: List<Step> = [dial, say(:setup(setup_of(index, caller)), 500 + caller.delay.ms)]
+    var steps: List<Step> = [
+      connect(100),
+      say(:setup(setup_of(index, caller)), 500 + caller.delay.ms),
+    ]
     if caller.gives_up is some(delay) { steps.push(Step { action: :shutdown, after_ms: delay.ms }) }
     clients.push(Client { name: "caller {index}", steps })
   }
@@ -103,30 +112,40 @@ fn part(parting: Parting, after_ms: Int) -> List<Step> {
   }
 }
 
-// Whether `peer` is a terminal whose call is over once it's been sent `incoming`.
-fn is_free_after(callees: [Callee], peer: Str, incoming: Message) -> Bool {
-  if not peer.starts_with("callee") { return false }
-  stays = callees[index_of(peer)].habit is :lets_in(_, _, _) | :responds(:stay, _)
-  incoming is :released(_)
-    or (incoming is :ended(_, outcome) and (outcome != :answered or not stays))
+// Returns none for a peer that isn't one of `callees`, and so only follows its script.
+fn habit_of(callees: [Callee], peer: Str) -> Habit? {
+  if peer.starts_with("callee") { callees[index_of(peer)].habit } else { none }
+}
+
+// Returns what a terminal with this habit does when it's sent `incoming`. It waits again as soon as
+// its call is over.
+fn Habit.reaction(self, incoming: Message) -> List<Step> {
+  stays = self is :lets_in(_, _, _) | :responds(:stay, _)
+  match incoming {
+    :offer(offer) => @response_to(offer.id)
+    :ended(_, :answered) if stays => []
+    :ended(_, _) | :released(_) => [say(:wait)]
+    else => []
+  }
+}
+
+fn Habit.response_to(self, id: OfferId) -> List<Step> {
+  match self {
+    :responds(response, delay) => [say(:respond(id, response), delay.ms)]
+    :disconnects(delay) => [Step { action: :close, after_ms: delay.ms }]
+    :ignores => []
+    :lets_in(answer, open_again, parting) => {
+      opening = [say(:respond(id, :stay), answer.ms), say(:open(id)), say(:open(id), open_again.ms)]
+      opening[..] + part(parting, 0)
+    }
+  }
 }
 
 fn react(callees: [Callee], event: PeerEvent, edit received: List<u8>) -> List<Step> {
   var steps = List<Step>()
   for incoming in frames.take_messages(edit received) {
     Peers.record(event.peer, incoming)
-    if is_free_after(callees, event.peer, incoming) { steps.push(say(:wait)) }
-    :offer(offer) = incoming else continue
-    if event.peer == "handset" { continue }  // It has no habit, and only follows its script.
-    match callees[index_of(event.peer)].habit {
-      :responds(response, delay) => steps.push(say(:respond(offer.id, response), delay.ms))
-      :disconnects(delay) => steps.push(Step { action: :close, after_ms: delay.ms })
-      :ignores => {}
-      :lets_in(answer, open_again, parting) => {
-        steps.push(say(:respond(offer.id, :stay), answer.ms))
-        steps += [say(:open(offer.id)), say(:open(offer.id), open_again.ms)] + part(parting, 0)
-      }
-    }
+    if habit_of(callees, event.peer) is some(habit) { steps += habit.reaction(incoming) }
   }
 
   steps
@@ -138,28 +157,28 @@ fn no_offer_is_at_two_terminals() -> Bool {
     and Set.of(offers.map(offer => (offer.called, offer.id))).size == offers.size
 }
 
-fn run(callees: [Callee], callers: [Caller]) { run_scripts(callees, scripts(callees, callers)) }
-
-fn run_scripts(callees: [Callee], clients: [Client]) {
-  always(no_offer_is_at_two_terminals, () => run_unwatched(callees, clients))
+// Runs the switch and its clients for 25 seconds. Each of `callees` also acts on its habit.
+fn run(callees: [Callee], clients: [Client]) {
+  always(no_offer_is_at_two_terminals, () => {
+    _ = with_peers(
+      25s,
+      [],
+      clients,
+      (event, received) => react(callees, event, edit received),
+      () => listener.serve(
+        "127.0.0.1",
+        switch_port,
+        session.options,
+        _ => {},
+        connection => session.serve(edit connection, times),
+        (_, _) => {},
+      ),
+    )
+  })
 }
 
-fn run_unwatched(callees: [Callee], clients: [Client]) {
-  _ = with_peers(
-    25s,
-    [],
-    clients,
-    (event, received) => react(callees, event, edit received),
-    () => listener.serve(
-      "127.0.0.1",
-      switch_port,
-      session.options,
-      _ => {},
-      connection => session.serve(edit connection, times),
-      (_, _) => {},
-    ),
-  )
-}
+// Whether the exchange has forgotten every terminal and every call.
+fn is_nothing_left() -> Bool { Exchange.lines.is_empty() and Exchange.talks.is_empty() }
 
 // Checks what a caller was told, if anything, against what became of its offer.
 fn check_call(callees: [Callee], index: Int, caller: Caller) {
@@ -190,9 +209,9 @@ fn check_call(callees: [Callee], index: Int, caller: Caller) {
 }
 
 const mixed_callees: List<Callee> = [
-  Callee { is_at_102: false, habit: :responds(:answer, :at_limit) },
-  Callee { is_at_102: false, habit: :responds(:answer, :at_once) },
-  Callee { is_at_102: false, habit: :disconnects(:soon) },
+  at_101(:responds(:answer, :at_limit)),
+  at_101(:responds(:answer, :at_once)),
+  at_101(:disconnects(:soon)),
 ]
 
 fn crowd(size: Size) -> List<Caller> {
@@ -200,12 +219,11 @@ fn crowd(size: Size) -> List<Caller> {
 }
 
 test "four callers at once ring three terminals, and the fourth hears busy" {
-  callees = [Response.answer, Response.reject].map(response => {
-    Callee { is_at_102: false, habit: :responds(response, :soon) }
-  }) + [Callee { is_at_102: false, habit: :ignores }]
+  callees = [Response.answer, Response.reject].map(response => at_101(:responds(response, :soon)))
+    + [at_101(:ignores)]
 
   sim.set_max_delay(20ms)
-  simulate(only: [], () => run(callees, crowd(4)))
+  simulate(only: [], () => run(callees, scripts(callees, crowd(4))))
 
   outcomes = List.filled_by(4, index => {
     [:outcome(_, outcome)] = Peers.told("caller {index}") else panic("not exactly one outcome")
@@ -220,22 +238,22 @@ test "whatever the peers do, each caller gets one reply, and nothing is left beh
   callees: [Callee; 3],
   callers: [Caller; 5],
 ) {
-  run(callees, callers)
+  run(callees, scripts(callees, callers))
   for index, caller in callers {
     expect Peers.told("caller {index}").size == 1
     check_call(callees, index, caller)
   }
 
-  expect Exchange.lines.is_empty() and Exchange.talks.is_empty()
+  expect is_nothing_left()
 }
 
 // A caller whose connection fails may hear nothing.
 test "whatever fails, no call rings twice or is told two outcomes" {
   callers = crowd(4)
-  simulate(() => run(mixed_callees, callers))
+  simulate(() => run(mixed_callees, scripts(mixed_callees, callers)))
   for index, caller in callers { check_call(mixed_callees, index, caller) }
 
-  expect Exchange.lines.is_empty() and Exchange.talks.is_empty()
+  expect is_nothing_left()
 }
 
 // A caller that dials, and parts that long afterwards, whether or not it has been answered.
@@ -248,10 +266,8 @@ fn visitor_setup(index: Int) -> Setup {
 fn visitor_scripts(visitors: [Visitor]) -> List<Client> {
   List.filled_by(visitors.size, index => {
     Visitor { delay, patience, parting } = visitors[index]
-    steps = [
-      Step { action: :dial(switch_port), after_ms: 100 },
-      say(:dial(visitor_setup(index)), 500 + delay.ms),
-    ] + part(parting, patience.ms)
+    steps =
+      [connect(100), say(:dial(visitor_setup(index)), 500 + delay.ms)] + part(parting, patience.ms)
     Client { name: "visitor {index}", steps }
   })
 }
@@ -319,17 +335,14 @@ test "whatever the peers do, both sides of a visit agree, and nothing is left be
   visitors: [Visitor; 4],
   caller: Caller,
 ) {
-  callees = ([Habit.lets_in(host.0, host.1, host.2)] + habits[..]).map(habit => Callee {
-    is_at_102: false,
-    habit,
-  })
+  callees = ([Habit.lets_in(host.0, host.1, host.2)] + habits[..]).map(habit => at_101(habit))
 
-  run_scripts(callees, scripts(callees, [caller]) + visitor_scripts(visitors))
+  run(callees, scripts(callees, [caller]) + visitor_scripts(visitors))
   for index, visitor in visitors { check_visit(callees, index, visitor, true) }
 
   expect Peers.told("caller 0").size == 1
   check_call(callees, 0, caller)
-  expect Exchange.lines.is_empty() and Exchange.talks.is_empty()
+  expect is_nothing_left()
 }
 
 // In these, a RELEASE meets an answer, an OPEN, another RELEASE or the talk time's end.
@@ -343,49 +356,46 @@ const racing_visits: List<(Habit, Delay)> = [
 
 test "in whatever order a race is settled, both sides of a visit agree" {
   (habit, patience) = each(racing_visits)
-  callees = [Callee { is_at_102: false, habit }]
+  callees = [at_101(habit)]
   visitor = Visitor { delay: :at_once, patience, parting: :releases }
   sim.set_max_delay(20ms)
-  simulate(only: [], () => run_scripts(callees, scripts(callees, []) + visitor_scripts([visitor])))
+  simulate(only: [], () => run(callees, scripts(callees, []) + visitor_scripts([visitor])))
   check_visit(callees, 0, visitor, true)
 }
 
 test "whatever fails, no door is unlocked unasked, and no call has two releasers" {
-  callees = [Parting.releases, Parting.lingers].map(parting => {
-    Callee { is_at_102: false, habit: :lets_in(:at_once, :soon, parting) }
-  })
+  callees =
+    [Parting.releases, Parting.lingers].map(parting => at_101(:lets_in(:at_once, :soon, parting)))
 
   visitors = List.filled(2, Visitor { delay: :at_once, patience: :soon, parting: :releases })
-  simulate(() => run_scripts(callees, scripts(callees, []) + visitor_scripts(visitors)))
+  simulate(() => run(callees, scripts(callees, []) + visitor_scripts(visitors)))
   for index, visitor in visitors { check_visit(callees, index, visitor, false) }
 
-  expect Exchange.lines.is_empty() and Exchange.talks.is_empty()
+  expect is_nothing_left()
 }
 
 test "a caller that closes its sending side gets its outcome, and no reply to what it sent ahead" {
-  callees = List.filled(2, Callee { is_at_102: false, habit: :ignores })
-  setup = Setup { reference: 7, calling: "200", called: "101" }
-  var steps: List<Step> = [Step { action: :dial(switch_port), after_ms: 500 }]
+  callees = List.filled(2, at_101(:ignores))
+  var steps: List<Step> = [connect(500)]
   is_registered = each(false, true)
   if is_registered { steps.push(say(:register("200"))) }
 
-  steps += [say(:setup(setup)), say(:setup(setup)), Step { action: :shutdown, after_ms: 500 }]
-  run_scripts(callees, scripts(callees, []) + [Client { name: "caller 0", steps }])
+  steps += [say(:setup(call_7)), say(:setup(call_7)), Step { action: :shutdown, after_ms: 500 }]
+  run(callees, scripts(callees, []) + [Client { name: "caller 0", steps }])
   expect Peers.told("caller 0")[if is_registered { 1 } else { 0 }..] == [:outcome(7, :timed_out)]
   expect Peers.offers().size == 1
 }
 
 test "a dialing caller that closes its sending side is served what it sent, and gets its outcome" {
-  callees = [Callee { is_at_102: false, habit: :ignores }]
-  setup = Setup { reference: 7, calling: "200", called: "101" }
+  callees = [at_101(:ignores)]
   steps: List<Step> = [
-    Step { action: :dial(switch_port), after_ms: 500 },
-    say(:dial(setup)),
-    say(:dial(setup)),
+    connect(500),
+    say(:dial(call_7)),
+    say(:dial(call_7)),
     Step { action: :send(copy message.encode(:release)[..each(0, 2)]) },
     Step { action: :shutdown, after_ms: 500 },
   ]
-  run_scripts(callees, scripts(callees, []) + [Client { name: "caller 0", steps }])
+  run(callees, scripts(callees, []) + [Client { name: "caller 0", steps }])
   expect Peers.told("caller 0") is [:refused(refusal), :outcome(7, :timed_out)]
     and refusal.cause is :out_of_turn
 }
@@ -397,27 +407,22 @@ fn flood_without_reading() -> List<Step> {
 }
 
 test "a dialing caller that doesn't read its refusals doesn't hold up the ring time" {
-  callees = [Callee { is_at_102: false, habit: :responds(:answer, :late) }]
-  setup = Setup { reference: 7, calling: "200", called: "101" }
-  steps = [Step { action: :dial(switch_port), after_ms: 500 }, say(:dial(setup))]
-    + flood_without_reading()
-  run_scripts(callees, scripts(callees, []) + [Client { name: "caller 0", steps }])
+  callees = [at_101(:responds(:answer, :late))]
+  steps = [connect(500), say(:dial(call_7))] + flood_without_reading()
+  run(callees, scripts(callees, []) + [Client { name: "caller 0", steps }])
   expect Peers.told("callee 0")[2..4] is [:offer(_), :ended(_, :timed_out)]
   expect Peers.told("caller 0") == []
 }
 
 test "a side that closes its sending side has released, and is told so even after part of a frame" {
   (peer, releaser) = each(("visitor 0", Releaser.caller), ("callee 0", Releaser.terminal))
-  callees = [Callee { is_at_102: false, habit: :lets_in(:at_once, :at_once, :lingers) }]
+  callees = [at_101(:lets_in(:at_once, :at_once, :lingers))]
   visitor = Visitor { delay: :at_once, patience: :at_once, parting: :lingers }
   steps = [
     Step { action: :send(copy message.encode(:release)[..each(0, 2)]), after_ms: 1000 },
     Step { action: :shutdown },
   ]
-  run_scripts(
-    callees,
-    scripts(callees, []) + visitor_scripts([visitor]) + [Client { name: peer, steps }],
-  )
+  run(callees, scripts(callees, []) + visitor_scripts([visitor]) + [Client { name: peer, steps }])
   expect Peers.told("visitor 0")
     == [:outcome(2000, :answered), :unlock(2000), :unlock(2000), :released(releaser)]
   expect Peers.told("callee 0")[3..7]
@@ -426,11 +431,10 @@ test "a side that closes its sending side has released, and is told so even afte
 
 test "a side that doesn't read doesn't hold up the talk time for the other" {
   (stuck, other) = each(("caller 0", "callee 0"), ("callee 0", "caller 0"))
-  callees = [Callee { is_at_102: false, habit: :responds(:stay, :at_once) }]
-  setup = Setup { reference: 7, calling: "200", called: "101" }
-  steps = [Step { action: :dial(switch_port), after_ms: 500 }, say(:dial(setup))]
+  callees = [at_101(:responds(:stay, :at_once))]
+  steps = [connect(500), say(:dial(call_7))]
   flood = [Step { action: :wake, after_ms: 1000 }] + flood_without_reading()
-  run_scripts(
+  run(
     callees,
     scripts(callees, [])
       + [Client { name: "caller 0", steps }, Client { name: stuck, steps: flood }],
@@ -440,27 +444,27 @@ test "a side that doesn't read doesn't hold up the talk time for the other" {
 }
 
 test "a door that's behind with its UNLOCKs is still heard, and is then sent them all" {
-  callees = [Callee { is_at_102: false, habit: :responds(:stay, :at_once) }]
+  callees = [at_101(:responds(:stay, :at_once))]
   steps = [
-    Step { action: :dial(switch_port), after_ms: 500 },
-    say(:dial(Setup { reference: 7, calling: "200", called: "101" })),
+    connect(500),
+    say(:dial(call_7)),
     Step { action: :limit_reads(140, 100), after_ms: 50 },
     Step { action: :send(frames.blank(0x02, 7200)) },  // Their refusals nearly fill the network.
     Step { action: :send(frames.of([:open(2)]).repeat(30_000)), after_ms: 100, peer: "callee 0" },
     say(:release, 500),
     Step { action: :limit_reads(14_000, 100), after_ms: 2000 },
   ]
-  run_unwatched(callees, scripts(callees, []) + [Client { name: "caller 0", steps }])
+  run(callees, scripts(callees, []) + [Client { name: "caller 0", steps }])
   expect Peers.told("callee 0").count(told => told == :opening(2)) == 1000
   expect Peers.told("caller 0")[1 + 7200..]
     == List.filled(1000, Message.unlock(7)) + [:released(:caller)]
 }
 
 test "a waiting terminal that closes its sending side has disconnected" {
-  callees = [Callee { is_at_102: false, habit: :ignores }]
+  callees = [at_101(:ignores)]
   var clients = scripts(callees, crowd(1))
   clients[0].steps.push(Step { action: :shutdown, after_ms: 100 })
-  run_scripts(callees, clients)
+  run(callees, clients)
   expect Peers.told("callee 0") == [:registered("101"), :waiting]
   expect Peers.told("caller 0") is [:refused(refusal)] and refusal.cause is :not_registered
 }
@@ -501,9 +505,7 @@ fn check_dialing_terminal(index: Int) -> List<Message> {
   replies
 }
 
-fn rejecting(delay: Delay) -> Callee {
-  Callee { is_at_102: false, habit: :responds(:reject, delay) }
-}
+fn rejecting(delay: Delay) -> Callee { at_101(:responds(:reject, delay)) }
 
 // Every terminal rejects in good time, so a timeout would be a call that rang for nobody.
 fn check_crossing_calls(callees: [Callee], callers: [Caller]) {
@@ -516,7 +518,7 @@ fn check_crossing_calls(callees: [Callee], callers: [Caller]) {
     check_call(callees, index, caller)
   }
 
-  expect Exchange.lines.is_empty() and Exchange.talks.is_empty()
+  expect is_nothing_left()
 }
 
 test "in whatever order DIALs and calls cross, each is served or rings, and none is stranded" {
@@ -524,7 +526,7 @@ test "in whatever order DIALs and calls cross, each is served or rings, and none
   (callees, callers) = (List.filled(count, rejecting(:soon)), crowd(each(1, 2)))
   clients = scripts(callees, callers) + dialing_scripts(List.filled(count, Delay.at_once))
   sim.set_max_delay(20ms)
-  simulate(only: [], () => run_scripts(callees, clients))
+  simulate(only: [], () => run(callees, clients))
   check_crossing_calls(callees, callers)
 }
 
@@ -534,24 +536,24 @@ test "whenever terminals dial and are called, each call is served or rings" (
 ) {
   callees = terminals.map(((is_quick, _)) => rejecting(if is_quick { :at_once } else { :soon }))
   callers = delays.map(delay => Caller { calls_102: false, delay, gives_up: none })
-  run_scripts(callees, scripts(callees, callers) + dialing_scripts(terminals.map(each => each.1)))
+  run(callees, scripts(callees, callers) + dialing_scripts(terminals.map(each => each.1)))
   check_crossing_calls(callees, callers)
 }
 
 test "whatever fails, a terminal that has dialed isn't rung until it waits again" {
   (callees, callers) = (List.filled(2, rejecting(:at_once)), crowd(1))
   clients = scripts(callees, callers) + dialing_scripts([:at_once, :soon])
-  simulate(() => run_scripts(callees, clients))
+  simulate(() => run(callees, clients))
   for index in 0..2 { expect check_dialing_terminal(index).size <= 1 }
 
-  expect Exchange.lines.is_empty() and Exchange.talks.is_empty()
+  expect is_nothing_left()
 }
 
 test "a waiting terminal that dials and closes its sending side gets its outcome" {
-  callees = List.filled(2, Callee { is_at_102: false, habit: :ignores })
+  callees = List.filled(2, at_101(:ignores))
   var dialing = dialing_scripts([:at_once])
   dialing[0].steps.push(Step { action: :shutdown })
-  run_scripts(callees, scripts(callees, []) + dialing)
+  run(callees, scripts(callees, []) + dialing)
   expect Peers.told("callee 0") == [:registered("101"), :waiting, :outcome(9, :timed_out)]
 }
 
@@ -565,13 +567,13 @@ test "a waiting terminal that doesn't read its refusals doesn't keep the next fr
     Step { action: :send(malformed_dials), after_ms: 100 },
   ]
   clients[2].steps[0].after_ms = 150
-  run_scripts(callees, clients)
+  run(callees, clients)
   expect Peers.offers().map(((peer, _)) => peer) == ["callee 1"]
 }
 
 // A handset that registers 101 ahead of the callees, and then takes `steps`.
 fn handset(steps: [Step]) -> Client {
-  registering = [Step { action: :dial(switch_port), after_ms: 20 }, say(:register("101"))]
+  registering = [connect(20), say(:register("101"))]
   Client { name: "handset", steps: registering[..] + steps }
 }
 
@@ -587,21 +589,21 @@ test "a handset that floods and reads nothing costs one call, and the next rings
   })
 
   stuck = handset([say(:wait), stop_reading, Step { action: :send(flood), after_ms: 200 }])
-  run_scripts(callees, [stuck] + scripts(callees, []) + visitor_scripts(visitors))
+  run(callees, [stuck] + scripts(callees, []) + visitor_scripts(visitors))
   expect Peers.told("visitor 0") == [:outcome(2000, :timed_out)]
   expect Peers.told("visitor 1") == [:outcome(2001, :rejected)]
 }
 
 test "a handset that reads again is sent the call that fell to it, and may still answer in time" {
   (stuck_for, outcome) = each((1000, Outcome.answered), (3000, Outcome.timed_out))
-  callees = [Callee { is_at_102: false, habit: :responds(:answer, :at_once) }]
+  callees = [at_101(:responds(:answer, :at_once))]
   var clients = scripts(callees, crowd(1))
   clients[0].steps += [
     stop_reading,
     Step { action: :send(frames.blank(0x05, 8000)), after_ms: 100 },
     Step { action: :limit_reads(100_000, 10), after_ms: stuck_for },
   ]
-  run_unwatched(callees, clients)
+  run(callees, clients)
   expect Peers.told("caller 0") == [:outcome(1000, outcome)]
 
   told = Peers.told("callee 0")
@@ -655,9 +657,9 @@ test "whatever a handset sent before it stopped reading or went, it costs one ca
 
   for index, edit visitor in visitors { visitor.steps[1].after_ms += 2500 * index }
 
-  run_scripts(callees, [stuck] + scripts(callees, []) + visitors)
+  run(callees, [stuck] + scripts(callees, []) + visitors)
   expect Peers.offers().size >= visitors.size - 1
-  expect Exchange.lines.is_empty() and Exchange.talks.is_empty()
+  expect is_nothing_left()
 }
 
 test "a handset that sends 100,000 WAITs and disconnects is noticed before the next call" {
@@ -665,7 +667,7 @@ test "a handset that sends 100,000 WAITs and disconnects is noticed before the n
   gone = handset([say(:wait), flood, Step { action: :close }])
   callees = [rejecting(:at_once)]
   caller = Caller { calls_102: false, delay: :at_limit, gives_up: none }
-  run_unwatched(callees, [gone] + scripts(callees, [caller]))
+  run(callees, [gone] + scripts(callees, [caller]))
   expect Peers.offers().map(((peer, _)) => peer) == ["callee 0"]
 }
 
@@ -675,7 +677,7 @@ test "a DIAL that comes with a half-close is served, even behind a stray RELEASE
   callees = [Callee { is_at_102: true, habit: :ignores }]
   leaving =
     handset([say(:wait), say(:release, 200), say(dial_102, 1000), Step { action: :shutdown }])
-  run_scripts(callees, [leaving] + scripts(callees, []))
+  run(callees, [leaving] + scripts(callees, []))
   expect Peers.told("handset")[2..] is [:refused(refusal), :outcome(9, :timed_out)]
     and refusal.cause is :out_of_turn
     and refusal.culprit == 0x07
@@ -691,7 +693,7 @@ test "of what came with a waiting handset's close, each DIAL is served, but no S
     Step { action: :send(frames.of(last_words)), after_ms: 1000 },
     Step { action: :shutdown },
   ])
-  run_scripts(callees, [leaving] + scripts(callees, []))
+  run(callees, [leaving] + scripts(callees, []))
   expect Peers.told("handset")[2..] is [:refused(_), :outcome(8, :busy), :outcome(8, :busy)]
   expect Peers.offers().is_empty()
 }
@@ -723,7 +725,7 @@ test "however much a waiting handset has sent, its DIAL or its close is noticed 
   var clients = [handset(steps)] + scripts(callees, crowd(1))
   edit caller = clients.last() else panic("there's a caller")
   caller.steps[0].after_ms += pause
-  run_scripts(callees, clients)
+  run(callees, clients)
 
   refusal = Message.refused(Refusal { cause: :unknown_message, culprit: 0x70 })
   told = Peers.told("handset")[2..]
@@ -742,14 +744,14 @@ test "however much a waiting handset has sent, its DIAL or its close is noticed 
 
 test "a waiting terminal's session ends when it's canceled, whatever it has sent" {
   steps = [
-    Step { action: :dial(switch_port), after_ms: 100 },
+    connect(100),
     say(:register("101")),
     say(:wait),
     Step { action: :send(copy message.encode(:release)[..each(0, 2, 3)]), after_ms: 100 },
   ]
-  _ = tasks.limit_waits(2500ms, () => run_scripts([], [Client { name: "handset", steps }]))
+  _ = tasks.limit_waits(2500ms, () => run([], [Client { name: "handset", steps }]))
   expect Peers.told("handset") == [:registered("101"), :waiting]
-  expect Exchange.lines.is_empty()
+  expect is_nothing_left()
 }
 
 test "a visitor who dials just as the only handset disconnects is told so within a second" {
@@ -757,13 +759,9 @@ test "a visitor who dials just as the only handset disconnects is told so within
     (each(Parting.disconnects, :closes_sending_side, :resets), each(true, false))
   request = if is_dialed { Message.dial(visitor_setup(0)) } else { :setup(visitor_setup(0)) }
   gone = handset([say(:wait), Step { action: :wake, after_ms: 480 }][..] + part(parting, 0))
-  steps = [
-    Step { action: :dial(switch_port), after_ms: 100 },
-    say(request, 400),
-    Step { action: :close, after_ms: 1000 },
-  ]
+  steps = [connect(100), say(request, 400), Step { action: :close, after_ms: 1000 }]
   sim.set_max_delay(20ms)
-  simulate(only: [], () => run_scripts([], [Client { name: "visitor 0", steps }, gone]))
+  simulate(only: [], () => run([], [Client { name: "visitor 0", steps }, gone]))
   not_registered = Message.refused(Refusal { cause: :not_registered, culprit: 0x84 })
   told = Peers.told("visitor 0")
   expect told == [:outcome(2000, :rejected)] or told == [not_registered]
@@ -780,7 +778,7 @@ test "an offer that a terminal was due to take goes at once to the next, if that
       .wait_until(1s, () => { Exchange.is_due_to_ring("101", terminals[1]) }),
     () => {
       _ = tasks.sleep(10ms)
-      _ = Exchange.place(Setup { reference: 7, calling: "200", called: "101" }, false)
+      _ = Exchange.place(call_7, false)
       _ = tasks.sleep(10ms)
       if stays_registered {
         Exchange.stop_waiting("101", terminals[0])
@@ -796,7 +794,7 @@ test "an offer that a terminal was due to take goes at once to the next, if that
 test "a caller is woken at once if the only terminal goes before its offer rings" {
   terminal = Exchange.register("101")
   Exchange.start_waiting("101", terminal)
-  id = Exchange.place(Setup { reference: 7, calling: "200", called: "101" }, false)
+  id = Exchange.place(call_7, false)
 
   stays_registered = each(false, true)
   started = Clock.monotonic()
@@ -817,15 +815,14 @@ test "a caller is woken at once if the only terminal goes before its offer rings
 
 test "an extension whose last terminal has left isn't registered, even while it holds an offer" {
   var lines = new()
-  setup = Setup { reference: 7, calling: "200", called: "101" }
   terminal = lines.register("101")
   lines.start_waiting("101", terminal)
-  id = lines.place(setup, false)
+  id = lines.place(call_7, false)
   has_rung = each(false, true)
   if has_rung { expect lines.take_offer("101", terminal)?.id == id }
 
   lines.leave("101", terminal)
-  expect lines.place(setup, false) fails :not_registered
+  expect lines.place(call_7, false) fails :not_registered
   expect lines.collect("101", id) == :rejected
   expect lines.lines.is_empty()
 }
@@ -835,7 +832,7 @@ test "a followed call notes what each side is told" {
   var lines = new()
   terminal = lines.register("101")
   lines.start_waiting("101", terminal)
-  var call = FollowedCall(lines, Setup { reference: 7, calling: "200", called: "101" }, false)
+  var call = FollowedCall(lines, call_7, false)
   (answer, collect) =
     (Operation.respond("101", terminal, call.id, :answer), Operation.collect("101", call.id))
   (first, second, outcome) = each(
@@ -853,7 +850,7 @@ test "a followed call notes its openings, its unlocks and its releaser" {
   var lines = new()
   terminal = lines.register("101")
   lines.start_waiting("101", terminal)
-  var call = FollowedCall(lines, Setup { reference: 7, calling: "200", called: "101" }, true)
+  var call = FollowedCall(lines, call_7, true)
   open = Operation.open("101", terminal, call.id)
   operations: List<Operation> = [
     :take_offer("101", terminal),
