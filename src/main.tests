@@ -4,68 +4,21 @@ import server/scenarios { checkpoint, close, send_sigterm, wait, write_bytes }
 import ./call { Extension, Offer, OfferId, Releaser, Response, Setup }
 import ./element { Element }
 import ./message { Message }
-import ./refusal { Cause, Refusal }
+import ./tests/scenes {
+  connect_visit, dial, dial_9, dial_out, dial_with_no_number, end_of_setup, messages_in, offer_at,
+  receive, reference, refused, ring, send, send_bytes, setup, start_visit, wait_at, wait_refusals,
+  with_concierge, with_short_times,
+}
 import /test/frames
 
 with scenarios
 
 // A time that's left out is the switch's own default.
-fn with_switch(ring_time: Str? = none, talk_time: Str? = none, scene: fn()) {
+pub fn with_switch(ring_time: Str? = none, talk_time: Str? = none, scene: fn()) {
   var settings: List<Str> = ["--listen", "127.0.0.1:8090"]
   if ring_time is some(time) { settings += ["--ring-time", time] }
   if talk_time is some(time) { settings += ["--talk-time", time] }
   scenarios.run(main, settings: settings, scene)
-}
-
-fn messages_in(bytes: [u8]) -> List<Message> {
-  var rest = copy bytes
-  messages = frames.take_messages(edit rest)
-  expect rest.is_empty()
-  messages
-}
-
-// Writes to the named connection, which stays open, and returns what arrives within 200 ms.
-fn send_bytes(name: Str, bytes: [u8]) -> List<Message> {
-  messages_in(write_bytes(name, bytes, 200ms).bytes())
-}
-
-fn send(name: Str, request: Message) -> List<Message> { send_bytes(name, message.encode(request)) }
-
-fn receive(name: Str) -> List<Message> { send_bytes(name, []) }
-
-// Its two bytes differ, and neither is zero, so a reply has to carry both.
-const reference: u16 = 0xa107
-
-fn setup(called: Extension) -> Message { :setup(Setup { reference, calling: "200", called }) }
-
-fn wait_at(name: Str, extension: Extension) {
-  expect send(name, :register(extension)) == [:registered(extension)]
-  expect send(name, :wait) == [:waiting]
-}
-
-// Expects the named terminal to have been sent just this offer, and returns its id.
-fn offer_at(name: Str, calling: Extension, called: Extension) -> OfferId {
-  [:offer(offer)] = receive(name) else panic("{name} didn't ring")
-  expect offer.calling == calling and offer.called == called
-  offer.id
-}
-
-// Has `caller` send a SETUP or a DIAL, expects `terminal` to ring, and returns the offer's id.
-fn ring(caller: Str, terminal: Str, request: Message) -> OfferId {
-  :setup(call) | :dial(call) = request else panic("that message places no call")
-  expect send(caller, request) == []
-  offer_at(terminal, call.calling, call.called)
-}
-
-fn refused(cause: Cause, culprit: u8) -> Message { :refused(Refusal { cause, culprit }) }
-
-// What a terminal is told when it responds to a SETUP, whose caller doesn't stay.
-fn end_of_setup(id: OfferId, response: Response) -> List<Message> {
-  if response is :stay {
-    [:ended(id, :answered), :released(:caller)]
-  } else {
-    [:ended(id, response.outcome)]
-  }
 }
 
 test "a terminal registers, even if its frame arrives in pieces" {
@@ -483,17 +436,6 @@ test "a terminal may be silent for hours between frames, but not within one" {
   })
 }
 
-fn with_short_times(scene: fn()) { with_switch(ring_time: "5s", talk_time: "2s", scene) }
-
-fn dial(number: u16) -> Message {
-  :dial(Setup { reference: number, calling: "200", called: "101" })
-}
-
-fn start_visit() -> OfferId {
-  wait_at("desk", "101")
-  ring("door", "desk", dial(7))
-}
-
 test "a DIAL has a setup's refusals and outcomes, and no RELEASED unless it's answered" {
   response = each(Response.reject, Response.busy, none)
   with_short_times(() => {
@@ -637,13 +579,6 @@ test "a dialing caller's frame that really stalls is given its 10 seconds, and n
     expect messages_in(late.bytes()) == [:outcome(7, :timed_out)] and late.is_closed()
     expect receive("desk") == [:ended(id, :timed_out)]
   })
-}
-
-fn connect_visit() -> OfferId {
-  id = start_visit()
-  expect send("desk", :respond(id, :stay)) == [:ended(id, :answered)]
-  expect receive("door") == [:outcome(7, :answered)]
-  id
 }
 
 test "a terminal that stays for an old door panel is released by it" {
@@ -893,24 +828,6 @@ test "an OPEN for an earlier call, or from a call at another extension, unlocks 
   })
 }
 
-// In these, a handset at 101 and the concierge at 100 are both waiting.
-fn with_concierge(scene: fn()) {
-  with_switch(ring_time: "5s", () => {
-    wait_at("handset", "101")
-    wait_at("concierge", "100")
-    scene()
-    for name in ["handset", "concierge", "second", "door"] { expect receive(name) == [] }
-  })
-}
-
-fn dial_out(called: Extension) -> Message { :dial(Setup { reference: 9, calling: "101", called }) }
-
-const dial_9: List<u8> = [
-  0x05, 0, 0x0e, 0x82, 2, 0, 9, 0x83, 3, '1', '0', '1', 0x84, 3, '1', '0', '0',
-]
-
-const dial_with_no_number: List<u8> = [0x05, 0, 9, 0x82, 2, 0, 9, 0x83, 3, '1', '0', '1']
-
 test "a waiting handset calls the concierge" {
   with_concierge(() => {
     expect send_bytes("handset", dial_9) == []
@@ -1090,8 +1007,6 @@ test "a DIAL is seen behind the largest frames, and a handset that has sent over
   })
 }
 
-fn wait_refusals(count: Size) -> List<Message> { List.filled(count, refused(:out_of_turn, 0x02)) }
-
 test "a handset that has sent WAIT for eight days can still dial" {
   count = each(21_839, 21_840, 21_845)
   with_concierge(() => {
@@ -1261,229 +1176,5 @@ test "whatever came before it or happens meanwhile, a frame has 10 seconds from 
     }
 
     slow.write(rest)
-  })
-}
-
-// A plain model of the switch, written from README.md and NOTES.md.
-type Peer = desk | door | gate | hall | lift
-type Floor = first | second
-
-type Action =
-  | register(Peer, Floor)
-  | wait(Peer, Floor)  // The peer registers first, if it hasn't yet.
-  | call(Peer, Floor, reference: u16, is_dialed: Bool)
-  | respond(Peer, Response)
-  | stay  // The terminal that has rung longest responds, so that calls are often connected.
-  | open(Peer)
-  | release(Peer)
-  | disconnect(Peer)
-  | let_calls_time_out
-
-data ModelCall { caller: Peer, reference: u16, terminal: Peer, id: OfferId, is_dialed: Bool }
-
-type Model {
-  registered: Map<Peer, Extension> = Map(),
-  waiting: List<Peer> = [],     // longest first
-  calls: List<ModelCall> = [],  // those that ring
-  connected: List<ModelCall> = [],
-  used_ids: Set<(Extension, OfferId)> = Set(),
-}
-
-fn extension_on(floor: Floor) -> Extension {
-  if floor is :first { "101" } else { "0101" }
-}
-
-fn setup_from(peer: Peer, floor: Floor, number: u16) -> Setup {
-  Setup { reference: number, calling: "2{Int(peer)}", called: extension_on(floor) }
-}
-
-fn Model.call_ringing(self, peer: Peer) -> ModelCall? {
-  @calls.first_where(call => call.terminal == peer)
-}
-
-fn ModelCall.has(self, peer: Peer) -> Bool { @caller == peer or @terminal == peer }
-
-fn Model.is_in_call(self, peer: Peer) -> Bool { (@calls + @connected).any(call => call.has(peer)) }
-
-// What a peer sends after a WAIT or a SETUP is read later, so the model leaves it silent, unless
-// it's waiting and dials.
-fn Model.is_held(self, peer: Peer) -> Bool {
-  @waiting.has(peer) or @calls.any(call => call.caller == peer and not call.is_dialed)
-}
-
-fn Model.register(edit self, peer: Peer, extension: Extension) {
-  reply = send(peer.name, :register(extension))
-  if @registered.has(peer) or @is_in_call(peer) {
-    expect reply == [refused(:out_of_turn, 0x01)]
-  } else {
-    expect reply == [:registered(extension)]
-    @registered[peer] = extension
-  }
-}
-
-fn Model.wait(edit self, peer: Peer) {
-  reply = send(peer.name, :wait)
-  if @is_in_call(peer) {
-    expect reply == [refused(:out_of_turn, 0x02)]
-  } else {
-    expect reply == [:waiting]
-    @waiting.push(peer)
-  }
-}
-
-fn Model.call(edit self, caller: Peer, request: Setup, is_dialed: Bool) {
-  reply = send(caller.name, if is_dialed { :dial(request) } else { :setup(request) })
-  @waiting.retain(peer => peer != caller)
-  if @is_in_call(caller) {
-    expect reply == [refused(:out_of_turn, if is_dialed { 0x05 } else { 0x03 })]
-  } else if not @registered.values().has(request.called) {
-    expect reply == [refused(:not_registered, 0x84)]
-  } else if @waiting.find_where(peer => @registered[peer] == request.called) is some(at) {
-    terminal = @waiting.remove(at)
-    expect reply == []
-    id = offer_at(terminal.name, request.calling, request.called)
-    expect @used_ids.add((request.called, id))
-    @calls.push(ModelCall { caller, reference: request.reference, terminal, id, is_dialed })
-  } else {
-    expect reply == [:outcome(request.reference, :busy)]
-  }
-}
-
-fn Model.respond(edit self, peer: Peer, response: Response) {
-  call = @call_ringing(peer) else {
-    // It tries to respond to another terminal's offer.
-    id = @calls.first()?.id else 1
-    expect send(peer.name, :respond(id, response)) == [refused(:no_such_offer, 0x85)]
-    return
-  }
-
-  var to_terminal: List<Message> = [:ended(call.id, response.outcome)]
-  var to_caller: List<Message> = [:outcome(call.reference, response.outcome)]
-  match (call.is_dialed, response) {
-    (true, :stay) => @connected.push(call)
-    (true, :answer) => to_caller.push(:released(:terminal))
-    (false, :stay) => to_terminal.push(:released(:caller))
-    else => {}
-  }
-
-  expect send(peer.name, :respond(call.id, response)) == to_terminal
-  expect receive(call.caller.name) == to_caller
-  @calls.retain(other => other != call)
-}
-
-fn Model.open(self, peer: Peer) {
-  if @connected.first_where(call => call.terminal == peer) is some(call) {
-    expect send(peer.name, :open(call.id)) == [:opening(call.id)]
-    expect receive(call.caller.name) == [:unlock(call.reference)]
-  } else {
-    id = (@connected + @calls).first()?.id else 1
-    expect send(peer.name, :open(id)) == [refused(:not_connected, 0x85)]
-  }
-}
-
-fn Model.release(edit self, peer: Peer) {
-  reply = send(peer.name, :release)
-  if @connected.any(call => call.has(peer)) {
-    expect reply == [:released(@end_connected(peer) else panic("it's connected"))]
-  } else if @calls.find_where(call => call.caller == peer) is some(at) {
-    call = @calls.remove(at)
-    expect reply == [:outcome(call.reference, :timed_out)]
-    expect receive(call.terminal.name) == [:ended(call.id, :timed_out)]
-  } else {
-    expect reply == [refused(:out_of_turn, 0x07)]
-  }
-}
-
-// Expects the other side of the peer's connected call, if it has one, to hear that it released.
-fn Model.end_connected(edit self, peer: Peer) -> Releaser? {
-  call = @connected.remove(try @connected.find_where(each => each.has(peer)))
-  (other, releaser) = if call.caller == peer {
-    (call.terminal, Releaser.caller)
-  } else {
-    (call.caller, Releaser.terminal)
-  }
-
-  expect receive(other.name) == [:released(releaser)]
-  releaser
-}
-
-fn Model.disconnect(edit self, peer: Peer) {
-  close(peer.name)
-  _ = @end_connected(peer)
-  for call in @calls {
-    if call.caller == peer {
-      expect receive(call.terminal.name) == [:ended(call.id, :timed_out)]
-    }
-
-    if call.terminal == peer {
-      expect receive(call.caller.name) == [:outcome(call.reference, :rejected)]
-    }
-  }
-
-  @calls.retain(call => call.caller != peer and call.terminal != peer)
-  @waiting.retain(other => other != peer)
-  @registered.swap_remove(peer)
-}
-
-fn Model.let_calls_time_out(edit self) {
-  wait(30s)
-  for call in @calls {
-    expect receive(call.caller.name) == [:outcome(call.reference, :timed_out)]
-    expect receive(call.terminal.name) == [:ended(call.id, :timed_out)]
-  }
-
-  for call in @connected {
-    for peer in [call.caller, call.terminal] { expect receive(peer.name) == [:released(:switch)] }
-  }
-
-  @calls.clear()
-  @connected.clear()
-
-  // These would soon be closed for their silence.
-  for peer in Peer.all {
-    if not @registered.has(peer) { close(peer.name) }
-  }
-}
-
-fn Model.act(edit self, action: Action) {
-  match action {
-    :call(peer, floor, number, true) if @waiting.has(peer) =>
-      @call(peer, setup_from(peer, floor, number), true)
-    :register(peer, _)
-        | :wait(peer, _)
-        | :call(peer, _, _, _)
-        | :respond(peer, _)
-        | :open(peer)
-        | :release(peer) if @is_held(peer) => {}
-    :register(peer, floor) => @register(peer, extension_on(floor))
-    :wait(peer, floor) => {
-      if not @registered.has(peer) { @register(peer, extension_on(floor)) }
-      @wait(peer)
-    }
-    :call(peer, floor, number, is_dialed) => @call(peer, setup_from(peer, floor, number), is_dialed)
-    :respond(peer, response) => @respond(peer, response)
-    :stay => if @calls.first()?.terminal is some(peer) { @respond(peer, :stay) }
-    :open(peer) => @open(peer)
-    :release(peer) => @release(peer)
-    :disconnect(peer) => @disconnect(peer)
-    :let_calls_time_out => @let_calls_time_out()
-  }
-}
-
-// This also connects each peer that isn't connected.
-fn expect_silence() {
-  for peer in Peer.all { expect write_bytes(peer.name, [], 10ms).bytes() == [] }
-}
-
-// The actions together take less than the ring time and the talk time, so no call times out
-// unasked.
-test "every peer hears exactly what a plain model says" (actions: [Action; 45]) {
-  with_switch(talk_time: "30s", () => {
-    var model = Model {}
-    expect_silence()
-    for action in actions {
-      model.act(action)
-      expect_silence()
-    }
   })
 }
