@@ -1,222 +1,26 @@
 // Scripted callers and terminals use the switch at the same time, over a simulated network.
-import fake_net
 import sim
-import test_peers { Client, PeerEvent, Step, with_peers }
-import server/listener
+import test_peers { Client, Step }
 import ./message { Message }
 import ./refusal { Refusal }
-import ./session
+import ./session { Peers }
+import ./tests/peers {
+  Callee, Caller, Delay, Habit, Parting, Visitor, at_101, call_7, check_call, connect, crowd,
+  dial_102, flood_without_reading, handset, index_of, part, rejecting, run, say, scripts,
+  stop_reading, visitor_scripts, visitor_setup,
+}
 import /test/frames
 
-const switch_port = 7100
-const times = session.Times { ring: 2s, talk: 2s }
-
-// What the peers have been sent, in the order that they read it.
-shared type Transcript {
-  heard: List<(Text, Message)> = [],
-  rang: List<(Text, Offer)> = [],  // kept apart, since they're checked at every step of a flood
-}
-
-shared port Peers = Transcript { record, offers, told }
-
-fn Transcript.record(edit self, peer: Str, incoming: Message) {
-  @heard.push((peer, incoming))
-  if incoming is :offer(offer) { @rang.push((peer, offer)) }
-}
-
-fn Transcript.offers(self) -> List<(Text, Offer)> { @rang }
-
-fn Transcript.told(self, name: Str) -> List<Message> {
-  @heard.filter(((peer, _)) => peer == name).map(((_, incoming)) => incoming)
-}
-
-with fake_net, Exchange = new(), Peers = Transcript {}
-
-// These fall on both sides of the ring time and the talk time, and exactly on them.
-table Delay | ms: Int {
-  at_once   | 0
-  soon      | 500
-  at_limit  | 2000
-  late      | 2500
-}
-
-type Parting = releases | closes_sending_side | disconnects | resets | lingers
-
-// A terminal that lets its caller in stays, opens at once, opens again later and then parts.
-type Habit =
-  | responds(Response, Delay)
-  | ignores
-  | disconnects(Delay)
-  | lets_in(answer: Delay, open_again: Delay, parting: Parting)
-
-data Callee { is_at_102: Bool, habit: Habit }
-data Caller { calls_102: Bool, delay: Delay, gives_up: Delay? }
-
-fn at_101(habit: Habit) -> Callee { Callee { is_at_102: false, habit } }
-
-fn extension_of(is_102: Bool) -> Extension {
-  if is_102 { "102" } else { "101" }
-}
-
-const call_7 = Setup { reference: 7, calling: "200", called: "101" }
-
-fn connect(after_ms: Int) -> Step { Step { after_ms, action: :dial(switch_port) } }
-
-fn say(outgoing: Message, after_ms: Int = 0) -> Step {
-  Step { after_ms, action: :send(message.encode(outgoing)) }
-}
-
-// Each caller has a number of its own, by which its offer is known.
-fn setup_of(index: Int, caller: Caller) -> Setup {
-  Setup {
-    reference: u16(1000 + index),
-    calling: "2{index}",
-    called: extension_of(caller.calls_102),
-  }
-}
-
-fn scripts(callees: [Callee], callers: [Caller]) -> List<Client> {
-  var clients = List<Client>()
-  for index, callee in callees {
-    steps: List<Step> = [connect(100), say(:register(extension_of(callee.is_at_102))), say(:wait)]
-    clients.push(Client { name: "callee {index}", steps })
-    clients.push(Client {
-      name: "callee {index}",
-      steps: [Step { action: :close, after_ms: 20_000 }],
-    })
-  }
-
-  for index, caller in callers {
-    var steps: List<Step> = [
-      connect(100),
-      say(:setup(setup_of(index, caller)), 500 + caller.delay.ms),
-    ]
-    if caller.gives_up is some(delay) { steps.push(Step { action: :shutdown, after_ms: delay.ms }) }
-    clients.push(Client { name: "caller {index}", steps })
-  }
-
-  clients
-}
-
-fn index_of(peer: Str) -> Int {
-  peer.words().last()?.to_int() else panic("a peer has a number")
-}
-
-fn part(parting: Parting, after_ms: Int) -> List<Step> {
-  match parting {
-    :releases => [say(:release, after_ms)]
-    :closes_sending_side => [Step { action: :shutdown, after_ms }]
-    :disconnects => [Step { action: :close, after_ms }]
-    :resets => [Step { action: :reset, after_ms }]
-    :lingers => []
-  }
-}
-
-// Returns none for a peer that isn't one of `callees`, and so only follows its script.
-fn habit_of(callees: [Callee], peer: Str) -> Habit? {
-  if peer.starts_with("callee") { callees[index_of(peer)].habit } else { none }
-}
-
-// Returns what a terminal with this habit does when it's sent `incoming`. It waits again as soon as
-// its call is over.
-fn Habit.reaction(self, incoming: Message) -> List<Step> {
-  stays = self is :lets_in(_, _, _) | :responds(:stay, _)
-  match incoming {
-    :offer(offer) => @response_to(offer.id)
-    :ended(_, :answered) if stays => []
-    :ended(_, _) | :released(_) => [say(:wait)]
-    else => []
-  }
-}
-
-fn Habit.response_to(self, id: OfferId) -> List<Step> {
-  match self {
-    :responds(response, delay) => [say(:respond(id, response), delay.ms)]
-    :disconnects(delay) => [Step { action: :close, after_ms: delay.ms }]
-    :ignores => []
-    :lets_in(answer, open_again, parting) => {
-      opening = [say(:respond(id, :stay), answer.ms), say(:open(id)), say(:open(id), open_again.ms)]
-      opening[..] + part(parting, 0)
-    }
-  }
-}
-
-fn react(callees: [Callee], event: PeerEvent, edit received: List<u8>) -> List<Step> {
-  var steps = List<Step>()
-  for incoming in frames.take_messages(edit received) {
-    Peers.record(event.peer, incoming)
-    if habit_of(callees, event.peer) is some(habit) { steps += habit.reaction(incoming) }
-  }
-
-  steps
-}
-
-fn no_offer_is_at_two_terminals() -> Bool {
-  offers = Peers.offers().map(((_, offer)) => offer)
-  Set.of(offers.map(offer => offer.calling)).size == offers.size
-    and Set.of(offers.map(offer => (offer.called, offer.id))).size == offers.size
-}
-
-// Runs the switch and its clients for 25 seconds. Each of `callees` also acts on its habit.
-fn run(callees: [Callee], clients: [Client]) {
-  always(no_offer_is_at_two_terminals, () => {
-    _ = with_peers(
-      25s,
-      [],
-      clients,
-      (event, received) => react(callees, event, edit received),
-      () => listener.serve(
-        "127.0.0.1",
-        switch_port,
-        session.options,
-        _ => {},
-        connection => session.serve(edit connection, times),
-        (_, _) => {},
-      ),
-    )
-  })
-}
+with session
 
 // Whether the exchange has forgotten every terminal and every call.
-fn is_nothing_left() -> Bool { Exchange.lines.is_empty() and Exchange.talks.is_empty() }
-
-// Checks what a caller was told, if anything, against what became of its offer.
-fn check_call(callees: [Callee], index: Int, caller: Caller) {
-  setup = setup_of(index, caller)
-  told = Peers.told("caller {index}")
-  expect told.size <= 1
-  if told is [:outcome(reference, _)] { expect reference == setup.reference }
-
-  rang = Peers.offers().filter(((_, offer)) => offer.calling == setup.calling)
-  (peer, offer) = rang.first() else {
-    expect not told.has(:outcome(setup.reference, :answered))
-    return
-  }
-
-  callee = callees[index_of(peer)]
-  expect offer.called == setup.called and callee.is_at_102 == caller.calls_102
-
-  reply = told.first() else return
-  :outcome(_, outcome) = reply else panic("a call that rang was refused")
-  if outcome is :answered {
-    expect callee.habit is :responds(:answer | :stay, _) | :lets_in(_, _, _)
-  }
-
-  if outcome is :busy { expect callee.habit is :responds(:busy, _) }
-  for incoming in Peers.told(peer) {
-    if incoming is :ended(id, its_outcome) and id == offer.id { expect its_outcome == outcome }
-  }
-}
+pub fn is_nothing_left() -> Bool { Exchange.lines.is_empty() and Exchange.talks.is_empty() }
 
 const mixed_callees: List<Callee> = [
   at_101(:responds(:answer, :at_limit)),
   at_101(:responds(:answer, :at_once)),
   at_101(:disconnects(:soon)),
 ]
-
-fn crowd(size: Size) -> List<Caller> {
-  List.filled(size, Caller { calls_102: false, delay: :at_once, gives_up: none })
-}
 
 test "four callers at once ring three terminals, and the fourth hears busy" {
   callees = [Response.answer, Response.reject].map(response => at_101(:responds(response, :soon)))
@@ -254,22 +58,6 @@ test "whatever fails, no call rings twice or is told two outcomes" {
   for index, caller in callers { check_call(mixed_callees, index, caller) }
 
   expect is_nothing_left()
-}
-
-// A caller that dials, and parts that long afterwards, whether or not it has been answered.
-data Visitor { delay: Delay, patience: Delay, parting: Parting }
-
-fn visitor_setup(index: Int) -> Setup {
-  Setup { reference: u16(2000 + index), calling: "3{index}", called: "101" }
-}
-
-fn visitor_scripts(visitors: [Visitor]) -> List<Client> {
-  List.filled_by(visitors.size, index => {
-    Visitor { delay, patience, parting } = visitors[index]
-    steps =
-      [connect(100), say(:dial(visitor_setup(index)), 500 + delay.ms)] + part(parting, patience.ms)
-    Client { name: "visitor {index}", steps }
-  })
 }
 
 // Returns what a terminal was told from an offer until its next, without the replies about no call.
@@ -400,12 +188,6 @@ test "a dialing caller that closes its sending side is served what it sent, and 
     and refusal.cause is :out_of_turn
 }
 
-// Its session is soon stuck in sending the refusals.
-fn flood_without_reading() -> List<Step> {
-  junk = frames.blank(0x02, 20_000)
-  [Step { action: :limit_reads(0, 1000) }, Step { action: :send(junk), after_ms: 100 }]
-}
-
 test "a dialing caller that doesn't read its refusals doesn't hold up the ring time" {
   callees = [at_101(:responds(:answer, :late))]
   steps = [connect(500), say(:dial(call_7))] + flood_without_reading()
@@ -505,8 +287,6 @@ fn check_dialing_terminal(index: Int) -> List<Message> {
   replies
 }
 
-fn rejecting(delay: Delay) -> Callee { at_101(:responds(:reject, delay)) }
-
 // Every terminal rejects in good time, so a timeout would be a call that rang for nobody.
 fn check_crossing_calls(callees: [Callee], callers: [Caller]) {
   for index in 0..callees.size {
@@ -570,14 +350,6 @@ test "a waiting terminal that doesn't read its refusals doesn't keep the next fr
   run(callees, clients)
   expect Peers.offers().map(((peer, _)) => peer) == ["callee 1"]
 }
-
-// A handset that registers 101 ahead of the callees, and then takes `steps`.
-fn handset(steps: [Step]) -> Client {
-  registering = [connect(20), say(:register("101"))]
-  Client { name: "handset", steps: registering[..] + steps }
-}
-
-const stop_reading = Step { action: :limit_reads(0, 1000) }
 
 test "a handset that floods and reads nothing costs one call, and the next rings the second" {
   flood = frames.blank(each(0x05, 0x02), 100_000)
@@ -670,8 +442,6 @@ test "a handset that sends 100,000 WAITs and disconnects is noticed before the n
   run(callees, [gone] + scripts(callees, [caller]))
   expect Peers.offers().map(((peer, _)) => peer) == ["callee 0"]
 }
-
-const dial_102 = Message.dial(Setup { reference: 9, calling: "101", called: "102" })
 
 test "a DIAL that comes with a half-close is served, even behind a stray RELEASE" {
   callees = [Callee { is_at_102: true, habit: :ignores }]
