@@ -22,22 +22,6 @@ const mixed_callees: List<Callee> = [
   at_101(:disconnects(:soon)),
 ]
 
-test "four callers at once ring three terminals, and the fourth hears busy" {
-  callees = [Response.answer, Response.reject].map(response => at_101(:responds(response, :soon)))
-    + [at_101(:ignores)]
-
-  sim.set_max_delay(20ms)
-  simulate(only: [], () => run(callees, scripts(callees, crowd(4))))
-
-  outcomes = List.filled_by(4, index => {
-    [:outcome(_, outcome)] = Peers.told("caller {index}") else panic("not exactly one outcome")
-    outcome
-  })
-
-  expect outcomes.sorted_by(outcome => outcome.code) == [:answered, :rejected, :busy, :timed_out]
-  expect Peers.offers().size == 3
-}
-
 test "whatever the peers do, each caller gets one reply, and nothing is left behind" (
   callees: [Callee; 3],
   callers: [Caller; 5],

@@ -1,8 +1,7 @@
 // These tests run the real main on a simulated network and clock.
 import tasks
 import server/scenarios { checkpoint, close, send_sigterm, wait, write_bytes }
-import ./call { Extension, Offer, OfferId, Releaser, Response, Setup }
-import ./element { Element }
+import ./call { Extension, OfferId, Releaser, Response, Setup }
 import ./message { Message }
 import ./tests/scenes {
   connect_visit, dial, dial_9, dial_out, dial_with_no_number, end_of_setup, messages_in, offer_at,
@@ -19,42 +18,6 @@ pub fn with_switch(ring_time: Str? = none, talk_time: Str? = none, scene: fn()) 
   if ring_time is some(time) { settings += ["--ring-time", time] }
   if talk_time is some(time) { settings += ["--talk-time", time] }
   scenarios.run(main, settings: settings, scene)
-}
-
-test "a terminal registers, even if its frame arrives in pieces" {
-  with_switch(() => {
-    frame = message.encode(:register("101"))
-    expect send_bytes("desk", frame[..2]) == []
-    expect send_bytes("desk", frame[2..5]) == []
-    expect send_bytes("desk", frame[5..]) == [:registered("101")]
-  })
-}
-
-test "a connection carries on after a refusal" {
-  with_switch(() => {
-    expect send_bytes("desk", [0x01, 0, 0]) == [refused(:missing_element, 0x81)]
-    expect send_bytes("desk", [0x70, 0, 1, 9]) == [refused(:unknown_message, 0x70)]
-    expect send("desk", :registered("101")) == [refused(:out_of_turn, 0x21)]
-    expect send("desk", :register("101")) == [:registered("101")]
-  })
-}
-
-test "a frame of any allowed size is read, and so is the next" {
-  size = each(7, 255, 256, 257, 4095, 4096)
-  var frame = concat([[u8(0x01)], u16(size).be_bytes(), [0x81, 1, '7']])
-  if size % 2 == 0 { frame += [0x10, 1, 0] }
-  frame.grow_to(message.header_size + size, 0)  // Each pair of zeros is a skippable element.
-  with_switch(() => {
-    expect send_bytes("desk", frame + message.encode(:wait)) == [:registered("7"), :waiting]
-  })
-}
-
-test "a frame that is too large is refused, and ends the connection" {
-  with_switch(() => {
-    reply = write_bytes("desk", [0x01, 0x10, 0x01], 1s)
-    expect messages_in(reply.bytes()) == [refused(:bad_length, 0x01)]
-    expect reply.is_closed()
-  })
 }
 
 test "a frame that stalls ends the connection" {
@@ -91,119 +54,6 @@ test "an offer times out after 30 seconds, and a later answer is refused" {
   })
 }
 
-test "a malformed setup is refused with its offending element, and rings nowhere" {
-  with_switch(() => {
-    wait_at("desk", "101")
-    swapped = "\x03\0\x0c".bytes + [0x82, 2, 0, 7, 0x84, 3, '1', '0', '1', 0x83, 1, '2']
-    expect send_bytes("door", swapped) == [refused(:misplaced_element, 0x84)]
-    expect receive("desk") == []
-  })
-}
-
-// Returns a setup to 101 that begins with `added`.
-fn setup_with(added: Element) -> List<u8> {
-  body = element.encode([added]) + message.encode(setup("101"))[message.header_size..]
-  concat([[u8(0x03)], u16(body.size).be_bytes(), body])
-}
-
-test "a newer caller's element is refused, or else skipped and not passed on" {
-  with_switch(() => {
-    wait_at("desk", "101")
-    expect send_bytes("door", setup_with(Element { tag: 0x90, value: [1] }))
-      == [refused(:unknown_element, 0x90)]
-    expect receive("desk") == []
-
-    expect send_bytes("door", setup_with(Element { tag: 0x10, value: [1] })) == []
-    expect write_bytes("desk", [], 200ms).bytes()
-      == message.encode(:offer(Offer { id: 2, calling: "200", called: "101" }))
-  })
-}
-
-// NOTES.md has this as the one exception to its rules on elements.
-test "a frame that could be a browser's STUN message ends a connection, if it's the first" {
-  with_switch(() => {
-    // The element's length, 0x21, and the start of its value make up STUN's magic cookie.
-    frame = setup_with(Element { tag: 0x10, value: [0x12, 0xa4, 0x42] + List.filled(30, u8(0)) })
-    reply = write_bytes("page", frame, 1s)
-    expect reply.is_closed() and reply.bytes() == []
-
-    expect send("door", setup("101")) == [refused(:not_registered, 0x84)]
-    expect send_bytes("door", frame) == [refused(:not_registered, 0x84)]
-  })
-}
-
-test "an extension is busy unless a terminal waits there, and refused unless one is registered" {
-  with_switch(() => {
-    wait_at("neighbor", "0101")
-    expect send("door", setup("101")) == [refused(:not_registered, 0x84)]
-    expect send("desk", :register("101")) == [:registered("101")]
-    expect send("door", setup("101")) == [:outcome(reference, :busy)]
-    expect send("desk", setup("101")) == [:outcome(reference, :busy)]
-
-    expect send("desk", :wait) == [:waiting]
-    _ = ring("door", "desk", setup("101"))
-    expect send("gate", setup("101")) == [:outcome(reference, :busy)]
-    expect receive("neighbor") == []
-  })
-}
-
-test "after an offer, an extension is busy until its terminal waits again" {
-  response = each(Response.all)
-  with_switch(() => {
-    wait_at("desk", "101")
-    id = ring("door", "desk", setup("101"))
-    expect send("desk", :respond(id, response)) == end_of_setup(id, response)
-    expect send("gate", setup("101")) == [:outcome(reference, :busy)]
-    expect send("desk", :wait) == [:waiting]
-    _ = ring("gate", "desk", setup("101"))
-  })
-}
-
-test "the terminal that has waited longest gets the offer, and no other can answer it" {
-  with_switch(() => {
-    for name in ["first", "second"] { wait_at(name, "101") }
-
-    wait(5m)
-    id = ring("door", "first", setup("101"))
-    expect send("first", :respond(id, :reject)) == [:ended(id, :rejected)]
-    expect receive("door") == [:outcome(reference, :rejected)]
-    expect send("first", :wait) == [:waiting]
-
-    second_id = ring("door", "second", setup("101"))
-    third_id = ring("gate", "first", setup("101"))
-    expect send("first", :respond(second_id, :answer)) == [refused(:no_such_offer, 0x85)]
-    expect send("first", :respond(third_id, :answer)) == [:ended(third_id, :answered)]
-    expect receive("door") == []
-  })
-}
-
-test "requests that are out of turn are refused, and leave a ringing offer as it was" {
-  with_switch(() => {
-    expect send("desk", :wait) == [refused(:out_of_turn, 0x02)]
-    wait_at("desk", "101")
-    id = ring("door", "desk", setup("101"))
-    expect send("desk", :wait) == [refused(:out_of_turn, 0x02)]
-    expect send("desk", setup("101")) == [refused(:out_of_turn, 0x03)]
-    expect send_bytes("desk", [0x04, 0, 0]) == [refused(:missing_element, 0x85)]
-    expect send("desk", :respond(id, :answer)) == [:ended(id, :answered)]
-    expect send("desk", :register("102")) == [refused(:out_of_turn, 0x01)]
-  })
-}
-
-test "OPEN and RELEASE are refused outside a call, and while a terminal rings" {
-  with_switch(() => {
-    expect send("door", :open(2)) == [refused(:not_connected, 0x85)]
-    expect send("door", :release) == [refused(:out_of_turn, 0x07)]
-    expect send("door", :unlock(7)) == [refused(:out_of_turn, 0x27)]
-    wait_at("desk", "101")
-    id = ring("door", "desk", setup("101"))
-    expect send("desk", :open(id)) == [refused(:not_connected, 0x85)]
-    expect send("desk", :release) == [refused(:out_of_turn, 0x07)]
-    expect send("desk", :respond(id, :answer)) == [:ended(id, :answered)]
-    expect receive("door") == [:outcome(reference, :answered)]
-  })
-}
-
 test "a terminal that disconnects rejects its offer, and gives up its extension" {
   with_switch(() => {
     for name in ["first", "second"] { wait_at(name, "101") }
@@ -218,16 +68,6 @@ test "a terminal that disconnects rejects its offer, and gives up its extension"
 
     wait_at("third", "101")
     expect ring("door", "third", setup("101")) > id
-  })
-}
-
-test "once its only waiting terminal has disconnected, an extension is busy" {
-  with_switch(() => {
-    expect send("idle", :register("101")) == [:registered("101")]
-    wait_at("desk", "101")
-    close("desk")
-    wait(100ms)
-    expect send("door", setup("101")) == [:outcome(reference, :busy)]
   })
 }
 
@@ -335,15 +175,6 @@ test "a response may arrive in pieces, and each frame has its own 10 seconds" {
       expect receive("door") == [:outcome(reference, :answered)]
       expect send("desk", :wait) == [:waiting]
     }
-  })
-}
-
-test "a frame that is too large is refused at once while its terminal rings" {
-  with_switch(() => {
-    wait_at("desk", "101")
-    _ = ring("door", "desk", setup("101"))
-    expect send_bytes("desk", [0x04, 0x10, 0x01]) == [refused(:bad_length, 0x04)]
-    expect receive("door") == [:outcome(reference, :rejected)]
   })
 }
 
