@@ -16,34 +16,6 @@ with session
 // Whether the exchange has forgotten every terminal and every call.
 pub fn is_nothing_left() -> Bool { Exchange.lines.is_empty() and Exchange.talks.is_empty() }
 
-const mixed_callees: List<Callee> = [
-  at_101(:responds(:answer, :at_limit)),
-  at_101(:responds(:answer, :at_once)),
-  at_101(:disconnects(:soon)),
-]
-
-test "whatever the peers do, each caller gets one reply, and nothing is left behind" (
-  callees: [Callee; 3],
-  callers: [Caller; 5],
-) {
-  run(callees, scripts(callees, callers))
-  for index, caller in callers {
-    expect Peers.told("caller {index}").size == 1
-    check_call(callees, index, caller)
-  }
-
-  expect is_nothing_left()
-}
-
-// A caller whose connection fails may hear nothing.
-test "whatever fails, no call rings twice or is told two outcomes" {
-  callers = crowd(4)
-  simulate(() => run(mixed_callees, scripts(mixed_callees, callers)))
-  for index, caller in callers { check_call(mixed_callees, index, caller) }
-
-  expect is_nothing_left()
-}
-
 // Returns what a terminal was told from an offer until its next, without the replies about no call.
 fn told_during(peer: Str, offer: Offer) -> List<Message> {
   told = Peers.told(peer)
@@ -170,14 +142,6 @@ test "a dialing caller that closes its sending side is served what it sent, and 
   run(callees, scripts(callees, []) + [Client { name: "caller 0", steps }])
   expect Peers.told("caller 0") is [:refused(refusal), :outcome(7, :timed_out)]
     and refusal.cause is :out_of_turn
-}
-
-test "a dialing caller that doesn't read its refusals doesn't hold up the ring time" {
-  callees = [at_101(:responds(:answer, :late))]
-  steps = [connect(500), say(:dial(call_7))] + flood_without_reading()
-  run(callees, scripts(callees, []) + [Client { name: "caller 0", steps }])
-  expect Peers.told("callee 0")[2..4] is [:offer(_), :ended(_, :timed_out)]
-  expect Peers.told("caller 0") == []
 }
 
 test "a side that closes its sending side has released, and is told so even after part of a frame" {

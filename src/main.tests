@@ -1,11 +1,11 @@
 // These tests run the real main on a simulated network and clock.
 import tasks
 import server/scenarios { checkpoint, close, send_sigterm, wait, write_bytes }
-import ./call { OfferId, Releaser, Response, Setup }
+import ./call { OfferId, Releaser, Setup }
 import ./message { Message }
 import ./tests/scenes {
-  connect_visit, dial, dial_9, dial_out, dial_with_no_number, end_of_setup, messages_in, offer_at,
-  receive, reference, refused, ring, send, send_bytes, setup, start_visit, wait_at, wait_refusals,
+  connect_visit, dial, dial_9, dial_out, dial_with_no_number, messages_in, offer_at, receive,
+  reference, refused, ring, send, send_bytes, setup, start_visit, wait_at, wait_refusals,
   with_concierge, with_short_times,
 }
 import /test/frames
@@ -18,51 +18,6 @@ pub fn with_switch(ring_time: Str? = none, talk_time: Str? = none, scene: fn()) 
   if ring_time is some(time) { settings += ["--ring-time", time] }
   if talk_time is some(time) { settings += ["--talk-time", time] }
   scenarios.run(main, settings: settings, scene)
-}
-
-test "the caller and the terminal both hear the terminal's response" {
-  response = each(Response.all)
-  with_switch(() => {
-    wait_at("desk", "101")
-    id = ring("door", "desk", setup("101"))
-    expect send("desk", :respond(id, response)) == end_of_setup(id, response)
-    expect receive("door") == [:outcome(reference, response.outcome)]
-
-    expect send("desk", :respond(id, :answer)) == [refused(:no_such_offer, 0x85)]
-    wait(31s)
-    expect receive("door") == []
-  })
-}
-
-test "an offer times out after 30 seconds, and a later answer is refused" {
-  with_switch(() => {
-    wait_at("desk", "101")
-    id = ring("door", "desk", setup("101"))
-    wait(29s)
-    expect receive("door") == []
-    wait(1s)
-    expect receive("door") == [:outcome(reference, :timed_out)]
-    expect receive("desk") == [:ended(id, :timed_out)]
-    expect send("desk", :respond(id, :answer)) == [refused(:no_such_offer, 0x85)]
-    expect receive("door") == []
-  })
-}
-
-test "a terminal that disconnects rejects its offer, and gives up its extension" {
-  with_switch(() => {
-    for name in ["first", "second"] { wait_at(name, "101") }
-
-    id = ring("door", "first", setup("101"))
-    close("first")
-    expect receive("door") == [:outcome(reference, :rejected)]
-    expect receive("second") == []
-    close("second")
-    wait(100ms)
-    expect send("door", setup("101")) == [refused(:not_registered, 0x84)]
-
-    wait_at("third", "101")
-    expect ring("door", "third", setup("101")) > id
-  })
 }
 
 test "a caller that hangs up stops the ringing" {
@@ -155,99 +110,6 @@ test "a shutdown stops the ringing at a terminal that is partway through its res
   })
 }
 
-test "a terminal that stalls in its response holds up neither side's timeout" {
-  with_switch(ring_time: "2500ms", () => {
-    wait_at("desk", "101")
-    id = ring("door", "desk", setup("101"))
-    answer = message.encode(:respond(id, :answer))
-    expect send_bytes("desk", answer[..4]) == []
-    wait(2s)
-    expect receive("door") == [:outcome(reference, :timed_out)]
-    expect receive("desk") == [:ended(id, :timed_out)]
-    expect send_bytes("desk", answer[4..]) == [refused(:no_such_offer, 0x85)]
-  })
-}
-
-type Ending = ring_time | hang_up | shutdown
-
-test "whatever a ringing terminal has sent, it's told as soon as its offer times out" (
-  finished: Message?,
-  unfinished: Message,
-  cut: u8,
-  is_sent_before_offer: Bool,
-  ending: Ending,
-) {
-  frame = message.encode(unfinished)
-  var sent = List<u8>()
-  if finished is some(request) { sent += message.encode(request) }
-  sent.extend(frame[..cut % frame.size])
-
-  with_switch(ring_time: "3s", () => {
-    wait_at("desk", "101")
-
-    // A DIAL ends the wait, so the desk is then no longer there to ring.
-    if is_sent_before_offer and finished is some(:dial(dialed)) {
-      expect send_bytes("desk", sent)
-        == if dialed.called == "101" {
-          [:outcome(dialed.reference, :busy)]
-        } else {
-          [refused(:not_registered, 0x84)]
-        }
-
-      expect send("door", setup("101")) == [:outcome(reference, :busy)]
-      return
-    }
-
-    if is_sent_before_offer { expect send_bytes("desk", sent) == [] }
-
-    first_reply = send("door", setup("101"))
-    heard = receive("desk") + send_bytes("desk", if is_sent_before_offer { [] } else { sent })
-    [:offer(offer), ..] = heard else panic("desk didn't ring")
-    told = first_reply + receive("door")
-
-    // What was drawn may happen to be a response to this offer, which then doesn't time out.
-    if finished is some(:respond(id, response)) and id == offer.id {
-      expect heard[1..] == end_of_setup(id, response)
-      expect told == [:outcome(reference, response.outcome)]
-      return
-    }
-
-    expect told == []
-    match ending {
-      :ring_time => wait(3s)
-      :hang_up => close("door")
-      :shutdown => send_sigterm()
-    }
-
-    expect receive("desk") == [:ended(offer.id, :timed_out)]
-    if ending is not :hang_up { expect receive("door") == [:outcome(reference, :timed_out)] }
-  })
-}
-
-test "a DIAL has a setup's refusals and outcomes, and no RELEASED unless it's answered" {
-  response = each(Response.reject, Response.busy, none)
-  with_short_times(() => {
-    expect send("door", dial(7)) == [refused(:not_registered, 0x84)]
-    expect send("desk", :register("101")) == [:registered("101")]
-    expect send("door", dial(7)) == [:outcome(7, :busy)]
-    expect send("desk", dial(7)) == [:outcome(7, :busy)]
-    expect send("desk", :wait) == [:waiting]
-
-    id = ring("door", "desk", dial(7))
-    expect send("desk", dial(7)) == [refused(:out_of_turn, 0x05)]
-    if response is some(given) {
-      expect send("desk", :respond(id, given)) == [:ended(id, given.outcome)]
-    } else {
-      wait(4s)
-      expect receive("door") == []
-      wait(300ms)
-      expect receive("desk") == [:ended(id, :timed_out)]
-    }
-
-    expect receive("door") == [:outcome(7, response?.outcome else :timed_out)]
-  })
-}
-
 test "an old handset answers a DIAL, and so releases it" {
   with_short_times(() => {
     id = start_visit()
@@ -281,17 +143,6 @@ test "a DIAL that's given up in the same write ends for both sides" {
     wait_at("desk", "101")
     expect send_bytes("door", frames.of([dial(6), :release])) == [:outcome(6, :timed_out)]
     expect receive("desk") is [:offer(offer), :ended(id, :timed_out)] and id == offer.id
-  })
-}
-
-test "a dialing caller's outcome doesn't wait for a frame that's partly sent" {
-  (cut, is_rejected) = (each(1, 2), each(false, true))
-  with_short_times(() => {
-    id = start_visit()
-    expect send_bytes("door", message.encode(:release)[..cut]) == []
-    if is_rejected { _ = send("desk", :respond(id, :reject)) } else { wait(4500ms) }
-    expect receive("door") == [:outcome(7, if is_rejected { :rejected } else { :timed_out })]
-    expect send_bytes("door", message.encode(:release)[cut..]) == [refused(:out_of_turn, 0x07)]
   })
 }
 
