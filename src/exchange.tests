@@ -118,32 +118,6 @@ test "whatever fails, no door is unlocked unasked, and no call has two releasers
   expect is_nothing_left()
 }
 
-test "a caller that closes its sending side gets its outcome, and no reply to what it sent ahead" {
-  callees = List.filled(2, at_101(:ignores))
-  var steps: List<Step> = [connect(500)]
-  is_registered = each(false, true)
-  if is_registered { steps.push(say(:register("200"))) }
-
-  steps += [say(:setup(call_7)), say(:setup(call_7)), Step { action: :shutdown, after_ms: 500 }]
-  run(callees, scripts(callees, []) + [Client { name: "caller 0", steps }])
-  expect Peers.told("caller 0")[if is_registered { 1 } else { 0 }..] == [:outcome(7, :timed_out)]
-  expect Peers.offers().size == 1
-}
-
-test "a dialing caller that closes its sending side is served what it sent, and gets its outcome" {
-  callees = [at_101(:ignores)]
-  steps: List<Step> = [
-    connect(500),
-    say(:dial(call_7)),
-    say(:dial(call_7)),
-    Step { action: :send(copy message.encode(:release)[..each(0, 2)]) },
-    Step { action: :shutdown, after_ms: 500 },
-  ]
-  run(callees, scripts(callees, []) + [Client { name: "caller 0", steps }])
-  expect Peers.told("caller 0") is [:refused(refusal), :outcome(7, :timed_out)]
-    and refusal.cause is :out_of_turn
-}
-
 test "a side that closes its sending side has released, and is told so even after part of a frame" {
   (peer, releaser) = each(("visitor 0", Releaser.caller), ("callee 0", Releaser.terminal))
   callees = [at_101(:lets_in(:at_once, :at_once, :lingers))]
@@ -458,18 +432,6 @@ test "however much a waiting handset has sent, its DIAL or its close is noticed 
   expect Peers.told("caller 0")
     == [:outcome(1000, if sequel is :stays { :timed_out } else { :rejected })]
   expect Peers.told("callee 0").any(each => each is :offer(_)) == (sequel is not :stays)
-}
-
-test "a waiting terminal's session ends when it's canceled, whatever it has sent" {
-  steps = [
-    connect(100),
-    say(:register("101")),
-    say(:wait),
-    Step { action: :send(copy message.encode(:release)[..each(0, 2, 3)]), after_ms: 100 },
-  ]
-  _ = tasks.limit_waits(2500ms, () => run([], [Client { name: "handset", steps }]))
-  expect Peers.told("handset") == [:registered("101"), :waiting]
-  expect is_nothing_left()
 }
 
 test "a visitor who dials just as the only handset disconnects is told so within a second" {

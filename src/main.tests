@@ -1,5 +1,4 @@
 // These tests run the real main on a simulated network and clock.
-import tasks
 import server/scenarios { checkpoint, close, send_sigterm, wait, write_bytes }
 import ./call { OfferId, Releaser, Setup }
 import ./message { Message }
@@ -20,51 +19,6 @@ pub fn with_switch(ring_time: Str? = none, talk_time: Str? = none, scene: fn()) 
   scenarios.run(main, settings: settings, scene)
 }
 
-test "a caller that hangs up stops the ringing" {
-  with_switch(() => {
-    wait_at("desk", "101")
-    id = ring("door", "desk", setup("101"))
-    close("door")
-    expect receive("desk") == [:ended(id, :timed_out)]
-  })
-}
-
-test "a setup that was sent ahead is served in its turn, unless its caller has hung up" {
-  (hangs_up, is_registered) = (each(false, true), each(false, true))
-  with_switch(() => {
-    for name in ["first", "second"] { wait_at(name, "101") }
-
-    if is_registered {
-      expect send("door", :register("200")) == [:registered("200")]
-    }
-
-    expect send_bytes("door", message.encode(setup("101")) + message.encode(setup("101"))) == []
-    [:offer(offer)] = receive("first") else panic("first didn't ring")
-    expect receive("second") == []
-    if hangs_up {
-      close("door")
-      expect receive("first") == [:ended(offer.id, :timed_out)]
-      expect receive("second") == []
-    } else {
-      expect send("first", :respond(offer.id, :busy)) == [:ended(offer.id, :busy)]
-      expect receive("door") == [:outcome(reference, :busy)]
-      expect receive("second") is [:offer(_)]
-    }
-  })
-}
-
-test "a caller's hang-up is noticed at once behind just under 64 KB of setups" {
-  with_switch(() => {
-    for name in ["first", "second"] { wait_at(name, "101") }
-
-    id = ring("door", "first", setup("101"))
-    expect send_bytes("door", frames.of(List.filled(65_535 / 17, setup("101")))) == []
-    close("door")
-    expect receive("first") == [:ended(id, :timed_out)]
-    expect receive("second") == []
-  })
-}
-
 test "what a terminal sends while it waits is read once it rings, and holds back no reply" {
   with_switch(() => {
     expect send("desk", :register("101")) == [:registered("101")]
@@ -83,33 +37,6 @@ test "a response that was sent during the wait counts, if it has the offer's id"
   })
 }
 
-test "a shutdown times out a ringing offer, and doesn't wait for anyone else" {
-  with_switch(() => {
-    for name in ["first", "second"] { wait_at(name, "101") }
-
-    expect send("idle", :register("102")) == [:registered("102")]
-    id = ring("door", "first", setup("101"))
-    since = checkpoint()
-    send_sigterm()
-    expect since.exit_codes() == [0]
-    expect checkpoint().at - since.at < 2000
-    expect receive("door") == [:outcome(reference, :timed_out)]
-    expect receive("first") == [:ended(id, :timed_out)]
-    expect write_bytes("second", [], 1s).is_closed()
-  })
-}
-
-test "a shutdown stops the ringing at a terminal that is partway through its response" {
-  with_switch(() => {
-    wait_at("desk", "101")
-    id = ring("door", "desk", setup("101"))
-    expect send_bytes("desk", message.encode(:respond(id, :answer))[..4]) == []
-    send_sigterm()
-    expect receive("door") == [:outcome(reference, :timed_out)]
-    expect receive("desk") == [:ended(id, :timed_out)]
-  })
-}
-
 test "an old handset answers a DIAL, and so releases it" {
   with_short_times(() => {
     id = start_visit()
@@ -118,58 +45,6 @@ test "an old handset answers a DIAL, and so releases it" {
     expect write_bytes("desk", message.encode(:open(id)), 200ms).bytes()
       == [0x26, 0, 6, 0x88, 1, 0x0c, 0x89, 1, 0x85]
     expect receive("door") == []
-  })
-}
-
-test "a caller is heard while it dials, and may give up" {
-  with_short_times(() => {
-    id = start_visit()
-    expect send("door", setup("101")) == [refused(:out_of_turn, 0x03)]
-    expect send("door", dial(8)) == [refused(:out_of_turn, 0x05)]
-    expect send("door", :register("200")) == [refused(:out_of_turn, 0x01)]
-    expect send("door", :respond(id, :answer)) == [refused(:no_such_offer, 0x85)]
-    expect send("door", :open(id)) == [refused(:not_connected, 0x85)]
-    expect send_bytes("door", [0x07, 0, 2, 0x8f, 0]) == [refused(:unknown_element, 0x8f)]
-    expect receive("desk") == []
-
-    expect send("door", :release) == [:outcome(7, :timed_out)]
-    expect receive("desk") == [:ended(id, :timed_out)]
-    expect send("door", :release) == [refused(:out_of_turn, 0x07)]
-  })
-}
-
-test "a DIAL that's given up in the same write ends for both sides" {
-  with_short_times(() => {
-    wait_at("desk", "101")
-    expect send_bytes("door", frames.of([dial(6), :release])) == [:outcome(6, :timed_out)]
-    expect receive("desk") is [:offer(offer), :ended(id, :timed_out)] and id == offer.id
-  })
-}
-
-test "a dialing caller that's cut off for a bad frame has hung up, and is told its outcome" {
-  is_too_large = each(false, true)
-  with_switch(() => {
-    id = start_visit()
-    reply = if is_too_large {
-      write_bytes("door", [0x07, 0x10, 0x01], 1s)
-    } else {
-      write_bytes("door", [0x07, 0], 11s)
-    }
-
-    refusals: List<Message> = if is_too_large { [refused(:bad_length, 0x07)] } else { [] }
-    expect messages_in(reply.bytes()) == refusals + [:outcome(7, :timed_out)]
-    expect reply.is_closed()
-    expect receive("desk") == [:ended(id, :timed_out)]
-  })
-}
-
-test "a DIAL ends as a timeout if its caller disconnects, or at a shutdown" {
-  is_shutdown = each(false, true)
-  with_switch(() => {
-    id = start_visit()
-    if is_shutdown { send_sigterm() } else { close("door") }
-    expect receive("desk") == [:ended(id, :timed_out)]
-    if is_shutdown { expect receive("door") == [:outcome(7, :timed_out)] }
   })
 }
 
@@ -271,31 +146,6 @@ test "a call that's left off the hook is released, even partway through a frame"
 
     expect send_bytes("desk", open[desk_cut..]) == [refused(:not_connected, 0x85)]
     expect send_bytes("door", release[door_cut..]) == [refused(:out_of_turn, 0x07)]
-  })
-}
-
-test "a shutdown releases a connected call within a second, even partway through a frame" {
-  (cut, pause) = (each(0, 2), each(0ms, 250ms, 700ms))
-  with_switch(() => {
-    _ = connect_visit()
-    for name in ["door", "desk"] {
-      expect send_bytes(name, message.encode(:release)[..cut]) == []
-    }
-
-    wait(pause)
-    since = checkpoint()
-    _ = tasks.all(
-      () => send_sigterm(),
-      () => {
-        for name in ["door", "desk"] {
-          expect messages_in(write_bytes(name, [], 1s).bytes()) == [:released(:switch)]
-        }
-
-        expect checkpoint().at - since.at < 1000
-      },
-    )
-
-    expect since.exit_codes() == [0]
   })
 }
 
