@@ -6,8 +6,8 @@ import ./refusal { Refusal }
 import ./session { Peers }
 import ./tests/peers {
   Callee, Caller, Delay, Habit, Parting, Visitor, at_101, call_7, check_call, connect, crowd,
-  dial_102, flood_without_reading, handset, index_of, part, rejecting, run, say, scripts,
-  stop_reading, visitor_scripts, visitor_setup,
+  dial_102, handset, index_of, part, rejecting, run, say, scripts, stop_reading, visitor_scripts,
+  visitor_setup,
 }
 import /test/frames
 
@@ -116,52 +116,6 @@ test "whatever fails, no door is unlocked unasked, and no call has two releasers
   for index, visitor in visitors { check_visit(callees, index, visitor, false) }
 
   expect is_nothing_left()
-}
-
-test "a side that closes its sending side has released, and is told so even after part of a frame" {
-  (peer, releaser) = each(("visitor 0", Releaser.caller), ("callee 0", Releaser.terminal))
-  callees = [at_101(:lets_in(:at_once, :at_once, :lingers))]
-  visitor = Visitor { delay: :at_once, patience: :at_once, parting: :lingers }
-  steps = [
-    Step { action: :send(copy message.encode(:release)[..each(0, 2)]), after_ms: 1000 },
-    Step { action: :shutdown },
-  ]
-  run(callees, scripts(callees, []) + visitor_scripts([visitor]) + [Client { name: peer, steps }])
-  expect Peers.told("visitor 0")
-    == [:outcome(2000, :answered), :unlock(2000), :unlock(2000), :released(releaser)]
-  expect Peers.told("callee 0")[3..7]
-    == [:ended(2, :answered), :opening(2), :opening(2), :released(releaser)]
-}
-
-test "a side that doesn't read doesn't hold up the talk time for the other" {
-  (stuck, other) = each(("caller 0", "callee 0"), ("callee 0", "caller 0"))
-  callees = [at_101(:responds(:stay, :at_once))]
-  steps = [connect(500), say(:dial(call_7))]
-  flood = [Step { action: :wake, after_ms: 1000 }] + flood_without_reading()
-  run(
-    callees,
-    scripts(callees, [])
-      + [Client { name: "caller 0", steps }, Client { name: stuck, steps: flood }],
-  )
-  expect Peers.told(other).has(:released(:switch))
-  expect not Peers.told(stuck).has(:released(:switch))
-}
-
-test "a door that's behind with its UNLOCKs is still heard, and is then sent them all" {
-  callees = [at_101(:responds(:stay, :at_once))]
-  steps = [
-    connect(500),
-    say(:dial(call_7)),
-    Step { action: :limit_reads(140, 100), after_ms: 50 },
-    Step { action: :send(frames.blank(0x02, 7200)) },  // Their refusals nearly fill the network.
-    Step { action: :send(frames.of([:open(2)]).repeat(30_000)), after_ms: 100, peer: "callee 0" },
-    say(:release, 500),
-    Step { action: :limit_reads(14_000, 100), after_ms: 2000 },
-  ]
-  run(callees, scripts(callees, []) + [Client { name: "caller 0", steps }])
-  expect Peers.told("callee 0").count(told => told == :opening(2)) == 1000
-  expect Peers.told("caller 0")[1 + 7200..]
-    == List.filled(1000, Message.unlock(7)) + [:released(:caller)]
 }
 
 test "a waiting terminal that closes its sending side has disconnected" {

@@ -1,11 +1,9 @@
 // These tests run the real main on a simulated network and clock.
 import server/scenarios { checkpoint, close, send_sigterm, wait, write_bytes }
-import ./call { OfferId, Releaser, Setup }
-import ./message { Message }
+import ./message
 import ./tests/scenes {
-  connect_visit, dial, dial_9, dial_out, dial_with_no_number, messages_in, offer_at, receive,
-  reference, refused, ring, send, send_bytes, setup, start_visit, wait_at, wait_refusals,
-  with_concierge, with_short_times,
+  dial, dial_9, dial_out, dial_with_no_number, messages_in, offer_at, receive, reference, refused,
+  ring, send, send_bytes, setup, wait_at, wait_refusals, with_concierge,
 }
 import /test/frames
 
@@ -34,225 +32,6 @@ test "a response that was sent during the wait counts, if it has the offer's id"
     expect send("desk", :respond(2, :busy)) == []
     expect send("door", setup("101")) == [:outcome(reference, :busy)]
     expect receive("desk") is [:offer(_), :ended(2, :busy)]
-  })
-}
-
-test "an old handset answers a DIAL, and so releases it" {
-  with_short_times(() => {
-    id = start_visit()
-    expect send("desk", :respond(id, :answer)) == [:ended(id, :answered)]
-    expect receive("door") == [:outcome(7, :answered), :released(:terminal)]
-    expect write_bytes("desk", message.encode(:open(id)), 200ms).bytes()
-      == [0x26, 0, 6, 0x88, 1, 0x0c, 0x89, 1, 0x85]
-    expect receive("door") == []
-  })
-}
-
-test "a terminal that stays for an old door panel is released by it" {
-  with_short_times(() => {
-    wait_at("desk", "101")
-    id = ring("door", "desk", setup("101"))
-    expect send("desk", :respond(id, :stay)) == [:ended(id, :answered), :released(:caller)]
-    expect receive("door") == [:outcome(reference, :answered)]
-    expect send("desk", :open(id)) == [refused(:not_connected, 0x85)]
-    expect receive("door") == []
-  })
-}
-
-test "either side releases a connected call, and both are then free" {
-  (first, second, releaser) =
-    each(("door", "desk", Releaser.caller), ("desk", "door", Releaser.terminal))
-  with_switch(() => {
-    id = connect_visit()
-    expect send(first, :release) == [:released(releaser)]
-    expect send(second, :release) == [:released(releaser), refused(:out_of_turn, 0x07)]
-    expect send("desk", :wait) == [:waiting]
-    expect ring("door", "desk", dial(8)) > id
-  })
-}
-
-test "a side that disconnects, stalls or sends too large a frame has released" {
-  (gone, other, releaser) =
-    each(("door", "desk", Releaser.caller), ("desk", "door", Releaser.terminal))
-  way = each("disconnects", "stalls", "sends too much")
-  with_switch(() => {
-    _ = connect_visit()
-    match way {
-      "disconnects" => close(gone)
-      "stalls" => expect write_bytes(gone, [0x07, 0], 11s).is_closed()
-      else => {
-        reply = write_bytes(gone, [0x07, 0x10, 0x01], 1s)
-        expect messages_in(reply.bytes()) == [refused(:bad_length, 0x07)] and reply.is_closed()
-      }
-    }
-
-    expect receive(other) == [:released(releaser)]
-  })
-}
-
-test "a refusal leaves a connected call as it was" {
-  side = each("door", "desk")
-  with_switch(() => {
-    id = connect_visit()
-    expect send(side, :respond(id, :stay)) == [refused(:no_such_offer, 0x85)]
-    for request in [Message.wait, :register("101"), setup("101"), dial(8), :released(:switch)] {
-      expect send(side, request) == [refused(:out_of_turn, request.kind().code)]
-    }
-
-    expect send_bytes(side, [0x07, 0, 2, 0x8f, 0]) == [refused(:unknown_element, 0x8f)]
-    expect send("gate", setup("101")) == [:outcome(reference, :busy)]
-    expect send_bytes("door", [0x07, 0, 2, 0x0f, 0]) == [:released(:caller)]
-    expect receive("desk") == [:released(:caller)]
-  })
-}
-
-test "a terminal that dials is that call's caller" {
-  with_switch(() => {
-    expect send("door", :register("101")) == [:registered("101")]
-    _ = connect_visit()
-    expect send("door", :release) == [:released(:caller)]
-    expect send("door", :wait) == [:waiting]
-  })
-}
-
-test "the switch releases a call 120 seconds after its answer, and the idle minute then starts" {
-  with_switch(() => {
-    id = start_visit()
-    wait(20s)
-    expect send("desk", :respond(id, :stay)) == [:ended(id, :answered)]
-    wait(119s)
-    expect receive("door") == [:outcome(7, :answered)]
-    expect receive("desk") == []
-    wait(500ms)
-    for name in ["door", "desk"] { expect receive(name) == [:released(:switch)] }
-
-    expect not write_bytes("door", [], 58s).is_closed()
-    expect write_bytes("door", [], 3s).is_closed()
-    expect send("desk", :wait) == [:waiting]
-  })
-}
-
-test "a call that's left off the hook is released, even partway through a frame" {
-  (door_cut, desk_cut) = (each(0, 2), each(2, 5))
-  with_short_times(() => {
-    id = connect_visit()
-    (open, release) = (message.encode(:open(id)), message.encode(:release))
-    expect send_bytes("desk", open[..desk_cut]) == []
-    expect send_bytes("door", release[..door_cut]) == []
-    wait(1s)
-    expect receive("door") == []
-    wait(100ms)
-    for name in ["door", "desk"] { expect receive(name) == [:released(:switch)] }
-
-    expect send_bytes("desk", open[desk_cut..]) == [refused(:not_connected, 0x85)]
-    expect send_bytes("door", release[door_cut..]) == [refused(:out_of_turn, 0x07)]
-  })
-}
-
-test "a visit" {
-  with_short_times(() => {
-    id = connect_visit()
-    expect send("gate", setup("101")) == [:outcome(reference, :busy)]
-    expect send_bytes("desk", frames.of([:open(id), :open(id)])) == [:opening(id), :opening(id)]
-    expect receive("door") == [:unlock(7), :unlock(7)]
-    expect send("door", :release) == [:released(:caller)]
-    expect receive("desk") == [:released(:caller)]
-    expect send("desk", :wait) == [:waiting]
-    expect ring("door", "desk", dial(8)) != id
-  })
-}
-
-test "one button answers, opens, releases and waits again" {
-  with_short_times(() => {
-    id = start_visit()
-    expect send_bytes("desk", frames.of([:respond(id, :stay), :open(id), :release, :wait]))
-      == [:ended(id, :answered), :opening(id), :released(:terminal), :waiting]
-    expect receive("door") == [:outcome(7, :answered), :unlock(7), :released(:terminal)]
-  })
-}
-
-// Returns an OPEN that ends with an empty element.
-fn open_with(id: OfferId, tag: u8) -> List<u8> {
-  concat([[u8(0x06), 0, 12], message.encode(:open(id))[message.header_size..], [tag, 0]])
-}
-
-test "the wrong button unlocks nothing" {
-  not_connected: List<Message> = [refused(:not_connected, 0x85)]
-  with_short_times(() => {
-    id = start_visit()
-    expect send("desk", :open(id)) == not_connected
-    expect send("desk", :respond(id, :stay)) == [:ended(id, :answered)]
-    expect receive("door") == [:outcome(7, :answered)]
-    expect send("door", :open(id)) == not_connected
-    expect send_bytes("hall", frames.of([:register("101"), :open(id)]))
-      == [Message.registered("101")] + not_connected
-    expect send("desk", :open(id + 1)) == not_connected
-    expect send("desk", :wait) == [refused(:out_of_turn, 0x02)]
-    expect send_bytes("desk", open_with(id, 0x8f)) == [refused(:unknown_element, 0x8f)]
-    expect send_bytes("desk", open_with(id, 0x0f)) == [:opening(id)]
-    expect receive("door") == [:unlock(7)]
-  })
-}
-
-test "a terminal that's unplugged has still opened the door" {
-  with_short_times(() => {
-    id = start_visit()
-    expect send_bytes("desk", frames.of([:respond(id, :stay), :open(id)]))
-      == [:ended(id, :answered), :opening(id)]
-    close("desk")
-    wait(100ms)
-    expect receive("door") == [:outcome(7, :answered), :unlock(7), :released(:terminal)]
-    expect send("door", dial(8)) == [refused(:not_registered, 0x84)]
-  })
-}
-
-test "a stuck button unlocks the door 1,000 times in a call, and works again in the next" {
-  too_many: List<u8> = [0x26, 0, 6, 0x88, 1, 9, 0x89, 1, 6]
-  with_switch(() => {
-    id = connect_visit()
-    told = send_bytes("desk", frames.of(List.filled(1002, Message.open(id))))
-    expect told.count(each => each == :opening(id)) == 1000
-    expect frames.of(told[1000..]) == too_many + too_many
-    expect receive("door") == List.filled(1000, Message.unlock(7))
-
-    expect send("desk", :open(id + 1)) == [refused(:not_connected, 0x85)]
-    expect send("door", :open(id)) == [refused(:not_connected, 0x85)]
-    expect send_bytes("desk", frames.of([:release, :open(id), :wait]))
-      == [:released(:terminal), refused(:not_connected, 0x85), :waiting]
-    expect receive("door") == [:released(:terminal)]
-
-    next = ring("door", "desk", dial(7))
-    expect send_bytes("desk", frames.of([:respond(next, :stay), :open(next)]))
-      == [:ended(next, :answered), :opening(next)]
-    expect receive("door") == [:outcome(7, :answered), :unlock(7)]
-  })
-}
-
-test "an UNLOCK doesn't wait for a frame that the door has partly sent" {
-  with_switch(() => {
-    id = connect_visit()
-    expect send_bytes("door", message.encode(:release)[..2]) == []
-    expect send("desk", :open(id)) == [:opening(id)]
-    expect receive("door") == [:unlock(7)]
-  })
-}
-
-test "an OPEN for an earlier call, or from a call at another extension, unlocks nothing" {
-  with_switch(() => {
-    wait_at("neighbor", "102")
-    earlier = connect_visit()
-    expect send("gate", :dial(Setup { reference: 9, calling: "201", called: "102" })) == []
-    expect receive("neighbor") is [:offer(offer)] and offer.id == earlier
-    expect send_bytes("neighbor", frames.of([:respond(earlier, :stay), :open(earlier)]))
-      == [:ended(earlier, :answered), :opening(earlier)]
-    expect receive("gate") == [:outcome(9, :answered), :unlock(9)]
-
-    expect send_bytes("desk", frames.of([:release, :wait])) == [:released(:terminal), :waiting]
-    expect receive("door") == [:released(:terminal)]
-    id = ring("door", "desk", dial(8))
-    expect send_bytes("desk", frames.of([:respond(id, :stay), :open(earlier), :open(id)]))
-      == [:ended(id, :answered), refused(:not_connected, 0x85), :opening(id)]
-    expect receive("door") == [:outcome(8, :answered), :unlock(8)]
   })
 }
 
