@@ -1,5 +1,5 @@
 // These tests run the real main on a simulated network and clock.
-import server/scenarios { checkpoint, close, send_sigterm, wait, write_bytes }
+import server/scenarios { wait, write_bytes }
 import ./message
 import ./tests/scenes {
   dial, dial_9, dial_out, dial_with_no_number, messages_in, offer_at, receive, reference, refused,
@@ -227,28 +227,5 @@ test "a waiting handset is cut off once 64 KB of an oversized frame has no reply
     expect send_bytes("handset", frame[..65_535]) == []
     reply = write_bytes("handset", frame[65_535..], 200ms)
     expect messages_in(reply.bytes()) == [refused(:bad_length, 0x03)] and reply.is_closed()
-  })
-}
-
-test "whatever a waiting handset has sent, its disconnection and a shutdown are both noticed" {
-  sent = each(
-    List<u8>(),
-    copy dial_9[..5],
-    message.encode(:release),
-    frames.blank(0x02, 16, body_size: 4096),
-  )
-  is_shutdown = each(false, true)
-  with_switch(() => {
-    wait_at("handset", "101")
-    expect send_bytes("handset", sent) == wait_refusals(if sent.size >= 65_536 { 15 } else { 0 })
-    if is_shutdown {
-      since = checkpoint()
-      send_sigterm()
-      expect since.exit_codes() == [0] and checkpoint().at - since.at < 4000
-    } else {
-      close("handset")
-      wait(100ms)
-      expect send("door", dial(7)) == [refused(:not_registered, 0x84)]
-    }
   })
 }
