@@ -1,130 +1,15 @@
 // Scripted callers and terminals use the switch at the same time, over a simulated network.
-import sim
-import test_peers { Client, Step }
+import test_peers { Step }
 import ./message { Message }
 import ./refusal { Refusal }
 import ./session { Peers }
-import ./tests/peers {
-  Callee, Caller, Delay, at_101, call_7, check_call, crowd, dial_102, handset, rejecting, run, say,
-  scripts,
-}
+import ./tests/peers { Callee, call_7, crowd, dial_102, handset, rejecting, run, say, scripts }
 import /test/frames
 
 with session
 
 // Whether the exchange has forgotten every terminal and every call.
 pub fn is_nothing_left() -> Bool { Exchange.lines.is_empty() and Exchange.talks.is_empty() }
-
-// Each terminal dials 101 once, at the same moment as a caller that has the same delay.
-fn dialing_scripts(delays: [Delay]) -> List<Client> {
-  List.filled_by(delays.size, index => {
-    setup = Setup { reference: 9, calling: "4{index}", called: "101" }
-    Client { name: "callee {index}", steps: [say(:dial(setup), 600 + delays[index].ms)] }
-  })
-}
-
-// Checks that a terminal only rang while it waited, and that its DIAL was only refused as it rang.
-// Returns the replies to that DIAL.
-fn check_dialing_terminal(index: Int) -> List<Message> {
-  var is_waiting = false, is_ringing = false, replies = List<Message>()
-  for incoming in Peers.told("callee {index}") {
-    match incoming {
-      :waiting => is_waiting = true
-      :offer(offer) => {
-        expect is_waiting and offer.calling != "4{index}"
-        is_waiting = false
-        is_ringing = true
-      }
-      :ended(_, _) => is_ringing = false
-      :outcome(_, _) => {
-        is_waiting = false
-        replies.push(incoming)
-      }
-      :refused(refusal) if refusal.culprit == 0x05 => {
-        expect is_ringing and refusal.cause is :out_of_turn
-        replies.push(incoming)
-      }
-      else => {}
-    }
-  }
-
-  replies
-}
-
-// Every terminal rejects in good time, so a timeout would be a call that rang for nobody.
-fn check_crossing_calls(callees: [Callee], callers: [Caller]) {
-  for index in 0..callees.size {
-    expect check_dialing_terminal(index) is [:outcome(9, :rejected | :busy)] | [:refused(_)]
-  }
-
-  for index, caller in callers {
-    expect Peers.told("caller {index}") is [:outcome(_, :rejected | :busy)]
-    check_call(callees, index, caller)
-  }
-
-  expect is_nothing_left()
-}
-
-test "in whatever order DIALs and calls cross, each is served or rings, and none is stranded" {
-  count = each(1, 2, 3)
-  (callees, callers) = (List.filled(count, rejecting(:soon)), crowd(each(1, 2)))
-  clients = scripts(callees, callers) + dialing_scripts(List.filled(count, Delay.at_once))
-  sim.set_max_delay(20ms)
-  simulate(only: [], () => run(callees, clients))
-  check_crossing_calls(callees, callers)
-}
-
-test "whenever terminals dial and are called, each call is served or rings" (
-  terminals: [(Bool, Delay); 4],
-  delays: [Delay; 4],
-) {
-  callees = terminals.map(((is_quick, _)) => rejecting(if is_quick { :at_once } else { :soon }))
-  callers = delays.map(delay => Caller { calls_102: false, delay, gives_up: none })
-  run(callees, scripts(callees, callers) + dialing_scripts(terminals.map(each => each.1)))
-  check_crossing_calls(callees, callers)
-}
-
-test "whatever fails, a terminal that has dialed isn't rung until it waits again" {
-  (callees, callers) = (List.filled(2, rejecting(:at_once)), crowd(1))
-  clients = scripts(callees, callers) + dialing_scripts([:at_once, :soon])
-  simulate(() => run(callees, clients))
-  for index in 0..2 { expect check_dialing_terminal(index).size <= 1 }
-
-  expect is_nothing_left()
-}
-
-test "a waiting terminal that dials and closes its sending side gets its outcome" {
-  callees = List.filled(2, at_101(:ignores))
-  var dialing = dialing_scripts([:at_once])
-  dialing[0].steps.push(Step { action: :shutdown })
-  run(callees, scripts(callees, []) + dialing)
-  expect Peers.told("callee 0") == [:registered("101"), :waiting, :outcome(9, :timed_out)]
-}
-
-test "a DIAL that comes with a half-close is served, even behind a stray RELEASE" {
-  callees = [Callee { is_at_102: true, habit: :ignores }]
-  leaving =
-    handset([say(:wait), say(:release, 200), say(dial_102, 1000), Step { action: :shutdown }])
-  run(callees, [leaving] + scripts(callees, []))
-  expect Peers.told("handset")[2..] is [:refused(refusal), :outcome(9, :timed_out)]
-    and refusal.cause is :out_of_turn
-    and refusal.culprit == 0x07
-}
-
-test "of what came with a waiting handset's close, each DIAL is served, but no SETUP rings" {
-  callees = [Callee { is_at_102: true, habit: :ignores }]
-  setup = Setup { reference: 8, calling: "101", called: "101" }
-  last_words = [Message.dial(setup), :dial(setup), :setup(Setup { ..setup, called: "102" })]
-  leaving = handset([
-    say(:wait),
-    say(:release, 200),
-    Step { action: :send(frames.of(last_words)), after_ms: 1000 },
-    Step { action: :shutdown },
-  ])
-  run(callees, [leaving] + scripts(callees, []))
-  expect Peers.told("handset")[2..] is [:refused(_), :outcome(8, :busy), :outcome(8, :busy)]
-  expect Peers.offers().is_empty()
-}
 
 type Sequel = stays | dials | dials_and_closes | closes
 

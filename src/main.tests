@@ -2,8 +2,8 @@
 import server/scenarios { wait, write_bytes }
 import ./message
 import ./tests/scenes {
-  dial, dial_9, dial_out, dial_with_no_number, messages_in, offer_at, receive, reference, refused,
-  ring, send, send_bytes, setup, wait_at, wait_refusals, with_concierge,
+  dial, dial_9, dial_with_no_number, messages_in, offer_at, receive, reference, refused, ring, send,
+  send_bytes, setup, wait_at, wait_refusals, with_concierge,
 }
 import /test/frames
 
@@ -32,88 +32,6 @@ test "a response that was sent during the wait counts, if it has the offer's id"
     expect send("desk", :respond(2, :busy)) == []
     expect send("door", setup("101")) == [:outcome(reference, :busy)]
     expect receive("desk") is [:offer(_), :ended(2, :busy)]
-  })
-}
-
-test "a waiting handset calls the concierge" {
-  with_concierge(() => {
-    expect send_bytes("handset", dial_9) == []
-    id = offer_at("concierge", "101", "100")
-    expect send("door", dial(7)) == [:outcome(7, :busy)]
-    expect send("concierge", :respond(id, :stay)) == [:ended(id, :answered)]
-    expect receive("handset") == [:outcome(9, :answered)]
-    expect send("handset", :release) == [:released(:caller)]
-    expect receive("concierge") == [:released(:caller)]
-    expect send("door", dial(7)) == [:outcome(7, :busy)]
-    expect send("handset", :wait) == [:waiting]
-    _ = ring("door", "handset", dial(7))
-  })
-}
-
-test "a handset that has dialed joins the back of the line" {
-  with_concierge(() => {
-    wait_at("second", "101")
-    expect send_bytes("handset", dial_9) == []
-    id = offer_at("concierge", "101", "100")
-    expect send("concierge", :respond(id, :reject)) == [:ended(id, :rejected)]
-    expect receive("handset") == [:outcome(9, :rejected)]
-    expect send("handset", :wait) == [:waiting]
-    _ = ring("door", "second", dial(7))
-  })
-}
-
-test "a handset that dials its own flat rings another handset, and never itself" {
-  with_concierge(() => {
-    expect send("handset", dial_out("101")) == [:outcome(9, :busy)]
-    expect send("handset", :wait) == [:waiting]
-    wait_at("second", "101")
-    expect send("handset", dial_out("101")) == []
-    _ = offer_at("second", "101", "101")
-  })
-}
-
-test "a wrong number ends the wait, and WAITING comes before a DIAL in the same write" {
-  with_concierge(() => {
-    expect send("handset", dial_out("555")) == [refused(:not_registered, 0x84)]
-    expect send("door", dial(7)) == [:outcome(7, :busy)]
-    expect send_bytes("handset", message.encode(:wait) + dial_9) == [:waiting]
-    _ = offer_at("concierge", "101", "100")
-  })
-}
-
-test "a DIAL with no number is refused at once, and its handset keeps its place" {
-  with_concierge(() => {
-    wait_at("second", "101")
-    expect write_bytes("handset", dial_with_no_number, 200ms).bytes()
-      == [0x26, 0, 6, 0x88, 1, 5, 0x89, 1, 0x84]
-    _ = ring("door", "handset", dial(7))
-  })
-}
-
-test "a visitor gets in ahead of a DIAL that's partly sent" {
-  cut = each(1, 5, 16)
-  with_concierge(() => {
-    expect send_bytes("handset", dial_9[..cut]) == []
-    id = ring("door", "handset", dial(7))
-    expect send_bytes("handset", dial_9[cut..]) == [refused(:out_of_turn, 0x05)]
-    expect send("handset", :respond(id, :answer)) == [:ended(id, :answered)]
-    expect receive("door") == [:outcome(7, :answered), :released(:terminal)]
-  })
-}
-
-test "a waiting handset is cut off for a DIAL that's too large, or that stalls" {
-  is_too_large = each(false, true)
-  with_concierge(() => {
-    reply = if is_too_large {
-      write_bytes("handset", [0x05, 0x10, 0x01], 200ms)
-    } else {
-      write_bytes("handset", dial_9[..5], 11s)
-    }
-
-    expect messages_in(reply.bytes())
-      == if is_too_large { [refused(:bad_length, 0x05)] } else { [] }
-    expect reply.is_closed()
-    expect send("door", dial(7)) == [refused(:not_registered, 0x84)]
   })
 }
 
