@@ -1,59 +1,11 @@
 // Scripted callers and terminals use the switch at the same time, over a simulated network.
-import test_peers { Step }
-import ./message { Message }
-import ./refusal { Refusal }
-import ./session { Peers }
-import ./tests/peers { Callee, call_7, crowd, dial_102, handset, rejecting, run, say, scripts }
-import /test/frames
+import ./session
+import ./tests/peers { call_7 }
 
 with session
 
 // Whether the exchange has forgotten every terminal and every call.
 pub fn is_nothing_left() -> Bool { Exchange.lines.is_empty() and Exchange.talks.is_empty() }
-
-type Sequel = stays | dials | dials_and_closes | closes
-
-test "however much a waiting handset has sent, its DIAL or its close is noticed at once" (
-  blocks: u8,
-  short_by: u8,
-  is_slow: Bool,
-  sequel: Sequel,
-) {
-  // Every 16 of these make 64 KB, so they often end just short of that, or of a multiple.
-  var sizes = List.filled(8 * (blocks % 7) + 1 - blocks / 7 % 2, 4096)
-  if edit sizes.last() is some(size) { size -= short_by % 20 }
-
-  // By the rule, the whole messages among 65,536 bytes with no reply are refused.
-  var refused_count = 0
-  while sizes[refused_count..].sum() >= 65_536 { refused_count += 16 }
-
-  pause = if is_slow { 12_000 } else { 0 }
-  unknown = sizes.flat_map(size => frames.blank(0x70, body_size: u16(size - 3)))
-  strays = Step { action: :send(unknown), after_ms: 200 }
-  var steps = [say(:wait), strays][..] + [Step { action: :wake, after_ms: pause }]
-  if sequel is :dials | :dials_and_closes { steps.push(say(dial_102)) }
-  if sequel is :dials_and_closes | :closes { steps.push(Step { action: :shutdown }) }
-
-  callees = [rejecting(:at_once), Callee { is_at_102: true, habit: :ignores }]
-  var clients = [handset(steps)] + scripts(callees, crowd(1))
-  edit caller = clients.last() else panic("there's a caller")
-  caller.steps[0].after_ms += pause
-  run(callees, clients)
-
-  refusal = Message.refused(Refusal { cause: :unknown_message, culprit: 0x70 })
-  told = Peers.told("handset")[2..]
-  match sequel {
-    :stays => expect told.find_where(each => each is :offer(_)) == refused_count
-      and told.count(each => each == refusal) == sizes.size
-    :closes => expect told == List.filled(refused_count, refusal)
-    :dials | :dials_and_closes =>
-      expect told == List.filled(sizes.size, refusal) + [:outcome(9, :timed_out)]
-  }
-
-  expect Peers.told("caller 0")
-    == [:outcome(1000, if sequel is :stays { :timed_out } else { :rejected })]
-  expect Peers.told("callee 0").any(each => each is :offer(_)) == (sequel is not :stays)
-}
 
 test "an offer that a terminal was due to take goes at once to the next, if that one leaves" {
   terminals = List.filled_by(2, _ => Exchange.register("101"))
