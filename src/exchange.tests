@@ -1,8 +1,7 @@
-// Scripted callers and terminals use the switch at the same time, over a simulated network.
-import ./session
+// Whom the exchange wakes, and what it keeps. The tests of whole sessions are in tests/.
 import ./tests/peers { call_7 }
 
-with session
+with Exchange = new()
 
 // Whether the exchange has forgotten every terminal and every call.
 pub fn is_nothing_left() -> Bool { Exchange.lines.is_empty() and Exchange.talks.is_empty() }
@@ -65,47 +64,4 @@ test "an extension whose last terminal has left isn't registered, even while it 
   expect lines.place(call_7, false) fails :not_registered
   expect lines.collect("101", id) == :rejected
   expect lines.lines.is_empty()
-}
-
-// Its claims would also hold if it noted nothing.
-test "a followed call notes what each side is told" {
-  var lines = new()
-  terminal = lines.register("101")
-  lines.start_waiting("101", terminal)
-  var call = FollowedCall(lines, call_7, false)
-  (answer, collect) =
-    (Operation.respond("101", terminal, call.id, :answer), Operation.collect("101", call.id))
-  (first, second, outcome) = each(
-    (answer, collect, Outcome.answered),
-    (collect, answer, Outcome.timed_out),
-    (collect, Operation.stage("101", call.id), Outcome.timed_out),
-  )
-  for operation in [Operation.take_offer("101", terminal), first, second] { call.apply(operation) }
-
-  expect call.rang_at == [terminal]
-  expect call.caller_told == [outcome] and call.terminal_told == outcome
-}
-
-test "a followed call notes its openings, its unlocks and its releaser" {
-  var lines = new()
-  terminal = lines.register("101")
-  lines.start_waiting("101", terminal)
-  var call = FollowedCall(lines, call_7, true)
-  open = Operation.open("101", terminal, call.id)
-  operations: List<Operation> = [
-    :take_offer("101", terminal),
-    :respond("101", terminal, call.id, :stay),
-    open,
-    open,
-    :release("101", call.id, :switch),
-    open,
-    :status("101", call.id, :terminal),
-    :hang_up("101", call.id, :terminal),
-    :collect("101", call.id),
-    :status("101", call.id, :caller),
-  ]
-  for operation in operations { call.apply(operation) }
-
-  expect call.opening_count == 2 and call.unlock_count == 2
-  expect call.caller.released_by == :switch and call.terminal.released_by == :switch
 }
