@@ -70,6 +70,17 @@ test "a caller that closes its sending side gets its outcome, and no reply to wh
   expect Peers.offers().size == 1
 }
 
+test "a SETUP can't be given up by RELEASE, which is refused after its outcome" with scenarios {
+  with_switch(() => {
+    wait_at("desk", "101")
+    id = ring("door", "desk", :setup(call_7))
+    expect send("door", :release) == [] and receive("desk") == []
+    expect send("desk", :respond(id, :answer)) == [:ended(id, :answered)]
+    expect receive("door") == [:outcome(7, :answered), refused(:out_of_turn, 0x07)]
+    expect receive("desk") == []
+  })
+}
+
 test "a caller is heard while it dials, and may give up" with scenarios {
   with_short_times(() => {
     id = start_visit()

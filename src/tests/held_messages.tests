@@ -1,6 +1,7 @@
 // A waiting terminal's other messages have no reply until it rings, dials or has sent 65,536 bytes.
 import test_peers { Step }
 import server/scenarios { wait, write_bytes }
+import ../call { Offer }
 import ../main { with_switch }
 import ../message { Message }
 import ../refusal { Refusal }
@@ -54,6 +55,16 @@ test "a response that was sent during the wait counts, if it has the offer's id"
     expect send("desk", :respond(2, :busy)) == []
     expect send("door", setup("101")) == [:outcome(reference, :busy)]
     expect receive("desk") is [:offer(_), :ended(2, :busy)]
+  })
+}
+
+test "an OPEN that was sent during the wait counts, if it has the offer's id" with scenarios {
+  with_switch(() => {
+    wait_at("desk", "101")
+    expect send_bytes("desk", frames.of([:respond(2, :stay), :open(2)])) == []
+    expect send("door", dial(7)) == [:outcome(7, :answered), :unlock(7)]
+    expect receive("desk")
+      == [:offer(Offer { id: 2, calling: "200", called: "101" }), :ended(2, :answered), :opening(2)]
   })
 }
 

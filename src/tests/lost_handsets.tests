@@ -9,8 +9,8 @@ import ../message { Message }
 import ../refusal { Refusal }
 import ../session { Peers }
 import ./peers {
-  Caller, Delay, Parting, Visitor, at_101, connect, crowd, handset, part, rejecting, run, say,
-  scripts, stop_reading, visitor_scripts, visitor_setup,
+  Caller, Delay, Parting, Visitor, at_101, call_7, connect, crowd, handset, part, rejecting, run,
+  say, scripts, stop_reading, visitor_scripts, visitor_setup,
 }
 import ./scenes { dial, dial_9, refused, send, send_bytes, wait_at, wait_refusals }
 import /test/frames
@@ -121,6 +121,17 @@ test "a handset that reads again is sent the call that fell to it, and may still
   expect told.filter(each => each is not :refused(_))[1..]
       is [:waiting, :offer(_), :ended(2, its_outcome), :waiting]
     and its_outcome == outcome
+}
+
+test "a handset that never reads again costs one call, and is cut off after a minute" with session {
+  flood = Step { action: :send(frames.blank(0x05, 100_000)), after_ms: 100 }
+  stuck = handset([say(:wait), Step { ..stop_reading, after_ms: 80 }, flood])
+  dialing = Message.dial(call_7)
+  steps = [connect(200), say(dialing, 500), say(dialing, 49_500), say(dialing, 20_000)]
+  run([], [stuck, Client { name: "door", steps }], ring_time: 5s, duration: 75s)
+  expect Peers.told("handset") == [:registered("101"), :waiting]
+  expect Peers.told("door")
+    == [:outcome(7, :timed_out), :outcome(7, :busy), refused(:not_registered, 0x84)]
 }
 
 table Stray  | code: u8 {

@@ -8,7 +8,6 @@ import ../session { Peers }
 import /test/frames
 
 const switch_port = 7100
-const times = session.Times { ring: 2s, talk: 2s }
 
 // These fall on both sides of the ring time and the talk time, and exactly on them.
 pub table Delay | ms: Int {
@@ -175,11 +174,17 @@ fn no_offer_is_at_two_terminals() -> Bool {
     and Set.of(offers.map(offer => (offer.called, offer.id))).size == offers.size
 }
 
-// Runs the switch and its clients for 25 seconds. Each of `callees` also acts on its habit.
-pub fn run(callees: [Callee], clients: [Client]) {
+// Runs the switch beside its clients. Each of `callees` also acts on its habit.
+pub fn run(
+  callees: [Callee],
+  clients: [Client],
+  ring_time: Duration = 2s,
+  duration: Duration = 25s,
+) {
+  times = session.Times { ring: ring_time, talk: 2s }
   always(no_offer_is_at_two_terminals, () => {
     _ = with_peers(
-      25s,
+      duration,
       [],
       clients,
       (event, received) => react(callees, event, edit received),

@@ -4,7 +4,9 @@ import ../call { Offer }
 import ../element { Element }
 import ../main { with_switch }
 import ../message
-import ./scenes { messages_in, receive, reference, refused, ring, send, send_bytes, setup, wait_at }
+import ./scenes {
+  dial, messages_in, receive, reference, refused, ring, send, send_bytes, setup, wait_at,
+}
 
 test "a terminal registers, even if its frame arrives in pieces" with scenarios {
   with_switch(() => {
@@ -90,6 +92,18 @@ test "a frame that could be a browser's STUN message ends a connection, if it's 
 
     expect send("door", setup("101")) == [refused(:not_registered, 0x84)]
     expect send_bytes("door", frame) == [refused(:not_registered, 0x84)]
+  })
+}
+
+test "a web page can't place a call" with scenarios {
+  body = message.encode(dial(7))
+  post = "POST / HTTP/1.1\r\nHost: switch\r\nContent-Length: {body.size}\r\n\r\n".bytes + body
+  with_switch(() => {
+    wait_at("desk", "101")
+    reply = write_bytes("page", post, 1s)
+    expect reply.is_closed() and reply.bytes() == []
+    expect receive("desk") == []
+    _ = ring("door", "desk", dial(7))
   })
 }
 

@@ -1,8 +1,9 @@
 // A frame has 10 seconds to arrive, and only a terminal may be silent for over a minute.
-import server/scenarios { wait, write_bytes }
+import server/scenarios { checkpoint, wait, write_bytes }
 import ../call { Extension, OfferId, Setup }
 import ../main { with_switch }
 import ../message { Message }
+import ./peers { call_7 }
 import ./scenes {
   connect_visit, dial, dial_9, dial_with_no_number, messages_in, offer_at, receive, reference,
   refused, ring, send, send_bytes, setup, start_visit, wait_at, wait_refusals, with_concierge,
@@ -20,6 +21,19 @@ test "a connection that hasn't registered is closed after a minute of silence" w
     expect send("door", setup("101")) == [refused(:not_registered, 0x84)]
     expect not write_bytes("door", [], 59s).is_closed()
     expect write_bytes("door", [], 2s).is_closed()
+  })
+}
+
+test "a caller isn't closed for its silence while its call rings" with scenarios {
+  request = each(dial(7), Message.setup(call_7))
+  with_switch(ring_time: "90s", () => {
+    wait_at("desk", "101")
+    id = ring("door", "desk", request)
+    wait(80s)
+    expect send("desk", :respond(id, :reject)) == [:ended(id, :rejected)]
+    expect receive("door") == [:outcome(7, :rejected)]
+    expect send("door", dial(7)) == [:outcome(7, :busy)]
+    expect receive("desk") == []
   })
 }
 
@@ -124,6 +138,21 @@ test "a waiting handset's DIAL may come hours later, in pieces, and be given up"
     id = offer_at("concierge", "101", "100")
     expect send("handset", :release) == [:outcome(9, :timed_out)]
     expect receive("concierge") == [:ended(id, :timed_out)]
+  })
+}
+
+test "a waiting handset's stalled DIAL keeps its clock when that handset rings" with scenarios {
+  with_switch(() => {
+    wait_at("handset", "101")
+    since = checkpoint()
+    expect write_bytes("handset", dial_9[..5], 9s).bytes() == []
+    _ = ring("door", "handset", dial(7))
+
+    reply = write_bytes("handset", [], 2s)
+    expect reply.is_closed() and reply.bytes() == []
+    expect 10_000 <= checkpoint().at - since.at <= 10_100
+    expect receive("door") == [:outcome(7, :rejected)]
+    expect send("door", dial(7)) == [refused(:not_registered, 0x84)]
   })
 }
 

@@ -1,14 +1,14 @@
 // A door is sent one UNLOCK for each OPEN from the terminal in its call, up to 1,000 in each call.
 import test_peers { Client, Step }
-import server/scenarios { close, wait }
+import server/scenarios { checkpoint, close, wait, write_bytes }
 import ../call { OfferId, Setup }
 import ../main { with_switch }
 import ../message { Message }
 import ../session { Peers }
 import ./peers { at_101, call_7, connect, run, say, scripts }
 import ./scenes {
-  connect_visit, dial, receive, reference, refused, ring, send, send_bytes, setup, start_visit,
-  wait_at, with_short_times,
+  connect_visit, dial, messages_in, receive, reference, refused, ring, send, send_bytes, setup,
+  start_visit, wait_at, with_short_times,
 }
 import /test/frames
 
@@ -109,6 +109,31 @@ test "a door is unlocked 1,000 times at most in a call, and the next call counts
     expect send_bytes("desk", frames.of([:respond(next, :stay), :open(next)]))
       == [:ended(next, :answered), :opening(next)]
     expect receive("door") == [:outcome(7, :answered), :unlock(7)]
+  })
+}
+
+test "a refused OPEN isn't one of the 1,000" with scenarios {
+  not_connected = refused(:not_connected, 0x85)
+  with_switch(talk_time: "5s", () => {
+    id = start_visit()
+    answer = checkpoint()
+    expect send("desk", :respond(id, :stay)) == [:ended(id, :answered)]
+    expect receive("door") == [:outcome(7, :answered)]
+    open = message.encode(:open(id))
+    expect send_bytes("desk", open.repeat(999)) == List.filled(999, Message.opening(id))
+    expect receive("door") == List.filled(999, Message.unlock(7))
+
+    expect send("desk", :open(id + 1)) == [not_connected]
+    expect send_bytes("desk", [0x06, 0, 0]) == [refused(:missing_element, 0x85)]
+    expect send("door", :open(id)) == [not_connected]
+    expect send_bytes("desk", open.repeat(2)) == [:opening(id), refused(:out_of_turn, 0x06)]
+    expect receive("door") == [:unlock(7)]
+
+    expect messages_in(write_bytes("door", [], 5s).bytes()) == [:released(:switch)]
+    expect 5000 <= checkpoint().at - answer.at <= 5200
+    expect receive("desk") == [:released(:switch)]
+    expect send("desk", :open(id)) == [not_connected]
+    expect receive("door") == []
   })
 }
 
