@@ -155,7 +155,9 @@ fn Lines.stop_waiting(edit self, extension: Str, terminal: TerminalId) {
 
   claim has_same_lines_but(self, old self, extension)
 
-  if edit @lines.get(extension) is some(found) { end_wait(extension, edit found, terminal) }
+  edit found = @lines.get(extension) else return
+  if found.stop_waiting(terminal) is some(rejected) { news_of(extension, rejected).wake_all() }
+  wake_last_due(extension, found)
 }
 
 fn Lines.is_due_to_ring(self, extension: Str, terminal: TerminalId) -> Bool {
@@ -240,8 +242,8 @@ fn Lines.leave(edit self, extension: Str, terminal: TerminalId) {
   claim has_same_lines_but(self, old self, extension)
 
   edit found = @lines.get(extension) else return
-  end_wait(extension, edit found, terminal)
-  if found.leave(terminal) is some(id) { news_of(extension, id).wake_all() }
+  for rejected in found.leave(terminal) { news_of(extension, rejected).wake_all() }
+  wake_last_due(extension, found)
   @remove_if_unused(extension)
 }
 
@@ -333,14 +335,7 @@ fn turn_of(extension: Str, terminal: TerminalId) -> tasks.Notify {
   turn_came.derive_from_text("{extension}/{terminal}")
 }
 
-// Takes a terminal out of the line. If an offer had fallen to it, this wakes the terminal that now
-// has to take it, or else its caller.
-fn end_wait(extension: Str, edit changed: Line, terminal: TerminalId) {
-  if changed.stop_waiting(terminal) is some(id) { news_of(extension, id).wake_all() }
-  wake_last_due(extension, changed)
-}
-
-// A new offer, or a terminal that leaves, makes at most one more terminal due to ring.
+// A new offer, or a terminal that leaves the line, makes at most one more terminal due to ring.
 fn wake_last_due(extension: Str, changed: Line) {
   if changed.due_to_ring().last() is some(terminal) { turn_of(extension, terminal).wake_all() }
 }

@@ -36,7 +36,7 @@ pub type Line {
   }
 
   claim every method except [register, leave] { identical(@terminals, old @terminals) }
-  claim every method except [start_waiting, stop_waiting, take_offer] {
+  claim every method except [start_waiting, stop_waiting, take_offer, leave] {
     identical(@waiting, old @waiting)
   }
 
@@ -102,7 +102,8 @@ pub fn Line.start_waiting(edit self, terminal: TerminalId) {
   @waiting.push_unique(terminal)
 }
 
-// If that leaves an offer with no terminal to take it, this rejects it and returns its id.
+// Takes a terminal out of the line, though it stays registered. If that leaves an offer with no
+// terminal to take it, this rejects it and returns its id.
 pub fn Line.stop_waiting(edit self, terminal: TerminalId) -> OfferId? {
   claim (result is not none) == ((old self).queued_count() > @waiting.size)
   claim if result is some(id) {
@@ -189,22 +190,34 @@ pub fn Line.time_out(edit self, terminal: TerminalId, id: OfferId) {
   if @stage(id) == :ringing(terminal) { @offers[id].stage = :ended(:timed_out) }
 }
 
-// Removes a terminal. If an offer was ringing there, this rejects it and returns its id.
-pub fn Line.leave(edit self, terminal: TerminalId) -> OfferId? {
-  proved require not @waiting.has(terminal)
-  claim if result is some(id) {
-    (old self).stage(id) == :ringing(terminal) and @stage(id) == :ended(:rejected)
-  } else {
-    every _, offer in @offers { offer.stage != :ringing(terminal) }
+// Removes a terminal, whatever it's doing. Returns the offers that this rejects: one that rings
+// there, or one that's left with no terminal to take it.
+pub fn Line.leave(edit self, terminal: TerminalId) -> List<OfferId> {
+  claim every id: OfferId {
+    if result.has(id) {
+      ((old self).stage(id) == :queued or (old self).stage(id) == :ringing(terminal))
+        and @stage(id) == :ended(:rejected)
+    } else {
+      @stage(id) == (old self).stage(id)
+    }
   }
 
-  claim every other: OfferId { result == other or @stage(other) == (old self).stage(other) }
+  claim result.count(id => (old self).stage(id) == :queued)
+    == if (old self).queued_count() > @waiting.size { 1 } else { 0 }
+  claim result.count(id => (old self).stage(id) == :ringing(terminal)) == 1
+    or every _, offer in old @offers { offer.stage != :ringing(terminal) }
+  claim closes_up(@waiting, old @waiting, terminal)
   claim lacks_only(@terminals, old @terminals, terminal)
 
+  var rejected = List<OfferId>()
+  if @stop_waiting(terminal) is some(id) { rejected.push(id) }
+  if @oldest_at(:ringing(terminal)) is some(id) {
+    @offers[id].stage = :ended(:rejected)
+    rejected.push(id)
+  }
+
   @terminals.swap_remove(terminal)
-  id = try @oldest_at(:ringing(terminal))
-  @offers[id].stage = :ended(:rejected)
-  id
+  rejected
 }
 
 // Removes an offer and returns its outcome. One that no terminal has ended has timed out.

@@ -19,7 +19,7 @@ test "the caller collects the terminal's first response, once" {
   )
   expect line.respond(terminal, id, response)
   expect not line.respond(terminal, id, each(Response.all))
-  expect line.leave(terminal) is none
+  expect line.leave(terminal) == []
   expect line.collect(id) == outcome
   expect line.collect(id) is none
   expect line.is_unused()
@@ -41,7 +41,8 @@ test "a terminal that leaves while it waits is no longer counted on" {
   var line = Line(1)
   _ = line.register()
   terminal = line.add_waiting_terminal()
-  expect line.stop_waiting(terminal) is none and line.leave(terminal) is none
+  if each(false, true) { expect line.stop_waiting(terminal) is none }
+  expect line.leave(terminal) == []
   expect line.place("200") is none
 }
 
@@ -93,8 +94,9 @@ test "a terminal that leaves rejects the offer that rings there, but not a queue
   [first, second, third] = List.filled_by(3, _ => line.add_waiting_terminal()) else panic("three")
   (ringing, queued) = (line.must_place(), line.must_place())
   expect line.take_offer(first) == ringing
-  expect line.leave(first) == ringing
-  expect line.stop_waiting(second) is none and line.leave(second) is none
+  expect line.leave(first) == [ringing]
+  if each(false, true) { expect line.stop_waiting(second) is none }
+  expect line.leave(second) == []
   expect line.take_offer(third) == queued
   expect line.collect(ringing) == :rejected
 }
@@ -104,7 +106,12 @@ test "a queued offer is rejected if its terminal goes and each of the others has
   [first, second] = List.filled_by(2, _ => line.add_waiting_terminal()) else panic("two")
   ids = List.filled_by(2, _ => line.must_place())
   expect line.stop_waiting(line.register()) is none
-  expect line.stop_waiting(first) == ids[0]
+  if each(false, true) {
+    expect line.stop_waiting(first) == ids[0]
+  } else {
+    expect line.leave(first) == [ids[0]]
+  }
+
   expect line.take_offer(second) == ids[1]
   expect line.collect(ids[0]) == :rejected
 }
