@@ -37,7 +37,7 @@ fn serve_dial(edit connection: Connection, setup: Setup, times: Times) -> Peer f
     Exchange.collect.calls.size == (if Exchange.place returned _ { 1 } else { 0 })
       and after Exchange.place returned id {
         Exchange.collect(setup.called, id) called
-          and Exchange.hang_up(setup.called, id, :caller) called
+          and Exchange.drop_side(setup.called, id, :caller) called
       }
   }
 

@@ -26,7 +26,7 @@ pub shared port Exchange = Lines {
   status,
   open,
   release,
-  hang_up,
+  drop_side,
 }
 
 pub type Lines {
@@ -70,7 +70,7 @@ pub type Lines {
     }
   }
 
-  claim every method except [place, respond, open, release, hang_up] {
+  claim every method except [place, respond, open, release, drop_side] {
     identical(@talks, old @talks)
   }
 
@@ -311,10 +311,11 @@ fn Lines.release(edit self, extension: Str, id: OfferId, releaser: Releaser) -> 
   found.release(releaser)
 }
 
-fn Lines.hang_up(edit self, extension: Str, id: OfferId, side: Side) {
+// `side` is done with the call, however that ended.
+fn Lines.drop_side(edit self, extension: Str, id: OfferId, side: Side) {
   edit found = @talks.get((extension, id)) else return
   news_of(extension, id).wake_all()
-  found.leave(side)
+  found.drop_side(side)
   if found.is_unused() { @talks.swap_remove((extension, id)) }
 }
 
@@ -427,7 +428,7 @@ pub unique type Party {
   pub readonly called: Extension,
   pub readonly id: OfferId,
   pub readonly role: Role,
-} cleanup Exchange.hang_up(called, id, role.side())
+} cleanup Exchange.drop_side(called, id, role.side())
 
 pub fn Party.news(self) -> tasks.Notify { news_of(@called, @id) }
 

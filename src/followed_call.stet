@@ -18,9 +18,10 @@ pub type Operation =
   | status(Extension, OfferId, Side)
   | open(Extension, TerminalId, OfferId)
   | release(Extension, OfferId, Releaser)
-  | hang_up(Extension, OfferId, Side)
+  | drop_side(Extension, OfferId, Side)
 
-// A side that asked to stay. It's present from its DIAL or its accepted response until it leaves.
+// A side that asked to stay. It's present from its DIAL or its accepted response until it's
+// dropped.
 data FollowedSide { is_present: Bool = false, released_by: Releaser? = none }
 
 pub type FollowedCall {
@@ -177,8 +178,8 @@ pub fn FollowedCall.apply(edit self, operation: Operation) {
       if is_accepted and extension == @called and id == @id { @opening_count += 1 }
     }
     :release(extension, id, releaser) => _ = @lines.release(extension, id, releaser)
-    :hang_up(extension, id, side) => {
-      @lines.hang_up(extension, id, side)
+    :drop_side(extension, id, side) => {
+      @lines.drop_side(extension, id, side)
       if extension != @called or id != @id { return }
       if side is :caller { @caller.is_present = false } else { @terminal.is_present = false }
     }

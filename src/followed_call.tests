@@ -33,7 +33,7 @@ test "a followed call notes its openings, its unlocks and its releaser" {
     :release("101", call.id, :switch),
     open,
     :status("101", call.id, :terminal),
-    :hang_up("101", call.id, :terminal),
+    :drop_side("101", call.id, :terminal),
     :collect("101", call.id),
     :status("101", call.id, :caller),
   ]

@@ -230,11 +230,11 @@ fn serve_wait(edit connection: Connection, terminal: Terminal, times: Times) -> 
   claim talk.calls.size <= 1
   claim if succeeds { not has_stayed() or talk returned _ }
   claim if succeeds or fails {
-    Exchange.hang_up.calls.size == if has_stayed() { 1 } else { 0 }
+    Exchange.drop_side.calls.size == if has_stayed() { 1 } else { 0 }
   }
 
   claim if succeeds or fails {
-    every Exchange.hang_up(extension, id, side) returned _ {
+    every Exchange.drop_side(extension, id, side) returned _ {
       side is :terminal and Exchange.respond(extension, _, id, :stay).calls.size == 1
     }
   }
@@ -263,7 +263,7 @@ fn serve_wait(edit connection: Connection, terminal: Terminal, times: Times) -> 
   wire.send(edit connection, :offer(offer))
   if heard.dialed is some(setup) { turn_down(edit connection, :dial(setup)) }
   prove has_sent_offer() and not has_sent_end()
-  prove Exchange.respond never called and Exchange.hang_up never called
+  prove Exchange.respond never called and Exchange.drop_side never called
   response = ring(edit connection, terminal, offer, times.ring)
   if response is not some(:stay) {
     wire.send(edit connection, :ended(offer.id, response?.outcome else :timed_out))

@@ -13,7 +13,7 @@ pub table Side | releaser: Releaser | other: Releaser {
 // What a side of an answered call has to be told.
 pub data Status { open_count: Int, releaser: Releaser? }
 
-// It's kept from the DIAL until both sides have left, since either may be the last to look at it.
+// It's kept from the DIAL until both sides are dropped, as either may be the last to look at it.
 pub type Talk {
   pub readonly terminal: TerminalId? = none,  // the one that answered and stayed
   pub readonly open_count: Int = 0,
@@ -71,8 +71,8 @@ pub fn Talk.release(edit self, releaser: Releaser) -> Bool {
   true
 }
 
-// A side that leaves a connected call has released it.
-pub fn Talk.leave(edit self, side: Side) {
+// `side` is done with the call. If that was still connected, this side has released it.
+pub fn Talk.drop_side(edit self, side: Side) {
   claim @releaser == if (old self).is_connected() { side.releaser } else { old @releaser }
 
   _ = @release(side.releaser)

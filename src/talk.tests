@@ -6,18 +6,18 @@ test "only a connected call can be released, and the first to release it is name
   talk.connect(1)
   expect talk.release(first)
   expect not talk.release(second)
-  talk.leave(each(Side.all))
+  talk.drop_side(each(Side.all))
   expect talk.status()?.releaser == first
 }
 
-test "a call is kept until both sides have left, and the first to leave releases it" {
+test "a call is kept until both sides are dropped, and the first of them releases it" {
   var talk = Talk()
   talk.connect(1)
   (first, second) = each((Side.caller, Side.terminal), (Side.terminal, Side.caller))
-  for _ in 0..2 { talk.leave(first) }  // A cleanup may run twice.
+  for _ in 0..2 { talk.drop_side(first) }  // A cleanup may run twice.
 
   expect not talk.is_unused() and talk.status()?.releaser == first.releaser
-  talk.leave(second)
+  talk.drop_side(second)
   expect talk.is_unused()
 }
 
