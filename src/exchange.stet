@@ -127,6 +127,9 @@ spec fn has_same_lines_but(later: Lines, earlier: Lines, extension: Str) -> Bool
 
 pub fn new() -> Lines { Lines {} }
 
+// The message that placed a call. A caller that sends DIAL asks to stay in it.
+pub type PlacedBy = setup | dial
+
 // Why no offer was made.
 pub type Unplaced = not_registered | busy
 
@@ -247,7 +250,7 @@ fn Lines.leave(edit self, extension: Str, terminal: TerminalId) {
   @remove_if_unused(extension)
 }
 
-fn Lines.place(edit self, setup: Setup, is_dialed: Bool) -> OfferId fails Unplaced {
+fn Lines.place(edit self, setup: Setup, placed_by: PlacedBy) -> OfferId fails Unplaced {
   // A line that's only kept for an offer has no terminal, and isn't busy.
   claim if (old @lines).get(setup.called) is some(found) and not found.terminals.is_empty() {
     if found.queued_count() < found.waiting.size { succeeds } else { fails :busy }
@@ -267,7 +270,7 @@ fn Lines.place(edit self, setup: Setup, is_dialed: Bool) -> OfferId fails Unplac
   edit found = @lines.get(setup.called) else fail Unplaced.not_registered
   if found.terminals.is_empty() { fail Unplaced.not_registered }
   id = found.place(setup.calling) else fail Unplaced.busy
-  if is_dialed { @talks[(setup.called, id)] = Talk() }
+  if placed_by is :dial { @talks[(setup.called, id)] = Talk() }
   wake_last_due(setup.called, found)
   id
 }
@@ -382,22 +385,18 @@ pub fn Terminal.stay(self, id: OfferId) -> Party {
 pub fn Terminal.time_out(self, id: OfferId) { Exchange.time_out(@extension, @id, id) }
 
 // An offer whose caller is owed an outcome. The only way to be rid of one is `finish`.
-pub unique type PendingOffer {
-  pub readonly id: OfferId,
-  called: Extension,
-  backstop: Backstop,
-} must finish
+pub unique type PendingOffer { id: OfferId, called: Extension, backstop: Backstop } must finish
 
 // Withdraws the offer if a panic or a limit ends its caller's session before `finish`.
 unique type Backstop { called: Extension, id: OfferId } cleanup Exchange.collect(called, id)
 
-pub fn place(setup: Setup) -> PendingOffer fails Unplaced {
-  pending_offer(setup.called, Exchange.place(setup, false))
+pub fn place_setup(setup: Setup) -> PendingOffer fails Unplaced {
+  pending_offer(setup.called, Exchange.place(setup, :setup))
 }
 
-// Places a call whose caller asks to stay.
-pub fn dial(setup: Setup) -> (PendingOffer, Party) fails Unplaced {
-  id = Exchange.place(setup, true)
+// Also returns the caller's side of the call, which it keeps if that's answered.
+pub fn place_dial(setup: Setup) -> (PendingOffer, Party) fails Unplaced {
+  id = Exchange.place(setup, :dial)
   (
     pending_offer(setup.called, id),
     Party { called: setup.called, id, role: :caller(setup.reference) },
@@ -407,6 +406,10 @@ pub fn dial(setup: Setup) -> (PendingOffer, Party) fails Unplaced {
 fn pending_offer(called: Extension, id: OfferId) -> PendingOffer {
   PendingOffer { id, called, backstop: Backstop { called, id } }
 }
+
+pub fn PendingOffer.news(self) -> tasks.Notify { news_of(@called, @id) }
+
+pub fn PendingOffer.has_ended(self) -> Bool { has_ended(@called, @id) }
 
 // Ends the offer, as a timeout unless its terminal has ended it already.
 pub fn PendingOffer.finish(take self) -> Outcome {

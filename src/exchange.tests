@@ -17,7 +17,7 @@ test "an offer that a terminal was due to take goes at once to the next, if that
       .wait_until(1s, () => { Exchange.is_due_to_ring("101", terminals[1]) }),
     () => {
       _ = tasks.sleep(10ms)
-      _ = Exchange.place(call_7, false)
+      _ = Exchange.place(call_7, :setup)
       _ = tasks.sleep(10ms)
       if stays_registered {
         Exchange.stop_waiting("101", terminals[0])
@@ -33,7 +33,7 @@ test "an offer that a terminal was due to take goes at once to the next, if that
 test "a caller is woken at once if the only terminal goes before its offer rings" {
   terminal = Exchange.register("101")
   Exchange.start_waiting("101", terminal)
-  id = Exchange.place(call_7, false)
+  id = Exchange.place(call_7, :setup)
 
   stays_registered = each(false, true)
   started = Clock.monotonic()
@@ -56,12 +56,12 @@ test "an extension whose last terminal has left isn't registered, even while it 
   var lines = new()
   terminal = lines.register("101")
   lines.start_waiting("101", terminal)
-  id = lines.place(call_7, false)
+  id = lines.place(call_7, :setup)
   has_rung = each(false, true)
   if has_rung { expect lines.take_offer("101", terminal)?.id == id }
 
   lines.leave("101", terminal)
-  expect lines.place(call_7, false) fails :not_registered
+  expect lines.place(call_7, :setup) fails :not_registered
   expect lines.collect("101", id) == :rejected
   expect lines.lines.is_empty()
 }

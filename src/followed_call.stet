@@ -12,7 +12,7 @@ pub type Operation =
   | respond(Extension, TerminalId, OfferId, Response)
   | time_out(Extension, TerminalId, OfferId)
   | leave(Extension, TerminalId)
-  | place(Setup, Bool)
+  | place(Setup, PlacedBy)
   | stage(Extension, OfferId)
   | collect(Extension, OfferId)
   | status(Extension, OfferId, Side)
@@ -102,11 +102,12 @@ pub type FollowedCall {
   }
 
 // Places a call in an exchange that may be in any state.
-pub fn FollowedCall.new(take earlier: Lines, setup: Setup, is_dialed: Bool) -> FollowedCall
+pub fn FollowedCall.new(take earlier: Lines, setup: Setup, placed_by: PlacedBy) -> FollowedCall
     fails Unplaced {
   var lines = earlier
-  id = lines.place(setup, is_dialed)
-  FollowedCall { lines, called: setup.called, id, caller: FollowedSide { is_present: is_dialed } }
+  id = lines.place(setup, placed_by)
+  caller = FollowedSide { is_present: placed_by is :dial }
+  FollowedCall { lines, called: setup.called, id, caller }
 }
 
 pub fn FollowedCall.apply(edit self, operation: Operation) {
@@ -152,7 +153,7 @@ pub fn FollowedCall.apply(edit self, operation: Operation) {
       @lines.leave(extension, terminal)
       if extension == @called and @rang_at.has(terminal) { @has_left = true }
     }
-    :place(setup, is_dialed) => _ = @lines.place(setup, is_dialed) catch _ {}
+    :place(setup, placed_by) => _ = @lines.place(setup, placed_by) catch _ {}
     :stage(extension, id) => {
       is_ringing = not @rang_at.is_empty() and @terminal_told is none and not @has_left
       is_over = @lines.stage(extension, id) is none | some(:ended(_))

@@ -5,7 +5,7 @@ test "a followed call notes what each side is told" {
   var lines = new()
   terminal = lines.register("101")
   lines.start_waiting("101", terminal)
-  var call = FollowedCall(lines, call_7, false)
+  var call = FollowedCall(lines, call_7, :setup)
   (answer, collect) =
     (Operation.respond("101", terminal, call.id, :answer), Operation.collect("101", call.id))
   (first, second, outcome) = each(
@@ -23,7 +23,7 @@ test "a followed call notes its openings, its unlocks and its releaser" {
   var lines = new()
   terminal = lines.register("101")
   lines.start_waiting("101", terminal)
-  var call = FollowedCall(lines, call_7, true)
+  var call = FollowedCall(lines, call_7, :dial)
   open = Operation.open("101", terminal, call.id)
   operations: List<Operation> = [
     :take_offer("101", terminal),

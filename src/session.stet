@@ -2,13 +2,13 @@
 import tasks
 import server/listener { Connection, EndReason }
 import ./call { Extension, Offer, OfferId, Outcome, Response, Setup }
-import ./exchange { Exchange, Party, Terminal, Unplaced }
+import ./exchange { Exchange, Party, PendingOffer, Terminal, Unplaced }
 import ./line { TerminalId }
 import ./message { Message }
 import ./refusal { Refusal }
 import ./wire
 
-part waiting, dialing, talking
+part calling, waiting, talking
 
 // SIGTERM doesn't interrupt a wait during a call, and has to end the call within a second.
 const shutdown_check_interval = 500ms
@@ -26,24 +26,23 @@ pub data Times { ring: Duration, talk: Duration }
 pub fn serve(edit connection: Connection, times: Times) fails EndReason {
   // A call is placed only as the request that was just read asks, once. After a hang-up, that
   // can only be a DIAL from a terminal that closed while it waited.
-  claim before Exchange.place(setup, is_dialed) {
-    if is_dialed {
-      last wire.receive returned some(:dial(setup))
-    } else {
-      last wire.receive returned some(:setup(setup))
+  claim before Exchange.place(setup, placed_by) {
+    match placed_by {
+      :setup => last wire.receive returned some(:setup(setup))
+      :dial => last wire.receive returned some(:dial(setup))
     }
   }
 
-  claim before serve_call(_, _, _) {
-    after serve_call returned _ { wire.receive called }
+  claim before serve_setup(_, _, _) {
+    after serve_setup returned _ { wire.receive called }
   }
 
   claim before serve_dial(_, _, _) {
     after serve_dial returned _ { wire.receive called }
   }
 
-  claim before Exchange.place(_, is_dialed) {
-    not has_seen_hang_up() or (is_dialed and serve_wait returned :closed)
+  claim before Exchange.place(_, placed_by) {
+    not has_seen_hang_up() or (placed_by is :dial and serve_wait returned :closed)
   }
 
   // A connection registers once, where it asked to, and acts only as that terminal until it ends.
@@ -75,17 +74,17 @@ pub fn serve(edit connection: Connection, times: Times) fails EndReason {
     after Exchange.stop_waiting returned _ { Exchange.start_waiting called }
   }
 
-  // Nothing goes around the claims of `serve_call`, `serve_dial` and `serve_wait`.
+  // Nothing goes around the claims of `serve_setup`, `serve_dial` and `serve_wait`.
   claim never uses wire.send except [
-    serve_call,
+    serve_setup,
     serve_dial,
     serve_wait,
     register,
     wire.receive,
     wire.refuse,
   ]
-  claim never uses Exchange.place except [serve_call, serve_dial]
-  claim never uses Exchange.collect except [serve_call, serve_dial]
+  claim never uses Exchange.place except [serve_setup, serve_dial]
+  claim never uses Exchange.collect except [serve_setup, serve_dial]
   claim never uses Exchange.start_waiting except [serve_wait]
   claim never uses Exchange.stop_waiting except [serve_wait]
   claim never uses Exchange.take_offer except [serve_wait]
@@ -102,7 +101,7 @@ pub fn serve(edit connection: Connection, times: Times) fails EndReason {
     request = wire.receive(edit connection) else continue
     match request {
       :register(extension) => return serve_terminal(edit connection, extension, times)
-      :setup(setup) => if serve_call(edit connection, setup, times.ring) is :hung_up { return }
+      :setup(setup) => if serve_setup(edit connection, setup, times) is :hung_up { return }
       :dial(setup) => if serve_dial(edit connection, setup, times) is :hung_up { return }
       else => turn_down(edit connection, request)
     }
@@ -148,7 +147,7 @@ fn serve_terminal(edit connection: Connection, extension: Extension, times: Time
 
         if peer is :hung_up { return }
       }
-      :setup(setup) => if serve_call(edit connection, setup, times.ring) is :hung_up { return }
+      :setup(setup) => if serve_setup(edit connection, setup, times) is :hung_up { return }
       :dial(setup) => if serve_dial(edit connection, setup, times) is :hung_up { return }
       else => turn_down(edit connection, request)
     }
@@ -354,101 +353,6 @@ fn ring(
 // A hang-up is only noticed once, so it has to end the session. Otherwise a setup that the caller
 // had sent ahead would ring for nobody.
 type Peer = present | hung_up
-
-fn serve_call(edit connection: Connection, setup: Setup, ring_time: Duration) -> Peer
-    fails EndReason {
-  // A setup gets one reply, unless its connection fails.
-  claim wire.send.calls.size <= 1
-  claim if succeeds { wire.send.calls.size == 1 }
-  claim Exchange.place.calls.size <= 1
-  claim before Exchange.place(placed) { placed == setup }
-  claim before wire.send(_, sent) { is_reply_to(setup, sent) }
-
-  // If a caller is slow to read earlier replies, no offer is held up by that.
-  claim before Exchange.place(_) { Connection.flush returned _ }
-
-  // It ends its own offer and no other, even if its connection fails.
-  claim if succeeds or fails {
-    Exchange.collect.calls.size == (if Exchange.place returned _ { 1 } else { 0 })
-      and after Exchange.place returned id { Exchange.collect(setup.called, id) called }
-  }
-
-  claim if succeeds and result is :present { not has_seen_hang_up() }
-
-  connection.flush()
-  (reply, caller) = make_call(edit connection, setup, ring_time)
-  wire.send(edit connection, reply)
-  caller
-}
-
-// Whether `reply` is what the exchange gave as the reason for making no offer, or as the outcome of
-// the offer that it made.
-spec fn is_reply_to(setup: Setup, reply: Message) -> Bool {
-  if Exchange.place failed :not_registered {
-    reply == :refused(Refusal { cause: :not_registered, culprit: 0x84 })
-  } else if Exchange.place failed :busy {
-    reply == :outcome(setup.reference, :busy)
-  } else {
-    reply is :outcome(reference, outcome)
-      and reference == setup.reference
-      and any Exchange.place returned id {
-        Exchange.collect(setup.called, id) returned some(outcome)
-      }
-  }
-}
-
-// Offers the call, waits for its end, and returns what the caller has to be told.
-fn make_call(edit connection: Connection, setup: Setup, ring_time: Duration) -> (Message, Peer)
-    fails EndReason {
-  claim exchange.place.calls.size == 1
-  claim if succeeds {
-    every exchange.PendingOffer.finish(_) returned outcome {
-      result.0 == :outcome(setup.reference, outcome)
-    }
-  }
-
-  pending = exchange.place(setup) catch unplaced {
-    return (unplaced_reply(setup, unplaced), :present)
-  }
-
-  caller = wait_for_end(edit connection, setup.called, pending.id, ring_time) catch reason {
-    _ = pending.finish()  // The connection is gone, so there's nobody to tell.
-    fail reason
-  }
-
-  (:outcome(setup.reference, pending.finish()), caller)
-}
-
-fn unplaced_reply(setup: Setup, unplaced: Unplaced) -> Message {
-  match unplaced {
-    :not_registered => :refused(Refusal { cause: :not_registered, culprit: message.called_tag })
-    :busy => :outcome(setup.reference, :busy)
-  }
-}
-
-// Waits until the offer ends, its time is up, the caller hangs up or the switch is stopping.
-fn wait_for_end(
-  edit connection: Connection,
-  called: Extension,
-  id: OfferId,
-  ring_time: Duration,
-) -> Peer fails EndReason {
-  deadline = Clock.monotonic() + ring_time
-  while not is_time_up(deadline) {
-    event = connection.wait_for(
-      exchange.news_of(called, id),
-      time_to_next_check(deadline),
-      () => exchange.has_ended(called, id),
-    )
-    match event {
-      :condition_met => break
-      :peer_closed => return :hung_up
-      :timed_out => {}
-    }
-  }
-
-  :present
-}
 
 // A shutdown cuts every ring time and talk time short.
 fn is_time_up(deadline: MonotonicTime) -> Bool {
