@@ -99,12 +99,8 @@ pub fn serve(edit connection: Connection, times: Times) fails EndReason {
 
     connection.mark_idle()
     request = wire.receive(edit connection) else continue
-    match request {
-      :register(extension) => return serve_terminal(edit connection, extension, times)
-      :setup(setup) => if serve_setup(edit connection, setup, times) is :hung_up { return }
-      :dial(setup) => if serve_dial(edit connection, setup, times) is :hung_up { return }
-      else => turn_down(edit connection, request)
-    }
+    if request is :register(extension) { return serve_terminal(edit connection, extension, times) }
+    if serve_as_caller(edit connection, request, times) is :hung_up { return }
   }
 }
 
@@ -137,19 +133,29 @@ fn serve_terminal(edit connection: Connection, extension: Extension, times: Time
 
     connection.mark_idle()
     request = wire.receive(edit connection) else continue
-    match request {
-      :wait => {
-        peer = match serve_wait(edit connection, terminal, times) {
-          :dialed(setup) => serve_dial(edit connection, setup, times)
-          :closed => return serve_last_dials(edit connection, times)
-          :served(peer) => peer
-        }
-
-        if peer is :hung_up { return }
+    peer = if request is :wait {
+      match serve_wait(edit connection, terminal, times) {
+        :dialed(setup) => serve_dial(edit connection, setup, times)
+        :closed => return serve_last_dials(edit connection, times)
+        :served(served) => served
       }
-      :setup(setup) => if serve_setup(edit connection, setup, times) is :hung_up { return }
-      :dial(setup) => if serve_dial(edit connection, setup, times) is :hung_up { return }
-      else => turn_down(edit connection, request)
+    } else {
+      serve_as_caller(edit connection, request, times)
+    }
+
+    if peer is :hung_up { return }
+  }
+}
+
+// Serves what any connection may ask between calls, whether or not it has registered.
+fn serve_as_caller(edit connection: Connection, request: Message, times: Times) -> Peer
+    fails EndReason {
+  match request {
+    :setup(setup) => serve_setup(edit connection, setup, times)
+    :dial(setup) => serve_dial(edit connection, setup, times)
+    else => {
+      turn_down(edit connection, request)
+      :present
     }
   }
 }
