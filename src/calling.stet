@@ -64,15 +64,16 @@ fn serve_dial(edit connection: Connection, setup: Setup, times: Times) -> Peer f
   claim if succeeds and Exchange.place never returned _ { wire.send.calls.size == 1 }
 
   // After an answer, it's served as that call's caller, unless it has been cut off.
-  claim before talk(_, party, _, _) {
-    party.role == :caller(setup.reference)
+  claim before talk_as_caller(_, party, reference, _, _) {
+    party.side is :caller
+      and reference == setup.reference
       and party.called == setup.called
       and Exchange.place returned party.id
   }
 
-  claim talk.calls.size <= 1
+  claim talk_as_caller.calls.size <= 1
   claim if succeeds {
-    not has_sent_answer(setup) or talk returned _ or wait_after_dial failed _
+    not has_sent_answer(setup) or talk_as_caller returned _ or wait_after_dial failed _
   }
 
   // It ends its own offer and no other, and leaves the call, even if its connection fails.
@@ -103,7 +104,9 @@ fn serve_dial(edit connection: Connection, setup: Setup, times: Times) -> Peer f
   outcome = pending.finish()
   deadline = Clock.monotonic() + times.talk
   wire.send(edit connection, :outcome(setup.reference, outcome))
-  if outcome is :answered { return talk(edit connection, party, deadline, input) }
+  if outcome is :answered {
+    return talk_as_caller(edit connection, party, setup.reference, deadline, input)
+  }
 
   // A RELEASE that crossed the terminal's response had no call to end.
   if input is :request(request) and outcome is not :timed_out {

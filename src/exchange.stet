@@ -4,7 +4,7 @@
 import tasks
 import ./call { Extension, Offer, OfferId, Outcome, Releaser, Response, Setup }
 import ./line { Line, Progress, Stage, TerminalId }
-import ./talk { Side, Status, Talk }
+import ./talk { OpenResult, Side, Status, Talk }
 
 part followed_call
 
@@ -302,8 +302,8 @@ fn Lines.status(self, extension: Str, id: OfferId, side: Side) -> Status {
   @talks.get((extension, id))?.status() else Status { open_count: 0, releaser: side.other }
 }
 
-fn Lines.open(edit self, extension: Str, terminal: TerminalId, id: OfferId) -> Bool {
-  edit found = @talks.get((extension, id)) else return false
+fn Lines.open(edit self, extension: Str, terminal: TerminalId, id: OfferId) -> OpenResult {
+  edit found = @talks.get((extension, id)) else return :not_connected
   news_of(extension, id).wake_all()
   found.open(terminal)
 }
@@ -352,7 +352,7 @@ pub fn has_ended(extension: Str, id: OfferId) -> Bool {
 }
 
 // A connection's registration. It lasts until it's dropped, however the connection ends.
-pub unique type Terminal { extension: Extension, id: TerminalId }
+pub unique type Terminal { pub readonly extension: Extension, pub readonly id: TerminalId }
   cleanup Exchange.leave(extension, id)
 
 pub fn register(extension: Extension) -> Terminal {
@@ -379,10 +379,12 @@ pub fn Terminal.respond(self, id: OfferId, response: Response) -> Bool {
 
 // Returns this terminal's side of the offer that it has just answered with `stay`.
 pub fn Terminal.stay(self, id: OfferId) -> Party {
-  Party { called: @extension, id, role: :terminal(@id) }
+  Party { called: @extension, id, side: :terminal }
 }
 
 pub fn Terminal.time_out(self, id: OfferId) { Exchange.time_out(@extension, @id, id) }
+
+pub fn Terminal.open(self, id: OfferId) -> OpenResult { Exchange.open(@extension, @id, id) }
 
 // An offer whose caller is owed an outcome. The only way to be rid of one is `finish`.
 pub unique type PendingOffer { id: OfferId, called: Extension, backstop: Backstop } must finish
@@ -397,10 +399,7 @@ pub fn place_setup(setup: Setup) -> PendingOffer fails Unplaced {
 // Also returns the caller's side of the call, which it keeps if that's answered.
 pub fn place_dial(setup: Setup) -> (PendingOffer, Party) fails Unplaced {
   id = Exchange.place(setup, :dial)
-  (
-    pending_offer(setup.called, id),
-    Party { called: setup.called, id, role: :caller(setup.reference) },
-  )
+  (pending_offer(setup.called, id), Party { called: setup.called, id, side: :caller })
 }
 
 fn pending_offer(called: Extension, id: OfferId) -> PendingOffer {
@@ -419,33 +418,21 @@ pub fn PendingOffer.finish(take self) -> Outcome {
   outcome else panic("only its caller removes an offer")
 }
 
-pub type Role = caller(reference: u16) | terminal(TerminalId)
-
-pub fn Role.side(self) -> Side {
-  if self is :caller(_) { :caller } else { :terminal }
-}
-
 // A side that has asked to stay in a call. Dropping it releases the call, however its connection
 // ends.
 pub unique type Party {
   pub readonly called: Extension,
   pub readonly id: OfferId,
-  pub readonly role: Role,
-} cleanup Exchange.drop_side(called, id, role.side())
+  pub readonly side: Side,
+} cleanup Exchange.drop_side(called, id, side)
 
 pub fn Party.news(self) -> tasks.Notify { news_of(@called, @id) }
 
 // This only has a meaning once the call has been answered.
-pub fn Party.status(self) -> Status { Exchange.status(@called, @id, @role.side()) }
-
-// Returns false unless `id` is this call, it's connected and has an opening left, and this side is
-// its terminal.
-pub fn Party.open(self, id: OfferId) -> Bool {
-  id == @id and @role is :terminal(terminal) and Exchange.open(@called, terminal, id)
-}
+pub fn Party.status(self) -> Status { Exchange.status(@called, @id, @side) }
 
 // Returns false if there's no connected call to end.
-pub fn Party.release(self) -> Bool { Exchange.release(@called, @id, @role.side().releaser) }
+pub fn Party.release(self) -> Bool { Exchange.release(@called, @id, @side.releaser) }
 
 // Releases the call on the switch's behalf, if it's still connected.
 pub fn Party.cut_off(self) { _ = Exchange.release(@called, @id, :switch) }

@@ -175,7 +175,7 @@ pub fn FollowedCall.apply(edit self, operation: Operation) {
       }
     }
     :open(extension, terminal, id) => {
-      is_accepted = @lines.open(extension, terminal, id)
+      is_accepted = @lines.open(extension, terminal, id) is :opened
       if is_accepted and extension == @called and id == @id { @opening_count += 1 }
     }
     :release(extension, id, releaser) => _ = @lines.release(extension, id, releaser)

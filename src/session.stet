@@ -1,11 +1,12 @@
 // Serves one connection, a request at a time.
 import tasks
 import server/listener { Connection, EndReason }
-import ./call { Extension, Offer, OfferId, Outcome, Response, Setup }
+import ./call { Extension, Offer, OfferId, Outcome, Releaser, Response, Setup }
 import ./exchange { Exchange, Party, PendingOffer, Terminal, Unplaced }
 import ./line { TerminalId }
 import ./message { Message }
 import ./refusal { Refusal }
+import ./talk { Status }
 import ./wire
 
 part calling, waiting, talking
@@ -90,9 +91,10 @@ pub fn serve(edit connection: Connection, times: Times) fails EndReason {
   claim never uses Exchange.take_offer except [serve_wait]
   claim never uses Exchange.respond except [serve_wait]
   claim never uses Exchange.time_out except [serve_wait]
-  claim never uses Exchange.open except [heed]
-  claim never uses Exchange.status except [talk]
-  claim never uses talk except [serve_dial, serve_wait]
+  claim never uses Exchange.open except [heed_terminal]
+  claim never uses Exchange.status except [talk_as_caller, talk_as_terminal]
+  claim never uses talk_as_caller except [serve_dial]
+  claim never uses talk_as_terminal except [serve_wait]
 
   loop {
     invariant not has_seen_hang_up()
@@ -226,14 +228,15 @@ fn serve_wait(edit connection: Connection, terminal: Terminal, times: Times) -> 
   }
 
   // A terminal that stays is served as that call's terminal, and leaves it however this ends.
-  claim before talk(_, party, _, _) {
-    party.role is :terminal(_)
+  claim before talk_as_terminal(_, talker, party, _) {
+    party.side is :terminal
+      and party.called == talker.extension
       and any Exchange.take_offer returned some(offer) { offer.id == party.id }
-      and Exchange.respond(party.called, _, party.id, :stay) returned true
+      and Exchange.respond(party.called, talker.id, party.id, :stay) returned true
   }
 
-  claim talk.calls.size <= 1
-  claim if succeeds { not has_stayed() or talk returned _ }
+  claim talk_as_terminal.calls.size <= 1
+  claim if succeeds { not has_stayed() or talk_as_terminal returned _ }
   claim if succeeds or fails {
     Exchange.drop_side.calls.size == if has_stayed() { 1 } else { 0 }
   }
@@ -280,7 +283,7 @@ fn serve_wait(edit connection: Connection, terminal: Terminal, times: Times) -> 
   deadline = Clock.monotonic() + times.talk
   wire.send(edit connection, :ended(offer.id, :answered))
   prove has_sent_offer() and has_sent_end() and has_stayed()
-  :served(talk(edit connection, party, deadline, :nothing))
+  :served(talk_as_terminal(edit connection, terminal, party, deadline))
 }
 
 spec fn has_sent_offer() -> Bool {

@@ -13,6 +13,8 @@ pub table Side | releaser: Releaser | other: Releaser {
 // What a side of an answered call has to be told.
 pub data Status { open_count: Int, releaser: Releaser? }
 
+pub type OpenResult = opened | not_connected | over_limit
+
 // It's kept from the DIAL until both sides are dropped, as either may be the last to look at it.
 pub type Talk {
   pub readonly terminal: TerminalId? = none,  // the one that answered and stayed
@@ -47,18 +49,22 @@ pub fn Talk.connect(edit self, terminal: TerminalId) {
   @has_terminal = true
 }
 
-// Returns false, and changes nothing, unless the call is connected at `terminal` and has an opening
-// left.
-pub fn Talk.open(edit self, terminal: TerminalId) -> Bool {
-  claim result == ((old self).is_connected() and @terminal == terminal and old @open_count < 1000)
-  claim self == Talk { ..old self, open_count: old @open_count + if result { 1 } else { 0 } }
+// Changes nothing unless the call is connected at `terminal` and has an opening left.
+pub fn Talk.open(edit self, terminal: TerminalId) -> OpenResult {
+  claim result
+    == if (old self).is_connected() and @terminal == terminal {
+      if old @open_count < 1000 { :opened } else { :over_limit }
+    } else {
+      :not_connected
+    }
 
-  if @terminal != terminal or @releaser is not none or @open_count >= max_open_count {
-    return false
-  }
+  claim self
+    == Talk { ..old self, open_count: old @open_count + if result is :opened { 1 } else { 0 } }
 
+  if @terminal != terminal or @releaser is not none { return :not_connected }
+  if @open_count >= max_open_count { return :over_limit }
   @open_count += 1
-  true
+  :opened
 }
 
 // Returns false, and changes nothing, unless the call is connected.

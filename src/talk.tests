@@ -23,11 +23,21 @@ test "a call is kept until both sides are dropped, and the first of them release
 
 test "only the terminal that stayed can open the door, and only until the call is released" {
   var talk = Talk()
-  expect not talk.open(1)
+  expect talk.open(1) == :not_connected
 
   talk.connect(1)
-  expect [talk.open(1), talk.open(2), talk.open(1)] == [true, false, true]
+  expect [talk.open(1), talk.open(2), talk.open(1)] == [:opened, :not_connected, :opened]
   expect talk.release(each(Releaser.all))
-  expect not talk.open(1)
+  expect talk.open(1) == :not_connected
   expect talk.status()?.open_count == 2
+}
+
+test "an OPEN is over the limit after 1,000, but only while the call is connected" {
+  var talk = Talk()
+  talk.connect(1)
+  for _ in 0..1000 { expect talk.open(1) == :opened }
+
+  expect [talk.open(1), talk.open(2)] == [:over_limit, :not_connected]
+  expect talk.release(:caller)
+  expect talk.open(1) == :not_connected
 }
