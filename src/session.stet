@@ -9,7 +9,7 @@ import ./refusal { Refusal }
 import ./talk { Status }
 import ./wire
 
-part calling, waiting, talking
+part calling, waiting, ringing, talking
 
 // SIGTERM doesn't interrupt a wait during a call, and has to end the call within a second.
 const shutdown_check_interval = 500ms
@@ -43,7 +43,7 @@ pub fn serve(edit connection: Connection, times: Times) fails EndReason {
   }
 
   claim before Exchange.place(_, placed_by) {
-    not has_seen_hang_up() or (placed_by is :dial and serve_wait returned :closed)
+    not has_seen_hang_up() or (placed_by is :dial and wait_in_line returned :closed)
   }
 
   // A connection registers once, where it asked to, and acts only as that terminal until it ends.
@@ -75,26 +75,29 @@ pub fn serve(edit connection: Connection, times: Times) fails EndReason {
     after Exchange.stop_waiting returned _ { Exchange.start_waiting called }
   }
 
-  // Nothing goes around the claims of `serve_setup`, `serve_dial` and `serve_wait`.
+  // Nothing goes around the claims of the parts.
   claim never uses wire.send except [
     serve_setup,
     serve_dial,
-    serve_wait,
+    wait_in_line,
+    serve_offer,
     register,
     wire.receive,
     wire.refuse,
   ]
   claim never uses Exchange.place except [serve_setup, serve_dial]
   claim never uses Exchange.collect except [serve_setup, serve_dial]
-  claim never uses Exchange.start_waiting except [serve_wait]
-  claim never uses Exchange.stop_waiting except [serve_wait]
-  claim never uses Exchange.take_offer except [serve_wait]
-  claim never uses Exchange.respond except [serve_wait]
-  claim never uses Exchange.time_out except [serve_wait]
+  claim never uses Exchange.start_waiting except [wait_in_line]
+  claim never uses Exchange.stop_waiting except [wait_in_line]
+  claim never uses Exchange.take_offer except [wait_in_line]
+  claim never uses Exchange.respond except [serve_offer]
+  claim never uses Exchange.time_out except [serve_offer]
   claim never uses Exchange.open except [heed_terminal]
   claim never uses Exchange.status except [talk_as_caller, talk_as_terminal]
+  claim never uses wait_in_line except [serve_wait]
+  claim never uses serve_offer except [serve_wait]
   claim never uses talk_as_caller except [serve_dial]
-  claim never uses talk_as_terminal except [serve_wait]
+  claim never uses talk_as_terminal except [serve_offer]
 
   loop {
     invariant not has_seen_hang_up()
@@ -120,27 +123,15 @@ spec fn is_out_of_line() -> Bool {
   }
 }
 
-spec fn has_served_dials() -> Bool {
-  after serve_wait returned :dialed(setup) { serve_dial(_, setup, _) called }
-}
-
 fn serve_terminal(edit connection: Connection, extension: Extension, times: Times) fails EndReason {
-  // No DIAL that ended a wait is dropped.
-  claim if succeeds or fails { has_served_dials() }
-
   terminal = register(edit connection, extension)
   loop {
     invariant not has_seen_hang_up() and is_out_of_line()
-    invariant has_served_dials()
 
     connection.mark_idle()
     request = wire.receive(edit connection) else continue
     peer = if request is :wait {
-      match serve_wait(edit connection, terminal, times) {
-        :dialed(setup) => serve_dial(edit connection, setup, times)
-        :closed => return serve_last_dials(edit connection, times)
-        :served(served) => served
-      }
+      serve_wait(edit connection, terminal, times)
     } else {
       serve_as_caller(edit connection, request, times)
     }
@@ -169,194 +160,6 @@ fn register(edit connection: Connection, extension: Extension) -> Terminal fails
   connection.idle_timeout = forever  // It's silent during a call. TCP keepalive drops a dead one.
   wire.send(edit connection, :registered(extension))
   terminal
-}
-
-// After `dialed`, the terminal has left the line, and its DIAL has yet to be served. After
-// `closed`, it has left too, and a DIAL may still be unread.
-type WaitEnd = dialed(Setup) | closed | served(Peer)
-
-fn serve_wait(edit connection: Connection, terminal: Terminal, times: Times) -> WaitEnd
-    fails EndReason {
-  // It takes one offer at most. The terminal is sent that offer once, and then its end once.
-  claim before Exchange.take_offer(_, _) { Exchange.take_offer never returned some(_) }
-  claim before Exchange.start_waiting(_, _) { Exchange.take_offer never called }
-  claim before wire.send(_, sent) {
-    if sent is :offer(offer) { Exchange.take_offer returned some(offer) }
-  }
-
-  claim before wire.send(_, sent) {
-    match sent {
-      :offer(_) => not has_sent_offer()
-      :ended(id, outcome) =>
-        has_sent_offer() and not has_sent_end() and is_end_of_offer(id, outcome)
-      :waiting => Exchange.start_waiting called
-      :opening(_) | :released(_) => has_sent_end() and has_stayed()
-      else => sent is :refused(_)
-    }
-  }
-
-  claim if succeeds { Exchange.take_offer never returned some(_) or has_sent_end() }
-
-  // A DIAL that's read during the wait is handed on to be served, unless a call rings here first.
-  claim if succeeds {
-    after wait_in_line returned some(Heard { dialed: some(setup), .. }) {
-      result == :dialed(setup) or has_sent_offer()
-    }
-  }
-
-  claim before turn_down(_, request) { request is not :dial(_) or has_sent_offer() }
-  claim if succeeds and result is :dialed(setup) {
-    last wire.receive returned some(:dial(setup)) and not has_sent_offer()
-  }
-
-  // It always leaves the line, but without an offer only if none was due to it or it has gone.
-  claim if succeeds { is_out_of_line() }
-  claim before Exchange.stop_waiting(_, _) {
-    last Exchange.take_offer returned none or listen returned :hung_up
-  }
-
-  // No reply is held back during the wait, which may last for hours.
-  claim before listen(_, _) {
-    after wire.send returned _ { Connection.flush returned _ }
-  }
-
-  // The exchange is only given what the terminal has just said of that offer, and only once.
-  claim Exchange.respond.calls.size <= 1
-  claim before Exchange.respond(_, _, id, response) {
-    last wire.receive returned some(:respond(id, response))
-      and any Exchange.take_offer returned some(offer) { offer.id == id }
-  }
-
-  // A terminal that stays is served as that call's terminal, and leaves it however this ends.
-  claim before talk_as_terminal(_, talker, party, _) {
-    party.side is :terminal
-      and party.called == talker.extension
-      and any Exchange.take_offer returned some(offer) { offer.id == party.id }
-      and Exchange.respond(party.called, talker.id, party.id, :stay) returned true
-  }
-
-  claim talk_as_terminal.calls.size <= 1
-  claim if succeeds { not has_stayed() or talk_as_terminal returned _ }
-  claim if succeeds or fails {
-    Exchange.drop_side.calls.size == if has_stayed() { 1 } else { 0 }
-  }
-
-  claim if succeeds or fails {
-    every Exchange.drop_side(extension, id, side) returned _ {
-      side is :terminal and Exchange.respond(extension, _, id, :stay).calls.size == 1
-    }
-  }
-
-  // The exchange is asked to open a door only for an OPEN that was just read, and once for each.
-  claim before Exchange.open(_, _, id) {
-    last wire.receive returned some(:open(id))
-      and after Exchange.open returned _ { wire.receive called }
-  }
-
-  claim if succeeds and result is not :served(:hung_up) | :closed { not has_seen_hang_up() }
-
-  // The session isn't marked idle here, or a shutdown would cut it off while it rings.
-  terminal.start_waiting()
-  heard = wait_in_line(edit connection, terminal) else {
-    terminal.stop_waiting()
-    return :closed
-  }
-
-  offer = heard.offer else terminal.take_offer() else {
-    terminal.stop_waiting()
-    return if heard.dialed is some(setup) { :dialed(setup) } else { :served(:present) }
-  }
-
-  // An offer wins over a DIAL that crosses it, since its caller wasn't told busy.
-  wire.send(edit connection, :offer(offer))
-  if heard.dialed is some(setup) { turn_down(edit connection, :dial(setup)) }
-  prove has_sent_offer() and not has_sent_end()
-  prove Exchange.respond never called and Exchange.drop_side never called
-  response = ring(edit connection, terminal, offer, times.ring)
-  if response is not some(:stay) {
-    wire.send(edit connection, :ended(offer.id, response?.outcome else :timed_out))
-    return :served(:present)
-  }
-
-  party = terminal.stay(offer.id)
-  prove Exchange.respond(party.called, _, offer.id, :stay).calls.size == 1
-  deadline = Clock.monotonic() + times.talk
-  wire.send(edit connection, :ended(offer.id, :answered))
-  prove has_sent_offer() and has_sent_end() and has_stayed()
-  :served(talk_as_terminal(edit connection, terminal, party, deadline))
-}
-
-spec fn has_sent_offer() -> Bool {
-  any wire.send(_, sent) returned _ { sent is :offer(_) }
-}
-
-spec fn has_sent_end() -> Bool {
-  any wire.send(_, sent) returned _ { sent is :ended(_, _) }
-}
-
-spec fn has_stayed() -> Bool { Exchange.respond(_, _, _, :stay) returned true }
-
-// Whether `id` is the offer that was sent, and `outcome` is the response that the exchange
-// accepted. It's a timeout only if the response came too late, or the offer was seen to be over.
-spec fn is_end_of_offer(id: OfferId, outcome: Outcome) -> Bool {
-  any wire.send(_, sent) returned _ {
-    sent is :offer(offer)
-      and offer.id == id
-      and if Exchange.respond returned true {
-        any Exchange.respond(_, _, _, response) returned true { outcome == response.outcome }
-      } else {
-        outcome == :timed_out and (Exchange.respond returned false or was_seen_over(offer))
-      }
-  }
-}
-
-spec fn was_seen_over(offer: Offer) -> Bool {
-  any Exchange.stage(extension, id) returned stage {
-    extension == offer.called and id == offer.id and stage is none | some(:ended(_))
-  }
-}
-
-// Waits for the terminal's response to `offer`, and returns it. Returns none after a timeout.
-fn ring(
-  edit connection: Connection,
-  terminal: Terminal,
-  offer: Offer,
-  ring_time: Duration,
-) -> Response? fails EndReason {
-  claim every wire.send(_, sent) returned _ { sent is :refused(_) }
-  claim every Exchange.respond(_, _, id, response) returned is_accepted {
-    succeeds and id == offer.id and result == if is_accepted { response } else { none }
-  }
-
-  // The caller's session keeps the time too, but one that dials may be stuck in sending refusals.
-  deadline = Clock.monotonic() + ring_time
-  while not exchange.has_ended(offer.called, offer.id) {
-    invariant every wire.send(_, sent) returned _ { sent is :refused(_) }
-    invariant Exchange.respond never called and not has_seen_hang_up()
-
-    if is_time_up(deadline) {
-      terminal.time_out(offer.id)
-      continue
-    }
-
-    input = next_input(
-      edit connection,
-      exchange.news_of(offer.called, offer.id),
-      deadline,
-      () => exchange.has_ended(offer.called, offer.id),
-    )
-    match input {
-      :request(:respond(id, response)) if id == offer.id => {
-        is_accepted = terminal.respond(id, response)
-        return if is_accepted { response } else { none }
-      }
-      :request(request) => turn_down(edit connection, request)
-      :closed => fail EndReason.closed
-      :nothing => {}
-    }
-  }
-
-  none
 }
 
 // A hang-up is only noticed once, so it has to end the session. Otherwise a setup that the caller

@@ -9,59 +9,118 @@ const waiting_check_interval = 1s
 // Once this many bytes from a waiting terminal have no reply, the messages among them are refused.
 const max_unanswered = 64 << 10
 
-// What a waiting terminal has dialed, and its offer if that has been taken already.
-data Heard { dialed: Setup? = none, offer: Offer? = none }
+type WaitEnd =
+  // It has taken an offer, which wins over a DIAL that crossed it.
+  | called(Offer, crossed: Setup?)
+  | dialed(Setup)
+  | closed    // It has closed its sending side, and a DIAL may still be unread.
+  | stopping  // The switch is shutting down.
 
-// Sends WAITING, and waits until the terminal dials, it's due to ring or the switch is stopping.
-// Returns none if it closes first, with input that may still be unread.
-fn wait_in_line(edit connection: Connection, terminal: Terminal) -> Heard? fails EndReason {
-  // It returns any DIAL that it reads, and sends only WAITING and refusals of other messages.
-  claim every wire.receive returned request {
-    if request is some(:dial(setup)) { succeeds and result?.dialed == setup }
+spec fn WaitEnd.offer(self) -> Offer? {
+  if self is :called(offer, _) { offer } else { none }
+}
+
+spec fn WaitEnd.dial(self) -> Setup? {
+  match self {
+    :called(_, crossed) => crossed
+    :dialed(setup) => setup
+    :closed | :stopping => none
+  }
+}
+
+// Serves a WAIT, and then whatever ended it.
+fn serve_wait(edit connection: Connection, terminal: Terminal, times: Times) -> Peer
+    fails EndReason {
+  // The terminal is rung once for the offer that it takes, and for no other.
+  claim wait_in_line.calls.size == 1 and serve_offer.calls.size <= 1
+  claim before serve_offer(_, _, offer, _, _) { Exchange.take_offer returned some(offer) }
+  claim if succeeds {
+    Exchange.take_offer never returned some(_) or serve_offer returned _
   }
 
-  claim if succeeds and result?.dialed is some(setup) {
+  // No DIAL that ended a wait is dropped.
+  claim if succeeds or fails {
+    after wait_in_line returned :dialed(setup) { serve_dial(_, setup, _) called }
+  }
+
+  claim if succeeds { is_out_of_line() }
+  claim if succeeds and result is :present { not has_seen_hang_up() }
+
+  match wait_in_line(edit connection, terminal) {
+    :called(offer, crossed) => serve_offer(edit connection, terminal, offer, crossed, times)
+    :dialed(setup) => serve_dial(edit connection, setup, times)
+    :closed => {
+      serve_last_dials(edit connection, times)
+      :hung_up
+    }
+    :stopping => :present
+  }
+}
+
+// Puts the terminal in line and sends WAITING. It's out of the line again when this returns.
+fn wait_in_line(edit connection: Connection, terminal: Terminal) -> WaitEnd fails EndReason {
+  // It takes one offer at most, and returns it.
+  claim before Exchange.take_offer(_, _) { Exchange.take_offer never returned some(_) }
+  claim before Exchange.start_waiting(_, _) { Exchange.take_offer never called }
+  claim if succeeds { is_taken(result.offer()) }
+
+  // It returns any DIAL that it reads, and sends only WAITING and refusals of other messages.
+  claim every wire.receive returned request {
+    if request is some(:dial(setup)) { succeeds and result.dial() == setup }
+  }
+
+  claim if succeeds and result.dial() is some(setup) {
     last wire.receive returned some(:dial(setup))
   }
 
   claim before turn_down(_, request) { request is not :dial(_) }
-  claim has_sent_only_replies()
-  claim if succeeds { is_taken(result?.offer) }
-  claim if succeeds {
-    if result is none { listen returned :hung_up } else { not has_seen_hang_up() }
+  claim before wire.send(_, sent) {
+    if sent is :waiting { Exchange.start_waiting called } else { sent is :refused(_) }
   }
 
-  // It never goes back to waiting with a whole DIAL unread.
-  claim before listen(_, _) { last is_owed_reply returned false }
+  // It always leaves the line, but without an offer only if none was due to it or it has gone.
+  claim if succeeds { is_out_of_line() }
+  claim before Exchange.stop_waiting(_, _) {
+    last Exchange.take_offer returned none or listen returned some(:closed)
+  }
 
-  var heard = reply_in_line(terminal, () => {
+  claim if succeeds {
+    if result is :closed { listen returned some(:closed) } else { not has_seen_hang_up() }
+  }
+
+  // The wait may last for hours, so it never goes on with a whole DIAL unread or a reply held back.
+  claim before listen(_, _) { last is_owed_reply returned false }
+  claim before listen(_, _) {
+    after wire.send returned _ { Connection.flush returned _ }
+  }
+
+  // The session isn't marked idle here, or a shutdown would cut it off while it rings.
+  terminal.start_waiting()
+  early_end = reply_in_line(terminal, () => {
     wire.send(edit connection, :waiting)
     receive_dial(edit connection)
   })
 
-  while heard == Heard {} and not terminal.is_due_to_ring() and not listener.is_draining() {
-    invariant has_sent_only_replies() and not has_seen_hang_up() and is_taken(heard.offer)
-    invariant every wire.receive returned request {
-      if request is some(:dial(setup)) { heard.dialed == setup }
-    }
-
-    invariant match heard.dialed {
-      some(setup) => last wire.receive returned some(:dial(setup))
-      none => after wire.send returned _ { Connection.flush returned _ }
-    }
-
-    if is_owed_reply(connection) {
-      heard = reply_in_line(terminal, () => receive_dial(edit connection))
-    } else if listen(edit connection, terminal) is :hung_up {
-      return none
-    }
-  }
-
-  heard
+  end = early_end else wait_for_end(edit connection, terminal)
+  if end is not :called(_, _) { terminal.stop_waiting() }
+  end
 }
 
-spec fn has_sent_only_replies() -> Bool {
-  every wire.send(_, sent) returned _ { sent is :waiting | :refused(_) }
+fn wait_for_end(edit connection: Connection, terminal: Terminal) -> WaitEnd fails EndReason {
+  loop {
+    invariant is_taken(none) and not has_read_dial() and not has_seen_hang_up()
+    invariant after wire.send returned _ { Connection.flush returned _ }
+
+    if terminal.take_offer() is some(offer) { return :called(offer, none) }
+    if listener.is_draining() { return :stopping }
+    found = if is_owed_reply(connection) {
+      reply_in_line(terminal, () => receive_dial(edit connection))
+    } else {
+      listen(edit connection, terminal)
+    }
+
+    if found is some(end) { return end }
+  }
 }
 
 // Whether `offer` is the one offer that was taken, or is none and there was no such offer.
@@ -70,13 +129,14 @@ spec fn is_taken(offer: Offer?) -> Bool {
     and every Exchange.take_offer returned taken { taken is none or taken == offer }
 }
 
-// Runs `reply`, which is stuck for as long as the terminal doesn't read. A call that falls to it
-// meanwhile is taken and returned, so that it leaves the line as a silent terminal would.
-fn reply_in_line(terminal: Terminal, reply: fn() -> Setup? fails EndReason) -> Heard
+// Runs `reply`, which returns any DIAL that it reads, and is stuck for as long as the terminal
+// doesn't read. A call that falls to the terminal meanwhile is taken, so that it leaves the line as
+// a silent one would. Returns none if the wait goes on.
+fn reply_in_line(terminal: Terminal, reply: fn() -> Setup? fails EndReason) -> WaitEnd?
     fails EndReason {
-  claim if succeeds { is_taken(result.offer) }
+  claim if succeeds { is_taken(result?.offer()) }
 
-  (dialed, offer) = tasks.all(
+  (dialed, taken) = tasks.all(
     () => {
       setup = reply()
       tasks.cancel_siblings()
@@ -84,7 +144,11 @@ fn reply_in_line(terminal: Terminal, reply: fn() -> Setup? fails EndReason) -> H
     },
     () => take_offer_when_due(terminal),
   )
-  Heard { dialed, offer }
+  if taken is some(offer) { return :called(offer, dialed) }
+  setup = try dialed
+
+  // An offer wins even over a DIAL that has been read, since its caller wasn't told busy.
+  if terminal.take_offer() is some(offer) { :called(offer, setup) } else { :dialed(setup) }
 }
 
 // Returns none if it's canceled first.
@@ -128,11 +192,12 @@ fn receive_dial(edit connection: Connection) -> Setup? fails EndReason {
 }
 
 // Waits until more input arrives, the terminal is due to ring or it's time to check for a shutdown.
-fn listen(edit connection: Connection, terminal: Terminal) -> Peer fails EndReason {
+// Returns none unless the terminal has closed.
+fn listen(edit connection: Connection, terminal: Terminal) -> WaitEnd? fails EndReason {
   (turn, interval) = (terminal.turn(), waiting_check_interval)
   if connection.buffered_size() == 0 or wire.is_dial_next(connection) {
     event = connection.wait_for_more_input_or(turn, interval, () => terminal.is_due_to_ring())
-    if event is not :condition_met { return :present }
+    if event is not :condition_met { return none }
   } else {
     // Any read that waits would take what's left unread for a stalled frame, and time it.
     tasks.cancel_when(
@@ -142,7 +207,7 @@ fn listen(edit connection: Connection, terminal: Terminal) -> Peer fails EndReas
   }
 
   // This buffers what has arrived. A terminal that has just gone leaves its offer to the next.
-  if connection.wait_for(turn, 0s, () => false) is :peer_closed { :hung_up } else { :present }
+  if connection.wait_for(turn, 0s, () => false) is :peer_closed { :closed } else { none }
 }
 
 // Serves the DIALs that a waiting terminal sent ahead of its close. Each has hung up already.
