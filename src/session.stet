@@ -1,6 +1,7 @@
 // Serves one connection, a request at a time.
 import tasks
 import server/listener { Connection, EndReason }
+import ./backlog
 import ./call { Extension, Offer, OfferId, Outcome, Releaser, Response, Setup }
 import ./exchange { Exchange, Party, PendingOffer, Terminal, Unplaced }
 import ./line { TerminalId }

@@ -1,13 +1,9 @@
-// Listens to a terminal while it waits in line, so that it can dial. Anything else that it sends is
-// left unread until a DIAL follows or there's too much of it, since an old intercom expects the
-// reply to that once it rings.
+// Serves a terminal while it waits in line, where it may dial. backlog.stet says when anything else
+// that it sends is read.
 part of session
 
 // SIGTERM doesn't interrupt a terminal's wait either, but no call depends on this one.
 const waiting_check_interval = 1s
-
-// Once this many bytes from a waiting terminal have no reply, the messages among them are refused.
-const max_unanswered = 64 << 10
 
 type WaitEnd =
   // It has taken an offer, which wins over a DIAL that crossed it.
@@ -98,7 +94,7 @@ fn wait_in_line(edit connection: Connection, terminal: Terminal) -> WaitEnd fail
   terminal.start_waiting()
   early_end = reply_in_line(terminal, () => {
     wire.send(edit connection, :waiting)
-    receive_dial(edit connection)
+    refuse_up_to_dial(edit connection)
   })
 
   end = early_end else wait_for_end(edit connection, terminal)
@@ -114,7 +110,7 @@ fn wait_for_end(edit connection: Connection, terminal: Terminal) -> WaitEnd fail
     if terminal.take_offer() is some(offer) { return :called(offer, none) }
     if listener.is_draining() { return :stopping }
     found = if is_owed_reply(connection) {
-      reply_in_line(terminal, () => receive_dial(edit connection))
+      reply_in_line(terminal, () => refuse_up_to_dial(edit connection))
     } else {
       listen(edit connection, terminal)
     }
@@ -163,10 +159,10 @@ spec fn has_read_dial() -> Bool {
   any wire.receive returned request { request is some(:dial(_)) }
 }
 
-fn is_owed_reply(connection: Connection) -> Bool { wire.frames_due(connection, max_unanswered) > 0 }
+fn is_owed_reply(connection: Connection) -> Bool { backlog.of(connection.buffered()) is not :held }
 
 // Refuses each message that's due a reply, as far as the first well-formed DIAL, and returns that.
-fn receive_dial(edit connection: Connection) -> Setup? fails EndReason {
+fn refuse_up_to_dial(edit connection: Connection) -> Setup? fails EndReason {
   claim every wire.receive returned request {
     if request is some(:dial(setup)) { succeeds and result == setup }
   }
@@ -174,17 +170,26 @@ fn receive_dial(edit connection: Connection) -> Setup? fails EndReason {
   claim if succeeds and result is some(setup) { last wire.receive returned some(:dial(setup)) }
   claim every wire.send(_, sent) returned _ { sent is :refused(_) }
 
-  var due_count = 0
   loop {
     invariant every wire.send(_, sent) returned _ { sent is :refused(_) }
     invariant not has_read_dial()
 
-    if due_count == 0 { due_count = wire.frames_due(connection, max_unanswered) }
-    if due_count == 0 { break }
-    due_count -= 1
-    request = wire.receive(edit connection) else continue
-    if request is :dial(setup) { return setup }
-    turn_down(edit connection, request)
+    // They're all due at once, though a full backlog is back under its limit after a few.
+    due_count = match backlog.of(connection.buffered()) {
+      :held => break
+      :dial_behind(frame_count) => frame_count + 1
+      :full(frame_count) => frame_count
+      :oversized => 1
+    }
+
+    for _ in 0..due_count {
+      invariant every wire.send(_, sent) returned _ { sent is :refused(_) }
+      invariant not has_read_dial()
+
+      request = wire.receive(edit connection) else continue
+      if request is :dial(setup) { return setup }
+      turn_down(edit connection, request)
+    }
   }
 
   connection.flush()
@@ -195,7 +200,7 @@ fn receive_dial(edit connection: Connection) -> Setup? fails EndReason {
 // Returns none unless the terminal has closed.
 fn listen(edit connection: Connection, terminal: Terminal) -> WaitEnd? fails EndReason {
   (turn, interval) = (terminal.turn(), waiting_check_interval)
-  if connection.buffered_size() == 0 or wire.is_dial_next(connection) {
+  if not backlog.is_first_frame_held(connection.buffered()) {
     event = connection.wait_for_more_input_or(turn, interval, () => terminal.is_due_to_ring())
     if event is not :condition_met { return none }
   } else {
@@ -213,7 +218,7 @@ fn listen(edit connection: Connection, terminal: Terminal) -> WaitEnd? fails End
 // Serves the DIALs that a waiting terminal sent ahead of its close. Each has hung up already.
 fn serve_last_dials(edit connection: Connection, times: Times) fails EndReason {
   loop {
-    if receive_dial(edit connection) is some(setup) {
+    if refuse_up_to_dial(edit connection) is some(setup) {
       if serve_dial(edit connection, setup, times) is :hung_up { return }
     } else {
       connection.fill_buffer()  // This fails at the close.

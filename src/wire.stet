@@ -1,6 +1,6 @@
 // Sends and receives whole messages on a connection.
 import server/listener { Connection }
-import ./message { Kind, Message }
+import ./message { Message }
 import ./refusal { Cause, Refusal }
 
 pub const max_body_size = 4096
@@ -9,30 +9,6 @@ pub const max_body_size = 4096
 pub fn can_receive(connection: Connection) -> Bool {
   body_size = message.body_size(connection.buffered()) else return false
   body_size > max_body_size or connection.buffered_size() >= message.header_size + body_size
-}
-
-// Returns whether the next frame has begun to arrive, and has a DIAL's type.
-pub fn is_dial_next(connection: Connection) -> Bool {
-  connection.buffered().first() == Kind.dial.code
-}
-
-// Returns how many frames `receive` has to read to get through a DIAL, well formed or not. If
-// there's none within `limit` bytes, it's the number of whole frames there, or 0 until they've all
-// arrived.
-pub fn frames_due(connection: Connection, limit: Size) -> Int {
-  var rest = connection.buffered().first_items(limit), count = 0
-  while message.body_size(rest) is some(body_size) {
-    frame_size = message.header_size + body_size
-    if rest[0] == Kind.dial.code and (body_size > max_body_size or rest.size >= frame_size) {
-      return count + 1
-    }
-
-    rest = rest.slice(frame_size, rest.size) else break
-    count += 1
-  }
-
-  // A frame that's larger than the limit is refused by its header.
-  if connection.buffered_size() >= limit { max(count, 1) } else { 0 }
 }
 
 // Reads the next frame. If it's malformed, this tells the peer why and returns none.
