@@ -199,29 +199,49 @@ fn refuse_up_to_dial(edit connection: Connection) -> Setup? fails EndReason {
 // Waits until more input arrives, the terminal is due to ring or it's time to check for a shutdown.
 // Returns none unless the terminal has closed.
 fn listen(edit connection: Connection, terminal: Terminal) -> WaitEnd? fails EndReason {
-  (turn, interval) = (terminal.turn(), waiting_check_interval)
-  if not backlog.is_first_frame_held(connection.buffered()) {
-    event = connection.wait_for_more_input_or(turn, interval, () => terminal.is_due_to_ring())
-    if event is not :condition_met { return none }
+  if backlog.is_first_frame_held(connection.buffered()) {
+    listen_untimed(edit connection, terminal)
   } else {
-    // Any read that waits would take what's left unread for a stalled frame, and time it.
-    tasks.cancel_when(
-      () => _ = Net.wait_for_any([connection.socket], []),
-      () => _ = turn.wait_until(interval, () => terminal.is_due_to_ring()),
-    )
+    listen_timed(edit connection, terminal)
   }
+}
 
-  // This buffers what has arrived. A terminal that has just gone leaves its offer to the next.
+// Waits in a read, which cuts off a DIAL that stalls. It fails at a close, as nothing whole is
+// left.
+fn listen_timed(edit connection: Connection, terminal: Terminal) -> WaitEnd? fails EndReason {
+  (turn, interval) = (terminal.turn(), waiting_check_interval)
+  event = connection.wait_for_more_input_or(turn, interval, () => terminal.is_due_to_ring())
+
+  // A terminal that has just gone leaves its offer to the next.
+  if event is :condition_met { catch_up(edit connection, turn) } else { none }
+}
+
+// Waits on the socket itself, since a read would take a held frame for a stalled one, and time it.
+fn listen_untimed(edit connection: Connection, terminal: Terminal) -> WaitEnd? fails EndReason {
+  turn = terminal.turn()
+  tasks.cancel_when(
+    () => _ = Net.wait_for_any([connection.socket], []),
+    () => _ = turn.wait_until(waiting_check_interval, () => terminal.is_due_to_ring()),
+  )
+  catch_up(edit connection, turn)
+}
+
+// Buffers what has arrived, without waiting. Returns none unless that includes a close.
+fn catch_up(edit connection: Connection, turn: tasks.Notify) -> WaitEnd? fails EndReason {
   if connection.wait_for(turn, 0s, () => false) is :peer_closed { :closed } else { none }
 }
 
 // Serves the DIALs that a waiting terminal sent ahead of its close. Each has hung up already.
 fn serve_last_dials(edit connection: Connection, times: Times) fails EndReason {
+  while read_up_to_dial(edit connection) is some(setup) {
+    if serve_dial(edit connection, setup, times) is :hung_up { return }
+  }
+}
+
+// Returns the next DIAL from a terminal that has closed, or none at the end of its input.
+fn read_up_to_dial(edit connection: Connection) -> Setup? fails EndReason {
   loop {
-    if refuse_up_to_dial(edit connection) is some(setup) {
-      if serve_dial(edit connection, setup, times) is :hung_up { return }
-    } else {
-      connection.fill_buffer()  // This fails at the close.
-    }
+    if refuse_up_to_dial(edit connection) is some(setup) { return setup }
+    connection.fill_buffer() catch :closed { return none }
   }
 }
