@@ -76,7 +76,7 @@ fn serve_dial(edit connection: Connection, setup: Setup, times: Times) -> Peer f
     not has_sent_answer(setup) or talk_as_caller returned _ or wait_after_dial failed _
   }
 
-  // It ends its own offer and no other, and leaves the call, even if its connection fails.
+  // It ends its own offer and no other, and drops its side, even if its connection fails.
   claim if succeeds or fails {
     Exchange.collect.calls.size == (if Exchange.place returned _ { 1 } else { 0 })
       and after Exchange.place returned id {
