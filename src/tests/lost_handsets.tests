@@ -58,6 +58,18 @@ test "a handset that sends 100,000 WAITs and disconnects is noticed before the n
   expect Peers.offers().map(((peer, _)) => peer) == ["callee 0"]
 }
 
+test "a call that falls to a handset just as it closes goes to the next" with session {
+  callees = [at_101(:ignores), at_101(:responds(:busy, :at_once))]
+  steps = [connect(100), say(:dial(call_7), 600), Step { action: :shutdown, peer: "callee 0" }]
+  var clients = scripts(callees, []) + [Client { name: "door", steps }]
+  clients[2].steps[0].after_ms = 300  // So "callee 1" is second in line.
+  sim.set_max_delay(20ms)
+  simulate(only: [], () => run(callees, clients))
+  expect Peers.told("callee 0") == [:registered("101"), :waiting]
+  expect Peers.offers().map(((peer, _)) => peer) == ["callee 1"]
+  expect Peers.told("door") == [:outcome(7, :busy)]
+}
+
 test "a visitor who dials just as the only handset disconnects is told so within a second"
     with session {
   (parting, is_dialed) =

@@ -6,7 +6,8 @@ import ../main { with_switch }
 import ../message { Message }
 import ../session { Peers }
 import ./peers {
-  Visitor, at_101, call_7, connect, flood_without_reading, run, say, scripts, visitor_scripts,
+  Visitor, at_101, call_7, connect, flood_without_reading, handset, run, say, scripts,
+  visitor_scripts,
 }
 import ./scenes {
   connect_visit, dial, messages_in, receive, reference, refused, ring, send, send_bytes, setup,
@@ -154,4 +155,21 @@ test "a side that doesn't read doesn't hold up the talk time for the other" with
   )
   expect Peers.told(other).has(:released(:switch))
   expect not Peers.told(stuck).has(:released(:switch))
+}
+
+test "an OPEN or a RELEASE that crosses the call's end is refused after the RELEASED" with session {
+  (request, refusal) = each(
+    (Message.open(2), refused(:not_connected, 0x85)),
+    (Message.release, refused(:out_of_turn, 0x07)),
+  )
+  desk = handset([say(:wait), say(:respond(2, :stay), 200)])
+  steps = [
+    connect(100),
+    say(:dial(call_7)),
+    say(:release, 400),
+    Step { ..say(request), peer: "handset" },
+  ]
+  run([], [desk, Client { name: "door", steps }])
+  expect Peers.told("door") == [:outcome(7, :answered), :released(:caller)]
+  expect Peers.told("handset")[4..] == [:released(:caller), refusal]
 }

@@ -5,7 +5,7 @@ import ../call { OfferId, Setup }
 import ../main { with_switch }
 import ../message { Message }
 import ../session { Peers }
-import ./peers { at_101, call_7, connect, run, say, scripts }
+import ./peers { at_101, call_7, connect, run, say, scripts, stop_reading }
 import ./scenes {
   connect_visit, dial, messages_in, receive, reference, refused, ring, send, send_bytes, setup,
   start_visit, wait_at, with_short_times,
@@ -162,4 +162,20 @@ test "a door that's behind with its UNLOCKs is still heard, and is then sent the
   expect Peers.told("callee 0").count(told => told == :opening(2)) == 1000
   expect Peers.told("caller 0")[1 + 7200..]
     == List.filled(1000, Message.unlock(7)) + [:released(:caller)]
+}
+
+test "a door that reads again is sent all its UNLOCKs at once, while the call goes on"
+    with session {
+  callees = [at_101(:responds(:stay, :at_once))]
+  steps = [
+    connect(500),
+    say(:dial(call_7)),
+    Step { ..stop_reading, after_ms: 50 },
+    Step { action: :send(frames.blank(0x02, 8000)) },  // Their refusals fill the network.
+    Step { action: :send(frames.of([:open(2)]).repeat(50)), after_ms: 100, peer: "callee 0" },
+    Step { action: :limit_reads(100_000, 10), after_ms: 100 },
+  ]
+  run(callees, scripts(callees, []) + [Client { name: "caller 0", steps }], duration: 1s)
+  expect Peers.told("caller 0").filter(told => told is not :refused(_))
+    == [Message.outcome(7, :answered)] + List.filled(50, Message.unlock(7))
 }
